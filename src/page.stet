@@ -31,6 +31,7 @@ pub fn Change.space_needed(self) -> Size {
 pub type Outcome = applied | full | conflict
 
 pub type Page { rows: List<u8> = [], ends: List<u16> = [] }
+  claim number_size * (1 + @ends.size) + @rows.size <= page_size
 
 pub fn Page.empty() -> Page { Page {} }
 
@@ -74,6 +75,8 @@ pub fn Page.apply(edit self, change: Change) -> Outcome {
 }
 
 fn Page.insert_at(edit self, at: Int, row: [u8]) {
+  require row.size + number_size <= @free_bytes()
+
   start = @start_of(at)
   moved = @rows.size - start
   @rows.grow_by(row.size, 0)
