@@ -1,0 +1,96 @@
+// The store's durable record of commits.
+//
+// Records are added to one of two files, and the small file `head` says which one and how much of
+// it counts. Replacing the head is the moment of commit. So bytes past that size are an unfinished
+// commit, and a wrong byte before it is damage: the two are never confused.
+import bytes { Bytes }
+import crc
+import io
+import ./damage { Damaged }
+
+pub table FolderProblem | message: LogLine {
+  no_store              | "there's no store in that folder"
+  not_empty             | "a new store needs an empty folder"
+}
+
+table Side | other: Side {
+  a        | :b
+  b        | :a
+}
+
+data Head { side: Side, size: Size, checksum: u32 }
+Head is Bytes { is_saved = true }
+
+pub type Journal { folder: Path, file: io.File, head: Head }
+
+fn save_head(folder: Path, head: Head) {
+  var saved = bytes.encode(head)
+  saved.put_le32(crc.crc32c(0, saved))
+  io.save("{folder}/head", saved)
+}
+
+fn read_head(folder: Path) -> Head {
+  saved = io.read("{folder}/head") catch io.Error { reason: :missing, .. } {
+    fail FolderProblem.no_store
+  }
+
+  body = saved.slice(0, saved.size - 4) else fail Damaged.head
+  if saved.le32(body.size) != crc.crc32c(0, body) { fail Damaged.head }
+  bytes.try_decode<Head>(body) else fail Damaged.head
+}
+
+fn open_side(folder: Path, side: Side) -> io.File {
+  io.open_to_write("{folder}/journal.{side.name}")
+}
+
+// Starts a journal with no records. The head is a store's first file, so a folder that has others
+// and no head is someone else's, or a store that has lost it.
+pub fn create(folder: Path) {
+  // A save that was killed may have left a hidden file.
+  if io.list_names(folder).any(name => not name.starts_with(".")) { fail FolderProblem.not_empty }
+  save_head(folder, Head { side: :a, size: 0, checksum: 0 })
+}
+
+// Returns the journal and its committed records, end to end.
+pub fn Journal.open(folder: Path) -> (Journal, List<u8>) {
+  head = read_head(folder)
+
+  // The last run may have been killed before its head was durable. This run is about to rely on
+  // that head, by writing over pages that only the one before it needed.
+  io.sync(folder)
+
+  file = open_side(folder, head.side)
+  size = file.size()
+  if size < head.size { fail Damaged.journal }
+  records = file.read_exact(0, head.size) else fail Damaged.journal
+  if crc.crc32c(0, records) != head.checksum { fail Damaged.journal }
+  if size > head.size { file.resize(head.size) }
+  (Journal { folder, file, head }, records)
+}
+
+// Commits one more record.
+pub fn Journal.append(edit self, record: [u8]) {
+  claim before save_head(_, _) { io.File.sync returned _ }
+  claim if succeeds { save_head returned _ }
+
+  @file.write_at(@head.size, record)
+  @file.sync()
+  checksum = crc.crc32c(@head.checksum, record)
+  head = Head { ..@head, size: @head.size + record.size, checksum }
+  save_head(@folder, head)
+  @head = head
+}
+
+// Commits a record in place of all the earlier ones.
+pub fn Journal.replace(edit self, record: [u8]) {
+  claim before save_head(_, _) { io.File.sync returned _ }
+  claim if succeeds { save_head returned _ }
+
+  head = Head { side: @head.side.other, size: record.size, checksum: crc.crc32c(0, record) }
+  file = open_side(@folder, head.side)
+  file.resize(0)
+  file.write_at(0, record)
+  file.sync()
+  save_head(@folder, head)
+  (@file, @head) = (file, head)
+}

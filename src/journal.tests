@@ -1,0 +1,64 @@
+import system { FakeDisk }
+
+with Fs, Disk, FileInfo, FileControl = FakeDisk.new()
+
+fn journal_with(record: Str) -> Journal {
+  io.make_folders("store")
+  create("store")
+  var journal = Journal.open("store").0
+  journal.append(record)
+  journal
+}
+
+fn committed() -> Text { Journal.open("store").1.utf8_lossy() }
+
+test "records are read back until they're replaced" {
+  var journal = journal_with("one ")
+  journal.append("two")
+  expect committed() == "one two"
+
+  journal.replace("three ")
+  journal.append("four")
+  expect committed() == "three four"
+
+  journal.replace("5")
+  expect committed() == "5"
+}
+
+test "a power cut leaves the old records or the new ones" {
+  var journal = journal_with("old")
+  is_replacing = each(false, true)
+  Disk.power_loss_after = each(0..14)
+  is_done = {
+    if is_replacing { journal.replace("new") } else { journal.append("new") }
+    true
+  } catch _ {
+    false
+  }
+
+  _ = take journal
+  Disk.restart(each(0..10))
+  after = if is_replacing { "new" } else { "oldnew" }
+  expect committed() == after or (committed() == "old" and not is_done)
+}
+
+test "damage to the last record isn't taken for an unfinished commit" {
+  _ = journal_with("record")
+  io.save("store/journal.a", each("recorD", "rec", ""))
+  expect committed() fails Damaged.journal
+}
+
+test "a change to any byte of the head is reported" (position: u8) {
+  _ = journal_with("record")
+  var head = io.read("store/head")
+  head[Int(position) % head.size] ^= 1
+  io.save("store/head", head)
+  expect committed() fails Damaged.head
+}
+
+test "a store that has lost its head isn't started again" {
+  _ = journal_with("record")
+  io.remove("store/head")
+  expect committed() fails FolderProblem.no_store
+  expect create("store") fails FolderProblem.not_empty
+}
