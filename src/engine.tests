@@ -1,0 +1,86 @@
+import random
+import system { FakeDisk }
+
+with Fs, Disk, FileInfo, FileControl = FakeDisk.new()
+
+fn new_engine(settings: Settings) -> Engine {
+  io.make_folders("store")
+  journal.create("store")
+  Engine.open("store", settings)
+}
+
+// Rows are long, so that a few dozen of them take several pages.
+fn row_of(key: u8) -> page.Row { List.filled(120 + Int(key) % 5 * 100, key) }
+
+fn Engine.keys_between(edit self, from: u8, until: u8) -> List<u8> {
+  var keys = List<u8>()
+  @scan(:by_price, [from], [until], row => {
+    expect row == row_of(row[0])
+    keys.push(row[0])
+  })
+
+  keys
+}
+
+// Inserts the key if the model lacks it, and otherwise removes it.
+fn Engine.toggle(edit self, edit model: Set<u8>, key: u8) {
+  if model.swap_remove(key) {
+    @change(:by_price, :remove(row_of(key)))
+  } else {
+    _ = model.add(key)
+    @change(:by_price, :insert(row_of(key)))
+  }
+}
+
+type SmallCache = Int where 1 <= it <= 4
+
+test "the engine agrees with a plain set" (seed: u32, cache_pages: SmallCache) {
+  settings = Settings { cache_pages }
+  var engine = new_engine(settings), rng = random.new(seed)
+  var model = Set<u8>(), committed = Set<u8>()
+  for _ in 0..300 {
+    key = u8(rng.below(100))
+    match rng.below(30) {
+      0 => {
+        engine = Engine.open("store", settings)
+        model = committed
+      }
+      1..=3 => {
+        engine.commit()
+        committed = model
+      }
+      4 | 5 => {
+        expected = model.keys().filter(other => key <= other < key + 20).sorted()
+        expect engine.keys_between(key, key + 20) == expected
+      }
+      6 => for other in key..key + 20 {
+        if model.has(other) { engine.toggle(edit model, other) }
+      }
+      else => engine.toggle(edit model, key)
+    }
+  }
+
+  expect engine.keys_between(0, 255) == model.keys().sorted()
+}
+
+test "emptied pages are given back" {
+  var engine = new_engine(Settings { cache_pages: 2 }), model = Set<u8>()
+  for key in 0..100 { engine.toggle(edit model, u8(key)) }
+  engine.commit()
+  expect engine.directory.page_count(:by_price) > 8
+
+  for key in 0..100 { engine.toggle(edit model, u8(key)) }
+  engine.commit()
+  expect engine.directory.page_count(:by_price) == 1
+}
+
+test "rewriting a page doesn't grow the files" {
+  var engine = new_engine(Settings { cache_pages: 2 }), model = Set<u8>()
+  for _ in 0..50 {
+    engine.toggle(edit model, 1)
+    engine.commit()
+  }
+
+  expect io.read("store/pages").size <= 4 * page.page_size
+  expect io.read("store/journal.a").size + io.read("store/journal.b").size < 500
+}
