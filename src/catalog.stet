@@ -1,0 +1,36 @@
+// Listings, kept in step across the engine's three indexes.
+import ./directory { Index }
+import ./engine { Engine }
+import ./listing { Listing, Name, Query }
+
+pub type Action = set(Listing) | delete(Name)
+
+// Returns false if the catalog was already as the action asks.
+pub fn apply(edit engine: Engine, action: Action) -> Bool {
+  (before, after): (Listing?, Listing?) = match action {
+    :set(listing) => (find(edit engine, listing.id), listing)
+    :delete(id) => (find(edit engine, id), none)
+  }
+
+  if before == after { return false }
+  for index in Index.all {
+    if before is some(listing) { engine.change(index, :remove(listing.row(index))) }
+    if after is some(listing) { engine.change(index, :insert(listing.row(index))) }
+  }
+
+  true
+}
+
+// Visits the listings that match, by price and then id for a range of prices, and otherwise by id.
+pub fn search<E>(edit engine: Engine, query: Query, visit: fn(Listing) fails E) {
+  range = query.rows()
+  engine.scan(range.index, range.from, range.until, row => {
+    visit(Listing.from_row(range.index, row) else panic("an index holds only listings"))
+  })
+}
+
+fn find(edit engine: Engine, id: Name) -> Listing? {
+  var found: Listing? = none
+  search(edit engine, :listing(id), listing => { found = listing })
+  found
+}

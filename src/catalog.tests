@@ -1,0 +1,72 @@
+import io
+import random
+import system { FakeDisk }
+import ./engine { Settings }
+import ./journal
+import ./listing { Price }
+
+with Fs, Disk, FileInfo, FileControl = FakeDisk.new()
+
+// Names are long, so that a few dozen listings take many pages.
+fn name_of(number: Int) -> Name { "{number}".pad_end(100 + number % 4 * 50, '-') }
+
+fn price_of(number: Int) -> Price {
+  listing.parse_price("{number}.90") else panic("it's a price")
+}
+
+fn found(edit engine: Engine, query: Query) -> List<Listing> {
+  var listings = List<Listing>()
+  search(edit engine, query, listing => listings.push(listing))
+  listings
+}
+
+fn found_in_model(model: Map<Text, Listing>, query: Query) -> List<Listing> {
+  by_id = model.values().sorted_by(listing => listing.id[..])
+  match query {
+    :listing(id) => by_id.filter(listing => listing.id == id)
+    :seller(seller) => by_id.filter(listing => listing.seller == seller)
+    :prices(low, high) => {
+      by_id.filter(listing => low <= listing.price <= high).sorted_by(listing => listing.price)
+    }
+  }
+}
+
+type SmallCache = Int where 1 <= it <= 8
+
+test "searches agree with a plain map of listings" (seed: u32, cache_pages: SmallCache) {
+  io.make_folders("store")
+  journal.create("store")
+  settings = Settings { cache_pages }
+  var engine = Engine.open("store", settings), rng = random.new(seed)
+  var model = Map<Text, Listing>(), committed = Map<Text, Listing>()
+  for _ in 0..250 {
+    (id, seller, price) = (name_of(rng.below(70)), name_of(rng.below(8)), price_of(rng.below(30)))
+    match rng.below(40) {
+      0 => {
+        engine = Engine.open("store", settings)
+        model = committed
+      }
+      1..=5 => {
+        engine.commit()
+        committed = model
+      }
+      6..=9 => {
+        queries: List<Query> = [:listing(id), :seller(seller), :prices(price, price + 3)]
+        query = queries[rng.below(3)]
+        expect found(edit engine, query) == found_in_model(model, query)
+      }
+      10..=16 => expect apply(edit engine, :delete(id)) == (model.swap_remove(id) is not none)
+      else => {
+        listing = Listing { id, seller, price }
+        expect apply(edit engine, :set(listing)) == (model.get(id) != listing)
+        model[id] = listing
+      }
+    }
+  }
+
+  expect found(edit engine, :prices(0, 99)) == found_in_model(model, :prices(0, 99))
+  for number in 0..8 {
+    query = Query.seller(name_of(number))
+    expect found(edit engine, query) == found_in_model(model, query)
+  }
+}

@@ -1,0 +1,72 @@
+// A listing, and the row that stands for it in each index.
+import ./directory { Index }
+import ./page { Row }
+
+const max_name_size = 255  // so that a page always holds several rows
+
+// A listing's id or a seller's name. It has no zero byte, so one can end it in a row.
+pub type Name = Text
+  where 1 <= it.size <= max_name_size and it.bytes.all(byte => byte >= ' ' and byte != 0x7f),
+    "must be 1 to 255 bytes, with no control characters"
+
+pub type Reais = Decimal(2)
+pub type Price = Reais where it >= 0
+
+pub data Listing { id: Name, seller: Name, price: Price }
+
+// Reads 19.90 or 19,90. A third decimal is refused even if it's zero, since 1.500 may mean 1500.
+pub fn parse_price(text: Str) -> Price? {
+  plain = text.replace(",", ".")
+  (whole, fraction) = plain.cut('.')
+  if whole.parse_digits(10) is none { return none }
+  if fraction is some(digits) and (digits.size > 2 or digits.parse_digits(10) is none) {
+    return none
+  }
+
+  Price.of(try Reais.read(plain))
+}
+
+// Every row has the whole listing, so a search reads only one index. Rows sort by their first
+// field, and then by the listing's id.
+pub fn Listing.row(self, index: Index) -> Row {
+  price = u64(@price.units).be_bytes()
+  match index {
+    :by_listing => concat([@id, [0], @seller, [0], price])
+    :by_seller => concat([@seller, [0], @id, [0], price])
+    :by_price => concat([price, @id, [0], @seller])
+  }
+}
+
+pub fn Listing.from_row(index: Index, row: [u8]) -> Listing? {
+  (price_bytes, names) = match index {
+    :by_listing | :by_seller => (row.last_items(8), try row.slice(0, row.size - 9))
+    :by_price => (row.first_items(8), try row.slice(8, row.size))
+  }
+
+  price = try Price.of(Reais.units(try Int.of(try price_bytes.be64(0))))
+  (first, some(second)) = (try names.utf8()).cut(0) else return none
+  (id, seller) = if index is :by_seller { (second, first) } else { (first, second) }
+  Listing { id: try Name.of(id), seller: try Name.of(seller), price }
+}
+
+// The rows that are at least `from` and below `until`.
+pub data RowRange { index: Index, from: List<u8>, until: List<u8> }
+
+// A range of prices includes both of its ends.
+pub type Query = listing(Name) | seller(Name) | prices(low: Price, high: Price)
+
+pub fn Query.rows(self) -> RowRange {
+  match self {
+    :listing(id) => starting_with(:by_listing, id)
+    :seller(seller) => starting_with(:by_seller, seller)
+    :prices(low, high) => RowRange {
+      index: :by_price,
+      from: copy u64(low.units).be_bytes()[..],
+      until: copy (u64(high.units) + 1).be_bytes()[..],
+    }
+  }
+}
+
+fn starting_with(index: Index, name: Name) -> RowRange {
+  RowRange { index, from: concat([name, [0]]), until: concat([name, [1]]) }
+}
