@@ -1,0 +1,41 @@
+fn parse(text: Str) -> List<Action> {
+  lines = text.lines()
+  var parser = Parser.new(lines.first() else "")
+  actions = lines.last_items(max(lines.size - 1, 0)).filter_map(line => parser.add_line(line))
+  parser.finish()
+  actions
+}
+
+fn problem_in(text: Str) -> Text {
+  _ = parse(text) catch e { return "{e.number}: {e.problem}" }
+  "none"
+}
+
+test "a feed may be written as a program or a Brazilian spreadsheet writes it" {
+  text = each(
+    "action,listing,seller,price\nset,MLB1,São João,19.90\ndelete,MLB2,,\n",
+    "price;note;seller;listing;action\r\n19,9;a, b;São João;MLB1;set\r\n\r\n;;;MLB2;delete",
+    "action,listing,seller,price\nset, MLB1 ,\"São João\",\"19,90\"\ndelete,MLB2,Ana,5\n",
+  )
+
+  listing = Listing { id: "MLB1", seller: "São João", price: 19.90 }
+  expect parse(text) == [Action.set(listing), :delete("MLB2")]
+}
+
+const header = "action,listing,seller,price\n"
+
+test problem_in {
+  header                           => "none"
+  ""                               => "1: the header has no column named action"
+  "action,listing,price"           => "1: the header has no column named seller"
+  "{header}\nput,a,b,1"            => "3: the action must be set or delete"
+  "{header}set,a,b,"               => "2: the price must be an amount such as 19.90 or 19,90"
+  "{header}set,a,b,1.500"          => "2: the price must be an amount such as 19.90 or 19,90"
+  "{header}set,a,,1"               => "2: the seller must be 1 to 255 bytes, with no control characters"
+  "{header}delete,a\u{0}b,,"       => "2: the listing must be 1 to 255 bytes, with no control characters"
+  "{header}set,a,\"b,1\nset,c,d,1" => "2: a quote isn't closed"
+}
+
+test "a decimal comma that isn't quoted can't pass for a whole price" {
+  expect parse("{header}set,a,b,19,90") fails BadLine { number: 2, .. }
+}
