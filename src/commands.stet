@@ -1,0 +1,52 @@
+// What each command does to an open store, and what it prints.
+import csv
+import io
+import ./catalog
+import ./engine { Engine }
+import ./feed
+import ./listing { Query }
+
+// The feed couldn't be read or has a mistake. Its earlier rows are in the engine, uncommitted.
+pub data FeedRefused { message: Text }
+
+pub fn load(edit engine: Engine, path: Path) {
+  // A feed is committed once, after its last row, and is only then reported as loaded.
+  claim before catalog.apply(_, _) { not Engine.commit called }
+  claim before Engine.commit(_) { feed.Parser.finish returned _ }
+  claim before Console.print(_) { Engine.commit returned _ }
+
+  var reader = io.reader(path) catch e { fail FeedRefused { message: "{e.unquoted()}" } }
+  var row_count = 0, changed_count = 0
+  {
+    var parser = feed.Parser.new(next_line(edit reader) else [])
+    while next_line(edit reader) is some(line) {
+      action = parser.add_line(line) else continue
+      row_count += 1
+      if catalog.apply(edit engine, action) { changed_count += 1 }
+    }
+
+    parser.finish()
+  } catch feed.BadLine(bad) {
+    fail FeedRefused { message: "{path.display()}: line {bad.number}: {bad.problem}" }
+  }
+
+  engine.commit()
+  Console.print(
+    "{path.display()}: loaded {row_count.with_noun("row", "rows")}, {changed_count} changed"
+  )
+}
+
+fn next_line(edit reader: io.Reader) -> List<u8>? {
+  reader.read_line() catch e { fail FeedRefused { message: "{e.unquoted()}" } }
+}
+
+pub fn search(edit engine: Engine, query: Query) {
+  var sheet = csv.Writer.for_programs(',', line_ending: :lf)
+  io.with_stdout(add => {
+    add("listing,seller,price\n")
+    catalog.search(edit engine, query, listing => {
+      sheet.write_row([listing.id, listing.seller, listing.price.text()])
+      add(sheet.take_text())
+    })
+  })
+}
