@@ -49,4 +49,6 @@ pub fn search(edit engine: Engine, query: Query) {
       add(sheet.take_text())
     })
   })
+
+  engine.commit()  // This saves the search's merges, so that they aren't done again.
 }

@@ -1,8 +1,12 @@
 // The upper level of every index, which is always in memory. It says which page a row belongs to,
-// and where that page is on disk. It's saved as records in the journal.
+// where that page is on disk, how much room it has and what's waiting for it. It's saved as records
+// in the journal.
 import bytes { Bytes }
 import sorted { SortedMap }
+import ./backlog { Backlog }
+import ./buffer { Buffer, Deferred }
 import ./damage { Damaged }
+import ./page { Change }
 import ./page_file { Place }
 import ./slots { Slot }
 
@@ -10,11 +14,15 @@ pub type Index = by_listing | by_price | by_seller
 pub type PageId = Size
 
 // A page has the rows from its fence up to the next page's. The first page of an index has an empty
-// fence. A new page has no place until it's written.
-pub data Leaf { index: Index, fence: List<u8>, place: Place? = none }
+// fence. A new page has no place until it's written. The leaves' `free_units` are the free-space
+// map, and describe the pages as they are on disk.
+pub data Leaf { index: Index, fence: List<u8>, place: Place? = none, free_units: u8 = 0 }
 
 type Update = written(PageId, Leaf) | dropped(PageId)
-data Record { updates: List<Update> }
+
+// A page is read before it's written or dropped, and reading merges it. So an update also ends the
+// page's backlog, and the journal has no way to record one of the two without the other.
+data Record { updates: List<Update>, deferred: List<Deferred> }
 Record is Bytes { is_saved = true }
 
 // A record for the journal. A checkpoint describes every page, and so replaces the earlier records.
@@ -23,6 +31,7 @@ pub data Commit { record: List<u8>, is_checkpoint: Bool }
 pub type Directory {
   leaves: Map<PageId, Leaf> = Map(),
   fences: List<SortedMap<List<u8>, PageId>>,  // one for each Index
+  pub readonly buffer: Buffer = Buffer.new(),
   next_id: PageId = 0,
   unsaved: Set<PageId> = Set(),
   journal_items: Size = 0,  // how much there is to replay, obsolete or not
@@ -34,9 +43,11 @@ pub fn Directory.replay(records: [u8]) -> Directory {
   while at < records.size {
     record = bytes.try_decode_at<Record>(records, edit at) else fail Damaged.journal
     directory.journal_items += record.item_count()
-    for update in take record.updates { directory.replay_update(update) }
+    for update in record.updates { directory.replay_update(update) }
+    for deferred in record.deferred { directory.replay_deferred(deferred) }
   }
 
+  directory.buffer.mark_saved()
   for id, leaf in directory.leaves {
     _ = directory.fences[Int(leaf.index)].put(leaf.fence, id)
     directory.next_id = max(directory.next_id, id + 1)
@@ -45,14 +56,22 @@ pub fn Directory.replay(records: [u8]) -> Directory {
   directory
 }
 
-fn Directory.replay_update(edit self, take update: Update) {
-  match take update {
-    :written(id, leaf) => @leaves[id] = leaf
-    :dropped(id) => _ = @leaves.swap_remove(id)
+fn Directory.replay_update(edit self, update: Update) {
+  (:written(id, _) | :dropped(id)) = update
+  _ = @buffer.take_backlog(id)
+  if update is :written(_, leaf) { @leaves[id] = leaf } else { _ = @leaves.swap_remove(id) }
+}
+
+fn Directory.replay_deferred(edit self, deferred: Deferred) {
+  if not @leaves.has(deferred.id) { fail Damaged.journal }
+  for change in deferred.changes {
+    if not @try_defer(deferred.id, change) { fail Damaged.journal }
   }
 }
 
-fn Record.item_count(self) -> Size { 1 + @updates.size }
+fn Record.item_count(self) -> Size {
+  1 + @updates.size + @deferred.sum(deferred => deferred.changes.size)
+}
 
 pub fn Directory.page_count(self, index: Index) -> Size { @fences[Int(index)].size }
 
@@ -92,21 +111,30 @@ pub fn Directory.drop_page(edit self, id: PageId) {
   _ = @unsaved.add(id)
 }
 
-pub fn Directory.set_written(edit self, id: PageId, place: Place) {
-  @leaves[id] = Leaf { ..@leaf(id), place }
+// The page mustn't be in memory. Returns false if the free-space map can't vouch for the change.
+pub fn Directory.try_defer(edit self, id: PageId, change: Change) -> Bool {
+  @buffer.try_add(id, @leaf(id).free_units, change)
+}
+
+// The caller has to merge these changes, and write or drop the page before the next commit.
+pub fn Directory.take_backlog(edit self, id: PageId) -> Backlog? { @buffer.take_backlog(id) }
+
+pub fn Directory.set_written(edit self, id: PageId, place: Place, free_units: u8) {
+  @leaves[id] = Leaf { ..@leaf(id), place, free_units }
   _ = @unsaved.add(id)
 }
 
-pub fn Directory.has_unsaved(self) -> Bool { not @unsaved.is_empty() }
+pub fn Directory.has_unsaved(self) -> Bool { not @unsaved.is_empty() or @buffer.has_unsaved() }
 
 // Describes what has changed since the last call. Every new page has to have been written. Once
 // half of the journal would be obsolete, this is a checkpoint.
 pub fn Directory.take_commit(edit self) -> Commit {
-  var record = Record { updates: @unsaved.map(id => @update_for(id)) }
+  var record = Record { updates: @unsaved.map(id => @update_for(id)), deferred: @buffer.unsaved() }
   @unsaved.clear()
-  is_checkpoint = @journal_items + record.item_count() > 2 * @leaves.size
+  @buffer.mark_saved()
+  is_checkpoint = @journal_items + record.item_count() > 2 * (@leaves.size + @buffer.change_count)
   if is_checkpoint {
-    record.updates = @leaves.map((id, _) => @update_for(id))
+    record = Record { updates: @leaves.map((id, _) => @update_for(id)), deferred: @buffer.all() }
     @journal_items = 0
   }
 

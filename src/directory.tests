@@ -1,9 +1,9 @@
 type Letter = u8 where 1 <= it <= 5
-type Step = split_at(Letter) | rewrite(Letter) | drop(Letter) | commit
+type Step = split_at(Letter) | rewrite(Letter) | drop(Letter) | defer(Letter) | commit
 
 fn Directory.add_written_page(edit self, fence: [u8]) {
   id = @add_page(:by_price, fence)
-  @set_written(id, Place { slot: u32(id), checksum: 0 })
+  @set_written(id, Place { slot: u32(id), checksum: 0 }, free_units: 1)
 }
 
 test "a key belongs to the last page whose fence isn't above it" {
@@ -28,12 +28,18 @@ test "replaying the journal gives the directory as it was committed" (steps: Lis
       }
       :rewrite(key) => {
         id = directory.locate(:by_price, [key])
-        directory.set_written(id, Place { slot: u32(id), checksum: u32(number) })
+        _ = directory.take_backlog(id)
+        directory.set_written(id, Place { slot: u32(id), checksum: u32(number) }, free_units: key)
       }
       :drop(key) => {
         id = directory.locate(:by_price, [key])
-        if not directory.leaf(id).fence.is_empty() { directory.drop_page(id) }
+        if not directory.leaf(id).fence.is_empty() {
+          _ = directory.take_backlog(id)
+          directory.drop_page(id)
+        }
       }
+      :defer(key) =>
+        _ = directory.try_defer(directory.locate(:by_price, [key]), :insert([key, 0, 0]))
       :commit => {
         commit = directory.take_commit()
         if commit.is_checkpoint { journal.clear() }
@@ -42,8 +48,11 @@ test "replaying the journal gives the directory as it was committed" (steps: Lis
         replayed = Directory.replay(journal)
         expect replayed.leaves == directory.leaves
         expect replayed.fences.map(map => map.values()) == directory.fences.map(map => map.values())
+        expect replayed.buffer.all().sorted_by(deferred => deferred.id)
+          == directory.buffer.all().sorted_by(deferred => deferred.id)
+        expect replayed.buffer.change_count == directory.buffer.change_count
         expect replayed.journal_items == directory.journal_items
-        expect replayed.journal_items <= 2 * directory.leaves.size
+        expect replayed.journal_items <= 2 * (directory.leaves.size + directory.buffer.change_count)
       }
     }
   }

@@ -1,9 +1,13 @@
 // The storage engine: three sorted sets of rows, kept in pages, of which a few are in memory.
 //
+// A change to a page that isn't in memory waits in the buffer, if it's sure to fit. Every read of a
+// page goes through `fetch`, which merges them, so a page in the cache never has any waiting.
+//
 // Changes take effect at once, and become durable together at `commit`. Dropping an Engine rolls
 // back to the last commit, and after any failure it has to be dropped. The caller locks the folder.
 import io
 import lru { Lru }
+import ./backlog
 import ./directory { Directory, Index, PageId }
 import ./journal { Journal }
 import ./page { Change, Page }
@@ -36,9 +40,11 @@ pub fn Engine.open(folder: Path, settings: Settings) -> Engine {
 }
 
 // The caller knows what the index holds: an inserted row has to be new, and a removed one present.
-pub fn Engine.change(edit self, index: Index, take change: Change) {
+pub fn Engine.change(edit self, index: Index, change: Change) {
   loop {
     id = @directory.locate(index, change.row())
+    if @cache.peek_index(id) is none and @directory.try_defer(id, change) { return }
+
     at = @fetch(id)
     outcome = @cache.value(at).apply(change)
     if outcome is :conflict { panic("a change doesn't match what its index holds") }
@@ -92,7 +98,16 @@ pub fn Engine.commit(edit self) {
 fn Engine.fetch(edit self, id: PageId) -> Int {
   if @cache.find_index(id) is some(at) { return at }
   place = @directory.leaf(id).place else panic("a page is written before it leaves the cache")
-  @admit(id, @pages.read_page(place))
+  var page = @pages.read_page(place)
+  if @directory.take_backlog(id) is some(waiting) {
+    match waiting.merge_into(edit page) {
+      :applied => _ = @dirty.add(id)
+      :full => panic("the free-space map promised room that the page doesn't have")
+      :conflict => panic("a waiting change doesn't match what its page holds")
+    }
+  }
+
+  @admit(id, page)
   @cache.peek_index(id) else panic("it was just admitted")
 }
 
@@ -120,6 +135,6 @@ fn Engine.write_back(edit self, id: PageId, page: Page) {
     @directory.drop_page(id)
     @cache.remove(id)
   } else {
-    @directory.set_written(id, @pages.write_page(page))
+    @directory.set_written(id, @pages.write_page(page), backlog.free_units_of(page))
   }
 }

@@ -70,6 +70,7 @@ test "emptied pages are given back" {
   expect engine.directory.page_count(:by_price) > 8
 
   for key in 0..100 { engine.toggle(edit model, u8(key)) }
+  expect engine.keys_between(0, 255).is_empty()  // This merges the removals that are waiting.
   engine.commit()
   expect engine.directory.page_count(:by_price) == 1
 }
@@ -83,4 +84,57 @@ test "rewriting a page doesn't grow the files" {
 
   expect io.read("store/pages").size <= 4 * page.page_size
   expect io.read("store/journal.a").size + io.read("store/journal.b").size < 500
+}
+
+// Commits a page with these keys, and opens the store again so that nothing is in memory.
+fn cold_engine_with(keys: [u8], settings: Settings) -> Engine {
+  var engine = new_engine(settings)
+  for key in keys { engine.change(:by_price, :insert(row_of(key))) }
+  engine.commit()
+  Engine.open("store", settings)
+}
+
+test "a change waits durably, without a read, until its page is read" {
+  settings = Settings { cache_pages: 4 }
+  var engine = cold_engine_with([1, 2], settings)
+  pages_before = io.read("store/pages")
+  engine.change(:by_price, :insert(row_of(3)))
+  engine.change(:by_price, :remove(row_of(1)))
+  engine.commit()
+  expect engine.cache.size() == 0 and io.read("store/pages") == pages_before
+
+  engine = Engine.open("store", settings)
+  expect engine.directory.buffer.change_count == 2
+  expect engine.keys_between(0, 9) == [2, 3]
+  engine.commit()
+
+  engine = Engine.open("store", settings)
+  expect engine.directory.buffer.change_count == 0
+  expect engine.keys_between(0, 9) == [2, 3]
+}
+
+test "a change that could split its page isn't deferred" {
+  // Each of these rows takes 522 bytes, so a page holds seven.
+  var engine = cold_engine_with([4, 9, 14, 19, 24, 29], Settings { cache_pages: 4 })
+  engine.change(:by_price, :insert(row_of(34)))
+  expect engine.directory.buffer.change_count == 1 and engine.directory.page_count(:by_price) == 1
+
+  engine.change(:by_price, :insert(row_of(39)))
+  expect engine.directory.buffer.change_count == 0 and engine.directory.page_count(:by_price) == 2
+  expect engine.keys_between(0, 99) == [4, 9, 14, 19, 24, 29, 34, 39]
+}
+
+test "a row that's removed after a merge isn't revived by the insert in the journal" {
+  settings = Settings { cache_pages: 4 }
+  var engine = cold_engine_with(List.filled_by(60, key => u8(key + 10)), settings)
+  engine.change(:by_price, :insert(row_of(5)))
+  engine.commit()
+  expect engine.directory.buffer.change_count == 1
+
+  expect engine.keys_between(0, 9) == [5]
+  engine.change(:by_price, :remove(row_of(5)))
+  engine.commit()
+
+  engine = Engine.open("store", settings)
+  expect engine.keys_between(0, 9).is_empty()
 }

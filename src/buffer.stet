@@ -1,0 +1,53 @@
+// The change buffer: every waiting change, filed under its page.
+import ./backlog { Backlog }
+import ./directory { PageId }
+import ./page { Change }
+
+// Changes to add to the end of a page's backlog, as the journal holds them.
+pub data Deferred { id: PageId, changes: List<Change> }
+
+pub type Buffer {
+  backlogs: Map<PageId, Backlog> = Map(),
+  pub readonly change_count: Size = 0,
+
+  // For each backlog that has grown since the last commit, how much of it is in the journal.
+  saved_sizes: Map<PageId, Size> = Map(),
+}
+
+pub fn Buffer.new() -> Buffer { Buffer {} }
+
+pub fn Buffer.page_count(self) -> Size { @backlogs.size }
+
+// `free_units` is the page's entry in the free-space map. Returns false if the change may not fit.
+pub fn Buffer.try_add(edit self, id: PageId, free_units: u8, change: Change) -> Bool {
+  if not @backlogs.has(id) and not Backlog.new(free_units).has_room_for(change) { return false }
+  edit backlog = @backlogs.get_or_insert(id, Backlog.new(free_units))
+  if not backlog.has_room_for(change) { return false }
+
+  _ = @saved_sizes.get_or_insert(id, backlog.changes.size)
+  backlog.add(change)
+  @change_count += 1
+  true
+}
+
+pub fn Buffer.take_backlog(edit self, id: PageId) -> Backlog? {
+  backlog = try @backlogs.swap_remove(id)
+  _ = @saved_sizes.swap_remove(id)
+  @change_count -= backlog.changes.size
+  backlog
+}
+
+pub fn Buffer.has_unsaved(self) -> Bool { not @saved_sizes.is_empty() }
+
+pub fn Buffer.unsaved(self) -> List<Deferred> {
+  @saved_sizes.map((id, saved_size) => {
+    backlog = @backlogs.get(id) else panic("a backlog's saved size is removed with it")
+    Deferred { id, changes: backlog.changes[saved_size..] }
+  })
+}
+
+pub fn Buffer.all(self) -> List<Deferred> {
+  @backlogs.map((id, backlog) => Deferred { id, changes: backlog.changes })
+}
+
+pub fn Buffer.mark_saved(edit self) { @saved_sizes.clear() }
