@@ -10,6 +10,9 @@ pub type Buffer {
   backlogs: Map<PageId, Backlog> = Map(),
   pub readonly change_count: Size = 0,
 
+  // Item n has the pages with n + 1 changes waiting. The last item is never empty.
+  ranks: List<Set<PageId>> = [],
+
   // For each backlog that has grown since the last commit, how much of it is in the journal.
   saved_sizes: Map<PageId, Size> = Map(),
 }
@@ -18,15 +21,25 @@ pub fn Buffer.new() -> Buffer { Buffer {} }
 
 pub fn Buffer.page_count(self) -> Size { @backlogs.size }
 
+// The page with the most changes waiting.
+pub fn Buffer.largest(self) -> PageId? {
+  for id in try @ranks.last() { return id }
+  panic("the last rank is never empty")
+}
+
 // `free_units` is the page's entry in the free-space map. Returns false if the change may not fit.
 pub fn Buffer.try_add(edit self, id: PageId, free_units: u8, change: Change) -> Bool {
   if not @backlogs.has(id) and not Backlog.new(free_units).has_room_for(change) { return false }
   edit backlog = @backlogs.get_or_insert(id, Backlog.new(free_units))
   if not backlog.has_room_for(change) { return false }
 
-  _ = @saved_sizes.get_or_insert(id, backlog.changes.size)
+  old_size = backlog.changes.size
   backlog.add(change)
   @change_count += 1
+  _ = @saved_sizes.get_or_insert(id, old_size)
+  if old_size > 0 { _ = @ranks[old_size - 1].swap_remove(id) }
+  if old_size == @ranks.size { @ranks.push(Set()) }
+  _ = @ranks[old_size].add(id)
   true
 }
 
@@ -34,6 +47,8 @@ pub fn Buffer.take_backlog(edit self, id: PageId) -> Backlog? {
   backlog = try @backlogs.swap_remove(id)
   _ = @saved_sizes.swap_remove(id)
   @change_count -= backlog.changes.size
+  _ = @ranks[backlog.changes.size - 1].swap_remove(id)
+  while @ranks.last() is some(rank) and rank.is_empty() { @ranks.pop() }
   backlog
 }
 

@@ -33,10 +33,14 @@ fn found_in_model(model: Map<Text, Listing>, query: Query) -> List<Listing> {
 
 type SmallCache = Int where 1 <= it <= 8
 
-test "searches agree with a plain map of listings" (seed: u32, cache_pages: SmallCache) {
+test "searches agree with a plain map of listings" (
+  seed: u32,
+  cache_pages: SmallCache,
+  max_waiting: u8,
+) {
   io.make_folders("store")
   journal.create("store")
-  settings = Settings { cache_pages }
+  settings = Settings { cache_pages, max_waiting }
   var engine = Engine.open("store", settings), rng = random.new(seed)
   var model = Map<Text, Listing>(), committed = Map<Text, Listing>()
   for _ in 0..250 {
@@ -56,6 +60,7 @@ test "searches agree with a plain map of listings" (seed: u32, cache_pages: Smal
         expect found(edit engine, query) == found_in_model(model, query)
       }
       10..=16 => expect apply(edit engine, :delete(id)) == (model.swap_remove(id) is not none)
+      17 => engine.drain(2)
       else => {
         listing = Listing { id, seller, price }
         expect apply(edit engine, :set(listing)) == (model.get(id) != listing)

@@ -40,6 +40,15 @@ fn next_line(edit reader: io.Reader) -> List<u8>? {
   reader.read_line() catch e { fail FeedRefused { message: "{e.unquoted()}" } }
 }
 
+pub fn drain(edit engine: Engine, max_pages: Size?) {
+  (changes_before, pages_before) = (engine.waiting_changes(), engine.waiting_pages())
+  engine.drain(max_pages else pages_before)
+  engine.commit()
+  changes = (changes_before - engine.waiting_changes()).with_noun("change", "changes")
+  pages = (pages_before - engine.waiting_pages()).with_noun("page", "pages")
+  Console.print("merged {changes} into {pages}, {engine.waiting_changes()} still waiting")
+}
+
 pub fn search(edit engine: Engine, query: Query) {
   var sheet = csv.Writer.for_programs(',', line_ending: :lf)
   io.with_stdout(add => {

@@ -15,7 +15,8 @@ import ./page_file { PageFile }
 
 pub type CachePages = Int where it >= 1
 
-pub data Settings { cache_pages: CachePages }
+// Once more than `max_waiting` changes are waiting, the largest backlogs are merged to make room.
+pub data Settings { cache_pages: CachePages, max_waiting: Size }
 
 pub type Engine {
   settings: Settings,
@@ -43,7 +44,11 @@ pub fn Engine.open(folder: Path, settings: Settings) -> Engine {
 pub fn Engine.change(edit self, index: Index, change: Change) {
   loop {
     id = @directory.locate(index, change.row())
-    if @cache.peek_index(id) is none and @directory.try_defer(id, change) { return }
+    may_defer = @settings.max_waiting > 0 and @cache.peek_index(id) is none
+    if may_defer and @directory.try_defer(id, change) {
+      while @waiting_changes() > @settings.max_waiting { @drain(1) }
+      return
+    }
 
     at = @fetch(id)
     outcome = @cache.value(at).apply(change)
@@ -66,6 +71,15 @@ pub fn Engine.scan<E>(edit self, index: Index, from: [u8], until: [u8], visit: f
     for at in page.lower_bound(key)..page.lower_bound(until) { visit(page.row(at)) }
     key = next_fence else return
   }
+}
+
+pub fn Engine.waiting_changes(self) -> Size { @directory.buffer.change_count }
+
+pub fn Engine.waiting_pages(self) -> Size { @directory.buffer.page_count() }
+
+// Merges the largest backlogs, which clear the most changes for one read.
+pub fn Engine.drain(edit self, max_pages: Size) {
+  for _ in 0..max_pages { _ = @fetch(@directory.buffer.largest() else return) }
 }
 
 pub fn Engine.commit(edit self) {

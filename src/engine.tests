@@ -34,8 +34,8 @@ fn Engine.toggle(edit self, edit model: Set<u8>, key: u8) {
 
 type SmallCache = Int where 1 <= it <= 4
 
-test "the engine agrees with a plain set" (seed: u32, cache_pages: SmallCache) {
-  settings = Settings { cache_pages }
+test "the engine agrees with a plain set" (seed: u32, cache_pages: SmallCache, max_waiting: u8) {
+  settings = Settings { cache_pages, max_waiting }
   var engine = new_engine(settings), rng = random.new(seed)
   var model = Set<u8>(), committed = Set<u8>()
   for _ in 0..300 {
@@ -56,15 +56,18 @@ test "the engine agrees with a plain set" (seed: u32, cache_pages: SmallCache) {
       6 => for other in key..key + 20 {
         if model.has(other) { engine.toggle(edit model, other) }
       }
+      7 => engine.drain(key % 3)
       else => engine.toggle(edit model, key)
     }
+
+    expect engine.waiting_changes() <= max_waiting
   }
 
   expect engine.keys_between(0, 255) == model.keys().sorted()
 }
 
 test "emptied pages are given back" {
-  var engine = new_engine(Settings { cache_pages: 2 }), model = Set<u8>()
+  var engine = new_engine(Settings { cache_pages: 2, max_waiting: 1000 }), model = Set<u8>()
   for key in 0..100 { engine.toggle(edit model, u8(key)) }
   engine.commit()
   expect engine.directory.page_count(:by_price) > 8
@@ -76,7 +79,7 @@ test "emptied pages are given back" {
 }
 
 test "rewriting a page doesn't grow the files" {
-  var engine = new_engine(Settings { cache_pages: 2 }), model = Set<u8>()
+  var engine = new_engine(Settings { cache_pages: 2, max_waiting: 1000 }), model = Set<u8>()
   for _ in 0..50 {
     engine.toggle(edit model, 1)
     engine.commit()
@@ -95,7 +98,7 @@ fn cold_engine_with(keys: [u8], settings: Settings) -> Engine {
 }
 
 test "a change waits durably, without a read, until its page is read" {
-  settings = Settings { cache_pages: 4 }
+  settings = Settings { cache_pages: 4, max_waiting: 1000 }
   var engine = cold_engine_with([1, 2], settings)
   pages_before = io.read("store/pages")
   engine.change(:by_price, :insert(row_of(3)))
@@ -115,7 +118,8 @@ test "a change waits durably, without a read, until its page is read" {
 
 test "a change that could split its page isn't deferred" {
   // Each of these rows takes 522 bytes, so a page holds seven.
-  var engine = cold_engine_with([4, 9, 14, 19, 24, 29], Settings { cache_pages: 4 })
+  var engine =
+    cold_engine_with([4, 9, 14, 19, 24, 29], Settings { cache_pages: 4, max_waiting: 1000 })
   engine.change(:by_price, :insert(row_of(34)))
   expect engine.directory.buffer.change_count == 1 and engine.directory.page_count(:by_price) == 1
 
@@ -125,7 +129,7 @@ test "a change that could split its page isn't deferred" {
 }
 
 test "a row that's removed after a merge isn't revived by the insert in the journal" {
-  settings = Settings { cache_pages: 4 }
+  settings = Settings { cache_pages: 4, max_waiting: 1000 }
   var engine = cold_engine_with(List.filled_by(60, key => u8(key + 10)), settings)
   engine.change(:by_price, :insert(row_of(5)))
   engine.commit()
@@ -137,4 +141,19 @@ test "a row that's removed after a merge isn't revived by the insert in the jour
 
   engine = Engine.open("store", settings)
   expect engine.keys_between(0, 9).is_empty()
+}
+
+test "a drain or a full buffer merges the largest backlog" {
+  settings = Settings { cache_pages: 4, max_waiting: 3 }
+  var engine = cold_engine_with(List.filled_by(60, key => u8(key)), settings)
+  for key in [u8(0), 58, 59] { engine.change(:by_price, :remove(row_of(key))) }
+  expect engine.waiting_changes() == 3 and engine.waiting_pages() == 2
+
+  if each(true, false) {
+    engine.drain(1)
+    expect engine.waiting_changes() == 1 and engine.waiting_pages() == 1
+  } else {
+    engine.change(:by_price, :remove(row_of(30)))
+    expect engine.waiting_changes() == 2 and engine.waiting_pages() == 2
+  }
 }

@@ -12,6 +12,7 @@ import ./listing { Name, Price }
 data Options {
   store: cli.File,
   cache_pages: CachePages = 1024,  // how many pages of 4 KB to keep in memory
+  max_waiting: Size = 100_000,     // how many changes may wait. With 0, none is deferred
   wait: Duration = 30s,            // how long to wait for another run to finish with the store
   command: Command,
 }
@@ -24,6 +25,7 @@ type Command =
   | price(low: Amount, high: Amount?)  // list the listings at a price, or from LOW to HIGH
   | seller(name: Name)                 // list a seller's listings
   | listing(id: Name)                  // show one listing
+  | drain(pages: Size?)                // merge every backlog, or just the largest few
 
 type Feeds = List<cli.File> where it.size > 0
 
@@ -45,13 +47,15 @@ fn run(options: Options) {
   }
 
   if options.command is :init { journal.create(folder) }
-  var engine = Engine.open(folder, Settings { cache_pages: options.cache_pages })
+  settings = Settings { cache_pages: options.cache_pages, max_waiting: options.max_waiting }
+  var engine = Engine.open(folder, settings)
   match options.command {
     :init => engine.commit()
     :load(feeds) => for feed in feeds { commands.load(edit engine, feed.path()) }
     :price(low, high) => commands.search(edit engine, :prices(low.price, (high else low).price))
     :seller(name) => commands.search(edit engine, :seller(name))
     :listing(id) => commands.search(edit engine, :listing(id))
+    :drain(pages) => commands.drain(edit engine, pages)
   }
 }
 

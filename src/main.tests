@@ -63,6 +63,19 @@ test "a feed with a mistake changes nothing, and stops the feeds after it" with 
   })
 }
 
+test "drain says what it merged, and changes no answer" with scenarios {
+  with_store(() => {
+    load_sample()
+    write_file("next", "{feed_header}set,MLB1,Ana,5\n")
+    _ = output_of("s load next")
+    expect output_of("s listing MLB1") == "{result_header}MLB1,Ana,5.00\n"
+    expect output_of("s drain 1") == "merged 5 changes into 1 page, 5 still waiting\n"
+    expect output_of("s drain") == "merged 5 changes into 1 page, 0 still waiting\n"
+    expect output_of("s drain") == "merged 0 changes into 0 pages, 0 still waiting\n"
+    expect output_of("s seller Ana") == "{result_header}MLB1,Ana,5.00\nMLB2,Ana,19.90\n"
+  })
+}
+
 test "each kind of failure has its exit code" with scenarios {
   with_store(() => {
     expect run_command("s load gone")
