@@ -2,6 +2,7 @@
 import csv
 import io
 import ./catalog
+import ./directory { Index }
 import ./engine { Engine }
 import ./feed
 import ./listing { Query }
@@ -15,6 +16,7 @@ pub fn load(edit engine: Engine, path: Path) {
   claim before Engine.commit(_) { feed.Parser.finish returned _ }
   claim before Console.print(_) { Engine.commit returned _ }
 
+  start = engine.counts()
   var reader = io.reader(path) catch e { fail FeedRefused { message: "{e.unquoted()}" } }
   var row_count = 0, changed_count = 0
   {
@@ -31,9 +33,9 @@ pub fn load(edit engine: Engine, path: Path) {
   }
 
   engine.commit()
-  Console.print(
-    "{path.display()}: loaded {row_count.with_noun("row", "rows")}, {changed_count} changed"
-  )
+  rows = row_count.with_noun("row", "rows")
+  work = engine.counts().since(start).summary()
+  Console.print("{path.display()}: loaded {rows}, {changed_count} changed; {work}")
 }
 
 fn next_line(edit reader: io.Reader) -> List<u8>? {
@@ -50,6 +52,7 @@ pub fn drain(edit engine: Engine, max_pages: Size?) {
 }
 
 pub fn search(edit engine: Engine, query: Query) {
+  start = engine.counts()
   var sheet = csv.Writer.for_programs(',', line_ending: :lf)
   io.with_stdout(add => {
     add("listing,seller,price\n")
@@ -60,4 +63,18 @@ pub fn search(edit engine: Engine, query: Query) {
   })
 
   engine.commit()  // This saves the search's merges, so that they aren't done again.
+  io.print_error(engine.counts().since(start).summary())
+}
+
+pub fn stats(engine: Engine) {
+  for index in Index.all {
+    Console.print("pages {index.name.replace("_", " ")}: {engine.page_count(index)}")
+  }
+
+  counts = engine.counts()
+  Console.print("changes deferred: {counts.deferred}")
+  Console.print("changes merged: {counts.merged}")
+  Console.print("changes waiting: {engine.waiting_changes()}")
+  Console.print("pages with changes waiting: {engine.waiting_pages()}")
+  Console.print("reads avoided: {counts.reads_avoided}")
 }

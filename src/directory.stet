@@ -5,6 +5,7 @@ import bytes { Bytes }
 import sorted { SortedMap }
 import ./backlog { Backlog }
 import ./buffer { Buffer, Deferred }
+import ./counts { Counts }
 import ./damage { Damaged }
 import ./page { Change }
 import ./page_file { Place }
@@ -22,7 +23,7 @@ type Update = written(PageId, Leaf) | dropped(PageId)
 
 // A page is read before it's written or dropped, and reading merges it. So an update also ends the
 // page's backlog, and the journal has no way to record one of the two without the other.
-data Record { updates: List<Update>, deferred: List<Deferred> }
+data Record { updates: List<Update>, deferred: List<Deferred>, counts: Counts }
 Record is Bytes { is_saved = true }
 
 // A record for the journal. A checkpoint describes every page, and so replaces the earlier records.
@@ -32,6 +33,7 @@ pub type Directory {
   leaves: Map<PageId, Leaf> = Map(),
   fences: List<SortedMap<List<u8>, PageId>>,  // one for each Index
   pub readonly buffer: Buffer = Buffer.new(),
+  pub counts: Counts = Counts {},
   next_id: PageId = 0,
   unsaved: Set<PageId> = Set(),
   journal_items: Size = 0,  // how much there is to replay, obsolete or not
@@ -43,6 +45,7 @@ pub fn Directory.replay(records: [u8]) -> Directory {
   while at < records.size {
     record = bytes.try_decode_at<Record>(records, edit at) else fail Damaged.journal
     directory.journal_items += record.item_count()
+    directory.counts = record.counts
     for update in record.updates { directory.replay_update(update) }
     for deferred in record.deferred { directory.replay_deferred(deferred) }
   }
@@ -129,12 +132,22 @@ pub fn Directory.has_unsaved(self) -> Bool { not @unsaved.is_empty() or @buffer.
 // Describes what has changed since the last call. Every new page has to have been written. Once
 // half of the journal would be obsolete, this is a checkpoint.
 pub fn Directory.take_commit(edit self) -> Commit {
-  var record = Record { updates: @unsaved.map(id => @update_for(id)), deferred: @buffer.unsaved() }
+  var record = Record {
+    updates: @unsaved.map(id => @update_for(id)),
+    deferred: @buffer.unsaved(),
+    counts: @counts,
+  }
+
   @unsaved.clear()
   @buffer.mark_saved()
   is_checkpoint = @journal_items + record.item_count() > 2 * (@leaves.size + @buffer.change_count)
   if is_checkpoint {
-    record = Record { updates: @leaves.map((id, _) => @update_for(id)), deferred: @buffer.all() }
+    record = Record {
+      updates: @leaves.map((id, _) => @update_for(id)),
+      deferred: @buffer.all(),
+      counts: @counts,
+    }
+
     @journal_items = 0
   }
 

@@ -8,6 +8,7 @@
 import io
 import lru { Lru }
 import ./backlog
+import ./counts { Counts }
 import ./directory { Directory, Index, PageId }
 import ./journal { Journal }
 import ./page { Change, Page }
@@ -25,6 +26,9 @@ pub type Engine {
   directory: Directory,
   cache: Lru<PageId, Page>,
   dirty: Set<PageId> = Set(),  // the cached pages that differ from their copies on disk
+
+  // The pages that would be cached if no change were ever deferred, for counting the reads avoided.
+  unbuffered_cache: Lru<PageId, ()>,
 }
 
 pub fn Engine.open(folder: Path, settings: Settings) -> Engine {
@@ -32,7 +36,8 @@ pub fn Engine.open(folder: Path, settings: Settings) -> Engine {
   directory = Directory.replay(records)
   pages = PageFile.open(folder, directory.used_slots())
   cache = Lru<PageId, Page>.new(max_entries: settings.cache_pages, max_weight: 0)
-  var engine = Engine { settings, journal, pages, directory, cache }
+  unbuffered_cache = Lru<PageId, ()>.new(max_entries: settings.cache_pages, max_weight: 0)
+  var engine = Engine { settings, journal, pages, directory, cache, unbuffered_cache }
   for index in Index.all {
     if engine.directory.page_count(index) == 0 { engine.add_page(index, [], Page.empty()) }
   }
@@ -44,8 +49,10 @@ pub fn Engine.open(folder: Path, settings: Settings) -> Engine {
 pub fn Engine.change(edit self, index: Index, change: Change) {
   loop {
     id = @directory.locate(index, change.row())
+    @count_unbuffered_use(id)
     may_defer = @settings.max_waiting > 0 and @cache.peek_index(id) is none
     if may_defer and @directory.try_defer(id, change) {
+      @directory.counts.deferred += 1
       while @waiting_changes() > @settings.max_waiting { @drain(1) }
       return
     }
@@ -66,12 +73,18 @@ pub fn Engine.scan<E>(edit self, index: Index, from: [u8], until: [u8], visit: f
   var key = copy from
   while key < until {
     next_fence = @directory.next_fence(index, key)
-    cached_at = @fetch(@directory.locate(index, key))
+    id = @directory.locate(index, key)
+    @count_unbuffered_use(id)
+    cached_at = @fetch(id)
     page = @cache.value(cached_at)
     for at in page.lower_bound(key)..page.lower_bound(until) { visit(page.row(at)) }
     key = next_fence else return
   }
 }
+
+pub fn Engine.counts(self) -> Counts { @directory.counts }
+
+pub fn Engine.page_count(self, index: Index) -> Size { @directory.page_count(index) }
 
 pub fn Engine.waiting_changes(self) -> Size { @directory.buffer.change_count }
 
@@ -108,12 +121,23 @@ pub fn Engine.commit(edit self) {
   @pages.mark_committed()
 }
 
+// With no buffer, every use of a page would need it in the cache.
+fn Engine.count_unbuffered_use(edit self, id: PageId) {
+  if @unbuffered_cache.find_index(id) is none {
+    _ = @unbuffered_cache.put(id, (), weight: 0)
+    @directory.counts.reads_avoided += 1
+  }
+}
+
 // Returns the page's position in the cache, which holds until another page is fetched or added.
 fn Engine.fetch(edit self, id: PageId) -> Int {
   if @cache.find_index(id) is some(at) { return at }
   place = @directory.leaf(id).place else panic("a page is written before it leaves the cache")
   var page = @pages.read_page(place)
+  @directory.counts.page_reads += 1
+  @directory.counts.reads_avoided -= 1
   if @directory.take_backlog(id) is some(waiting) {
+    @directory.counts.merged += waiting.changes.size
     match waiting.merge_into(edit page) {
       :applied => _ = @dirty.add(id)
       :full => panic("the free-space map promised room that the page doesn't have")
@@ -129,6 +153,7 @@ fn Engine.add_page(edit self, index: Index, fence: [u8], take page: Page) {
   id = @directory.add_page(index, fence)
   @admit(id, page)
   _ = @dirty.add(id)
+  _ = @unbuffered_cache.put(id, (), weight: 0)
 }
 
 fn Engine.admit(edit self, id: PageId, take page: Page) {
@@ -148,6 +173,7 @@ fn Engine.write_back(edit self, id: PageId, page: Page) {
   if page.count() == 0 and not @directory.leaf(id).fence.is_empty() {
     @directory.drop_page(id)
     @cache.remove(id)
+    @unbuffered_cache.remove(id)
   } else {
     @directory.set_written(id, @pages.write_page(page), backlog.free_units_of(page))
   }

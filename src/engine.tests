@@ -157,3 +157,28 @@ test "a drain or a full buffer merges the largest backlog" {
     expect engine.waiting_changes() == 2 and engine.waiting_pages() == 2
   }
 }
+
+// The rows are only inserted. An emptied page is dropped later if its removals waited, and the two
+// engines' pages then differ.
+test "the reads avoided are those that an engine with no buffer really makes" (
+  seed: u32,
+  cache_pages: SmallCache,
+  max_waiting: u8,
+) {
+  counts = [Size(max_waiting), 0].map(limit => {
+    io.remove_tree("store")
+    var engine = new_engine(Settings { cache_pages, max_waiting: limit }), rng = random.new(seed)
+    var keys = List.filled_by(150, key => u8(key))
+    rng.shuffle(edit keys)
+    for key in keys {
+      engine.change(:by_price, :insert(row_of(key)))
+      if key % 16 == 0 { _ = engine.keys_between(key, key + 9) }
+    }
+
+    engine.counts()
+  })
+
+  (buffered, unbuffered) = (counts[0], counts[1])
+  expect buffered.reads_avoided == unbuffered.page_reads - buffered.page_reads
+  expect unbuffered.deferred == 0 and unbuffered.reads_avoided == 0
+}

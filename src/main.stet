@@ -26,6 +26,7 @@ type Command =
   | seller(name: Name)                 // list a seller's listings
   | listing(id: Name)                  // show one listing
   | drain(pages: Size?)                // merge every backlog, or just the largest few
+  | stats                              // show what's waiting, and the reads avoided so far
 
 type Feeds = List<cli.File> where it.size > 0
 
@@ -56,6 +57,7 @@ fn run(options: Options) {
     :seller(name) => commands.search(edit engine, :seller(name))
     :listing(id) => commands.search(edit engine, :listing(id))
     :drain(pages) => commands.drain(edit engine, pages)
+    :stats => commands.stats(engine)
   }
 }
 

@@ -76,6 +76,30 @@ test "drain says what it merged, and changes no answer" with scenarios {
   })
 }
 
+test "each command reports the reads avoided, and stats adds them up" with scenarios {
+  with_store(() => {
+    load_sample()
+    write_file("next", "{feed_header}set,MLB1,Ana,5\n")
+    expect output_of("s load next")
+      == "next: loaded 1 row, 1 changed; deferred 4, merged 0, page reads 1, reads avoided 2\n"
+    expect run_command("s price 5").stderr
+      == "deferred 0, merged 5, page reads 1, reads avoided 0\n"
+    expect output_of("s stats").lines() == [
+      "pages by listing: 1",
+      "pages by price: 1",
+      "pages by seller: 1",
+      "changes deferred: 10",
+      "changes merged: 5",
+      "changes waiting: 5",
+      "pages with changes waiting: 1",
+      "reads avoided: 4",
+    ]
+
+    _ = output_of("s drain")
+    expect output_of("s stats").ends_with("reads avoided: 3\n")
+  })
+}
+
 test "each kind of failure has its exit code" with scenarios {
   with_store(() => {
     expect run_command("s load gone")
