@@ -20,6 +20,7 @@ pub type CachePages = Int where it >= 1
 pub data Settings { cache_pages: CachePages, max_waiting: Size }
 
 pub type Engine {
+  folder: Path,
   settings: Settings,
   journal: Journal,
   pages: PageFile,
@@ -37,7 +38,7 @@ pub fn Engine.open(folder: Path, settings: Settings) -> Engine {
   pages = PageFile.open(folder, directory.used_slots())
   cache = Lru<PageId, Page>.new(max_entries: settings.cache_pages, max_weight: 0)
   unbuffered_cache = Lru<PageId, ()>.new(max_entries: settings.cache_pages, max_weight: 0)
-  var engine = Engine { settings, journal, pages, directory, cache, unbuffered_cache }
+  var engine = Engine { folder, settings, journal, pages, directory, cache, unbuffered_cache }
   for index in Index.all {
     if engine.directory.page_count(index) == 0 { engine.add_page(index, [], Page.empty()) }
   }
@@ -120,6 +121,9 @@ pub fn Engine.commit(edit self) {
 
   @pages.mark_committed()
 }
+
+// Forgets everything since the last commit.
+pub fn Engine.roll_back(edit self) { self = Engine.open(@folder, @settings) }
 
 // With no buffer, every use of a page would need it in the cache.
 fn Engine.count_unbuffered_use(edit self, id: PageId) {

@@ -48,13 +48,11 @@ fn Parser.cell(self, column: Str) -> Str {
 }
 
 fn Parser.name(self, column: Str) -> Name {
-  Name.of(@cell(column))
-    else fail @bad_row("the {column} must be 1 to 255 bytes, with no control characters")
+  Name.of(@cell(column)) else fail @bad_row("the {column} {listing.name_rule}")
 }
 
 fn Parser.price(self) -> listing.Price {
-  listing.parse_price(@cell("price"))
-    else fail @bad_row("the price must be an amount such as 19.90 or 19,90")
+  listing.parse_price(@cell("price")) else fail @bad_row("the price {listing.price_rule}")
 }
 
 fn Parser.bad_row(self, problem: Str) -> BadLine { BadLine { number: @rows.line, problem } }

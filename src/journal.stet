@@ -11,6 +11,7 @@ import ./damage { Damaged }
 pub table FolderProblem | message: LogLine {
   no_store              | "there's no store in that folder"
   not_empty             | "a new store needs an empty folder"
+  in_use                | "another run is using the store"
 }
 
 table Side | other: Side {

@@ -4,6 +4,9 @@ import ./page { Row }
 
 const max_name_size = 255  // so that a page always holds several rows
 
+pub const name_rule = "must be 1 to 255 bytes, with no control characters"
+pub const price_rule = "must be an amount such as 19.90 or 19,90"
+
 // A listing's id or a seller's name. It has no zero byte, so one can end it in a row.
 pub type Name = Text
   where 1 <= it.size <= max_name_size and it.bytes.all(byte => byte >= ' ' and byte != 0x7f),

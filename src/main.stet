@@ -7,6 +7,7 @@ import ./damage { Damaged }
 import ./engine { CachePages, Engine, Settings }
 import ./journal { FolderProblem }
 import ./listing { Name, Price }
+import ./shell
 
 // Keeps a catalog of listings in the folder STORE.
 data Options {
@@ -20,31 +21,40 @@ data Options {
 Options is cli.Cli { store as "STORE", command as "COMMAND" }
 
 type Command =
-  | init                               // make an empty store
-  | load(feeds: Feeds)                 // load each CSV feed, whole or not at all
+  | init  // make an empty store
+  | load(feeds: Feeds)  // load each CSV feed, whole or not at all
   | price(low: Amount, high: Amount?)  // list the listings at a price, or from LOW to HIGH
-  | seller(name: Name)                 // list a seller's listings
-  | listing(id: Name)                  // show one listing
-  | drain(pages: Size?)                // merge every backlog, or just the largest few
-  | stats                              // show what's waiting, and the reads avoided so far
+  | seller(name: Name)  // list a seller's listings
+  | listing(id: Name)  // show one listing
+  | drain(pages: Size?)  // merge every backlog, or just the largest few
+  | stats  // show what's waiting, and the reads avoided so far
+  | shell(Shell)  // run commands from standard input, and drain while there are none
 
 type Feeds = List<cli.File> where it.size > 0
+
+data Shell {
+  feeds: cli.File?,  // the folder that load reads from, if not this one
+}
 
 data Amount { price: Price }
 
 Amount is Shown, FromText {
-  misfit = "must be an amount such as 19.90 or 19,90"
+  misfit = listing.price_rule
 
   fn text(self) -> Text { @price.text() }
 
   fn read(text: Str) -> Amount? { Amount { price: try listing.parse_price(text) } }
 }
 
-fn run(options: Options) {
+fn run(options: Options) -> u8 {
   folder = options.store.path()
   if options.command is :init { io.make_folders(folder) }
-  _lock = io.lock("{folder}/", options.wait) catch io.Error { reason: :missing, .. } {
-    fail FolderProblem.no_store
+  _lock = io.lock("{folder}/", options.wait) catch e {
+    match e.reason {
+      :missing => fail FolderProblem.no_store
+      :busy => fail FolderProblem.in_use
+      else => fail e
+    }
   }
 
   if options.command is :init { journal.create(folder) }
@@ -58,19 +68,23 @@ fn run(options: Options) {
     :listing(id) => commands.search(edit engine, :listing(id))
     :drain(pages) => commands.drain(edit engine, pages)
     :stats => commands.stats(engine)
+    :shell(session) => {
+      feeds: Path = if session.feeds is some(named) { named.path() } else { "." }
+      if not shell.run(edit engine, feeds) { return 1 }
+    }
   }
+
+  0
 }
 
 fn main() -> u8 {
   options = cli.read<Options>("vitrine") catch e { return cli.report(e) }
   run(options) catch e {
-    return match e {
+    match e {
       FeedRefused(refused) => io.report(1, "vitrine: {system.unquoted_line(refused.message)}")
       FolderProblem(problem) => io.report(3, "vitrine: {problem.message}")
       io.Error(error) => io.report(3, "vitrine: {error}")
       Damaged(damage) => io.report(4, "vitrine: the store is damaged: {damage.message}")
     }
   }
-
-  0
 }

@@ -1,5 +1,7 @@
 // These tests run the real main on a simulated machine.
-import server/scenarios { CommandResult, read_file_bytes, run_command, write_file }
+import server/scenarios {
+  CommandResult, read_file_bytes, run_command, start_command, wait, write_file,
+}
 
 const feed_header = "action,listing,seller,price\n"
 const result_header = "listing,seller,price\n"
@@ -114,5 +116,57 @@ test "each kind of failure has its exit code" with scenarios {
     pages = read_file_bytes("s/pages") else panic("init writes the first pages")
     write_file("s/pages", pages.map(byte => byte ^ 1))
     expect run_command("s price 1").exit_code == 4
+  })
+}
+
+test "a shell drains while it's idle, and saves that work" with scenarios {
+  with_store(() => {
+    load_sample()
+    shell = start_command("s shell")
+    shell.type_text("stats\n")
+    wait(50ms)
+    expect shell.stdout().contains("changes waiting: 6\n")
+
+    // Half a line arrives before the idle time, and the rest after it.
+    shell.type_text("sta")
+    wait(1s)
+    shell.type_text("ts\n")
+    wait(50ms)
+    expect shell.stdout().contains("changes waiting: 0\n")
+
+    shell.signal(:kill)
+    expect output_of("s stats").contains("changes merged: 6\nchanges waiting: 0\n")
+  })
+}
+
+test "a shell goes on after a bad command or feed, and keeps none of that feed" with scenarios {
+  with_store(() => {
+    write_file("in/good", "{feed_header}set,a,Ana Bia,1\n")
+    write_file("in/bad", "{feed_header}delete,a,,\nset,b,Ana Bia,2\nset,c\n")
+    write_file("in/more", "{feed_header}set,d,Ana Bia,3\n")
+    input = "load good\nload bad\n\nload ../x\nprice x\nhelp\nload more\nseller 'Ana Bia'\n"
+    result = run_command("s shell --feeds in", input: input)
+    expect result.exit_code == 1
+    expect result.stdout.ends_with("{result_header}a,Ana Bia,1.00\nd,Ana Bia,3.00\n")
+    expect result.stderr.lines().count(line => line.starts_with("vitrine: ")) == 4
+  })
+}
+
+test "a shell's commands print what the command line's do" with scenarios {
+  command =
+    each("price 19,9", "price 1 300", "seller Ana", "listing MLB1", "drain", "drain 1", "stats")
+  with_store(() => {
+    load_sample()
+    expect run_command("t init").exit_code == 0 and run_command("t load sample").exit_code == 0
+    expect run_command("s shell", input: command) == run_command("t {command}")
+  })
+}
+
+test "another run gives up on a store that a shell holds" with scenarios {
+  with_store(() => {
+    _ = start_command("s shell")
+    wait(1s)
+    expect run_command("s --wait 1s stats")
+      == CommandResult { exit_code: 3, stderr: "vitrine: another run is using the store\n" }
   })
 }
