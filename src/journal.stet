@@ -44,11 +44,14 @@ fn open_side(folder: Path, side: Side) -> io.File {
   io.open_to_write("{folder}/journal.{side.name}")
 }
 
-// Starts a journal with no records. The head is a store's first file, so a folder that has others
-// and no head is someone else's, or a store that has lost it.
+// Starts a journal with no records, unless there's one already. The head is a store's first file,
+// so a folder that has others and no head is someone else's, or a store that has lost it.
 pub fn create(folder: Path) {
+  names = io.list_names(folder)
+  if names.has("head") { return }
+
   // A save that was killed may have left a hidden file.
-  if io.list_names(folder).any(name => not name.starts_with(".")) { fail FolderProblem.not_empty }
+  if names.any(name => not name.starts_with(".")) { fail FolderProblem.not_empty }
   save_head(folder, Head { side: :a, size: 0, checksum: 0 })
 }
 

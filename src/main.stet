@@ -21,7 +21,7 @@ data Options {
 Options is cli.Cli { store as "STORE", command as "COMMAND" }
 
 type Command =
-  | init  // make an empty store
+  | init  // make an empty store, unless there's one already
   | load(feeds: Feeds)  // load each CSV feed, whole or not at all
   | price(low: Amount, high: Amount?)  // list the listings at a price, or from LOW to HIGH
   | seller(name: Name)  // list a seller's listings

@@ -1,6 +1,7 @@
 // These tests run the real main on a simulated machine.
 import server/scenarios {
-  CommandResult, read_file_bytes, run_command, start_command, wait, write_file,
+  CommandResult, check_all_or_nothing, check_concurrent, power_loss, read_file_bytes, run_command,
+  start_command, wait, write_file,
 }
 
 const feed_header = "action,listing,seller,price\n"
@@ -102,6 +103,14 @@ test "each command reports the reads avoided, and stats adds them up" with scena
   })
 }
 
+test "init leaves an existing store as it is" with scenarios {
+  with_store(() => {
+    load_sample()
+    expect run_command("s init") == CommandResult {}
+    expect output_of("s listing MLB2") == "{result_header}MLB2,Ana,19.90\n"
+  })
+}
+
 test "each kind of failure has its exit code" with scenarios {
   with_store(() => {
     expect run_command("s load gone")
@@ -110,7 +119,8 @@ test "each kind of failure has its exit code" with scenarios {
     expect run_command("s --cache-pages 0 price 1").exit_code == 2
     expect run_command("t price 1")
       == CommandResult { exit_code: 3, stderr: "vitrine: there's no store in that folder\n" }
-    expect run_command("s init")
+    write_file("photos/cat", "")
+    expect run_command("photos init")
       == CommandResult { exit_code: 3, stderr: "vitrine: a new store needs an empty folder\n" }
 
     pages = read_file_bytes("s/pages") else panic("init writes the first pages")
@@ -168,5 +178,92 @@ test "another run gives up on a store that a shell holds" with scenarios {
     wait(1s)
     expect run_command("s --wait 1s stats")
       == CommandResult { exit_code: 3, stderr: "vitrine: another run is using the store\n" }
+  })
+}
+
+// Names are long, so that a few listings take several pages.
+fn long_name(name: Str) -> Text { name.pad_end(200, '-') }
+
+fn set_rows(numbers: [Int], price: Int) -> Text {
+  numbers
+    .map(number => "set,{long_name("{number}")},{long_name("Ana")},{price + number}\n")
+    .join("")
+}
+
+fn delete_row(number: Int) -> Text { "delete,{long_name("{number}")},,\n" }
+
+// Leaves changes waiting that would do harm if they were replayed or applied out of order: listing
+// 20 is inserted and then deleted, 3 is deleted, and 5 changes its price and then changes it back.
+fn load_backlogs() {
+  write_file("first", feed_header + set_rows(List.filled_by(14, number => number), 100))
+  write_file("second", feed_header + set_rows([20], 80) + set_rows([5], 0) + delete_row(3))
+  write_file("third", feed_header + delete_row(20) + set_rows([5], 100))
+  for command in ["load first", "drain", "load second", "load third"] {
+    _ = output_of("s {command}")
+  }
+
+  expect output_of("s stats").contains("changes waiting: 14\n")
+}
+
+fn whole_catalog() -> List<Text> { ["s price 0 999", "s seller {long_name("Ana")}"] }
+
+test "whatever fails during a merge, no change is lost or repeated" with scenarios {
+  command = each("drain", "--cache-pages 1 drain", "price 0 999")
+  with_store(() => {
+    load_backlogs()
+    _ = simulate(() => run_command("s {command}"))
+
+    // What's left of the merge is done, and lasts.
+    _ = output_of("s drain")
+    power_loss()
+    expect output_of("s stats").contains("changes waiting: 0\n")
+
+    numbers = List.filled_by(14, number => number).filter(number => number != 3)
+    expected = set_rows(numbers, 100).replace("set,", "").replace("\n", ".00\n").lines().sorted()
+    for search in whole_catalog() { expect output_of(search).lines()[1..].sorted() == expected }
+  })
+}
+
+test "whatever fails, a feed is loaded whole or not at all" with scenarios {
+  set_time_limit(120s)
+  options = each("", "--cache-pages 1 --max-waiting 2")
+  with_store(() => {
+    load_backlogs()
+    write_file("next", feed_header + delete_row(7) + set_rows([1, 21], 200))
+    check_all_or_nothing("s {options} load next", reads: whole_catalog())
+  })
+}
+
+test "whatever fails, a store is made or can be made again" with scenarios {
+  scenarios.run(main, autostart: false, () => {
+    first = simulate(() => run_command("s init"))
+    if first.exit_code != 0 { _ = output_of("s init") }
+    power_loss()
+    load_sample()
+    expect output_of("s listing MLB2") == "{result_header}MLB2,Ana,19.90\n"
+  })
+}
+
+table Concurrent | arguments: Str {
+  load_one       | "s load one"
+  load_other     | "s load other"
+  drain          | "s drain"
+  search         | "s price 0 999"
+}
+
+test "two commands at once act as if one ran after the other" (
+  first: Concurrent,
+  second: Concurrent,
+) with scenarios {
+  with_store(() => {
+    load_sample()
+    write_file("one", "{feed_header}set,MLB1,Ana,1\ndelete,MLB2,,\n")
+    write_file("other", "{feed_header}set,MLB2,Ana,2\n")
+    check_concurrent(
+      first.arguments,
+      second.arguments,
+      reads: ["s price 0 999", "s seller Ana"],
+      busy: ["another run is using the store"],
+    )
   })
 }
