@@ -1,0 +1,117 @@
+#!/usr/bin/env python3
+"""Runs the built program, $PROGRAM, on a catalog far larger than its cache, and kills it at random.
+
+Every answer is compared with a plain dictionary. It runs in an empty folder.
+"""
+import os
+import random
+import re
+import shutil
+import subprocess
+import time
+
+PROGRAM = os.environ["PROGRAM"]
+LISTINGS = 200_000
+SELLERS = [f"São João {number}" for number in range(40)]
+rng = random.Random(1)
+
+
+def run(*words):
+    done = subprocess.run([PROGRAM, *words], capture_output=True, encoding="utf-8")
+    assert done.returncode == 0, (words, done.returncode, done.stderr)
+    return done.stdout
+
+
+def kill_after(seconds, *words):
+    """Returns whether the command finished before it could be killed."""
+    child = subprocess.Popen([PROGRAM, *words], stdout=subprocess.DEVNULL, stderr=subprocess.DEVNULL)
+    time.sleep(seconds)
+    child.kill()
+    assert child.wait() in (0, -9), (words, child.returncode)
+    return child.returncode == 0
+
+
+def reais(centavos):
+    return f"{centavos // 100}.{centavos % 100:02}"
+
+
+def write_feed(catalog, numbers):
+    """Writes feed.csv, and returns the catalog as it will be once that's loaded."""
+    catalog = dict(catalog)
+    with open("feed.csv", "w", encoding="utf-8") as feed:
+        feed.write("action,listing,seller,price\n")
+        for number in numbers:
+            listing = f"MLB{number:09}"
+            if listing in catalog and rng.random() < 0.3:
+                del catalog[listing]
+                feed.write(f"delete,{listing},,\n")
+            else:
+                catalog[listing] = seller, price = rng.choice(SELLERS), rng.randrange(500_000)
+                feed.write(f"set,{listing},{seller},{reais(price)}\n")
+    return catalog
+
+
+def expected(catalog, seller=None):
+    if seller:
+        rows = sorted(row for row in catalog.items() if row[1][0] == seller)
+    else:
+        rows = sorted(catalog.items(), key=lambda row: (row[1][1], row[0]))
+    lines = (f"{listing},{name},{reais(price)}\n" for listing, (name, price) in rows)
+    return "listing,seller,price\n" + "".join(lines)
+
+
+def number_after(label, text):
+    return int(re.search(label + r":? (-?\d+)", text).group(1))
+
+
+def load_and_check_reads_avoided():
+    catalog = write_feed({}, range(LISTINGS))
+    run("store", "init")
+    run("unbuffered", "init")
+    report = run("store", "load", "feed.csv")
+    plain_report = run("unbuffered", "--max-waiting", "0", "load", "feed.csv")
+    shutil.rmtree("unbuffered")
+
+    reads, plain_reads = number_after("page reads", report), number_after("page reads", plain_report)
+    assert number_after("reads avoided", report) == plain_reads - reads, (report, plain_report)
+    assert reads * 4 < plain_reads, (report, plain_report)
+    return catalog
+
+
+def check_kills(catalog):
+    for _ in range(6):
+        loaded = write_feed(catalog, sorted(rng.choices(range(LISTINGS), k=15_000)))
+        is_done = kill_after(rng.uniform(0, 0.4), "store", "load", "feed.csv")
+        for merge in (["drain"], ["price", "0", "5000"]):
+            kill_after(rng.uniform(0, 0.08), "store", "--cache-pages", "8", *merge)
+
+        found = run("store", "price", "0", "5000")
+        if is_done or found != expected(catalog):
+            catalog = loaded
+        assert found == expected(catalog)
+        seller = rng.choice(SELLERS)
+        assert run("store", "seller", seller) == expected(catalog, seller)
+    return catalog
+
+
+def check_idle_drain(catalog):
+    catalog = write_feed(catalog, range(0, LISTINGS, 20))
+    run("store", "load", "feed.csv")
+    assert number_after("changes waiting", run("store", "stats")) > 0
+
+    pipes = {"stdin": subprocess.PIPE, "stdout": subprocess.PIPE}
+    with subprocess.Popen([PROGRAM, "store", "shell"], encoding="utf-8", **pipes) as shell:
+        for _ in range(120):
+            time.sleep(0.5)
+            print("stats", file=shell.stdin, flush=True)
+            stats = "".join(shell.stdout.readline() for _ in range(8))
+            if number_after("changes waiting", stats) == 0:
+                break
+        shell.kill()
+
+    assert number_after("changes waiting", run("store", "stats")) == 0
+    for seller in SELLERS:
+        assert run("store", "seller", seller) == expected(catalog, seller)
+
+
+check_idle_drain(check_kills(load_and_check_reads_avoided()))
