@@ -41,7 +41,7 @@ pub fn Backlog.add(edit self, take change: Change) {
 // Applies the changes in order, and stops at one that isn't applied.
 pub fn Backlog.merge_into(self, edit page: Page) -> Outcome {
   // No deferred change finds its page full.
-  claim if free_units_of(old page) >= @free_units { result is not :full }
+  claim if old page.free_bytes() >= @free_units * unit_size { result is not :full }
 
   for at, change in @changes {
     invariant page.free_bytes()

@@ -16,6 +16,14 @@ pub type Buffer {
   // For each backlog that has grown since the last commit, how much of it is in the journal.
   saved_sizes: Map<PageId, Size> = Map(),
 }
+  claim every id, backlog in @backlogs {
+    1 <= backlog.changes.size <= @ranks.size and @ranks[backlog.changes.size - 1].has(id)
+  }
+  claim every rank in 0..@ranks.size {
+    every id in @ranks[rank] {
+      @backlogs.get(id) is some(backlog) and backlog.changes.size == rank + 1
+    }
+  }
 
 pub fn Buffer.new() -> Buffer { Buffer {} }
 
@@ -23,6 +31,12 @@ pub fn Buffer.page_count(self) -> Size { @backlogs.size }
 
 // The page with the most changes waiting.
 pub fn Buffer.largest(self) -> PageId? {
+  claim (result is none) == @backlogs.is_empty()
+  claim if result is some(id) {
+    @backlogs.get(id) is some(chosen)
+      and every _, other in @backlogs { other.changes.size <= chosen.changes.size }
+  }
+
   for id in try @ranks.last() { return id }
   panic("the last rank is never empty")
 }

@@ -99,6 +99,7 @@ pub fn Engine.drain(edit self, max_pages: Size) {
 pub fn Engine.commit(edit self) {
   // The journal never points to a page that isn't durable, and no slot is reused before the
   // journal has stopped pointing to it.
+  claim before PageFile.write_page(_, _) { not io.File.sync called }
   claim before Journal.append(_, _) { io.File.sync returned _ }
   claim before Journal.replace(_, _) { io.File.sync returned _ }
   claim before PageFile.mark_committed(_) {

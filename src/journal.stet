@@ -57,6 +57,8 @@ pub fn create(folder: Path) {
 
 // Returns the journal and its committed records, end to end.
 pub fn Journal.open(folder: Path) -> (Journal, List<u8>) {
+  claim if succeeds { io.sync returned _ }
+
   head = read_head(folder)
 
   // The last run may have been killed before its head was durable. This run is about to rely on
@@ -74,6 +76,7 @@ pub fn Journal.open(folder: Path) -> (Journal, List<u8>) {
 
 // Commits one more record.
 pub fn Journal.append(edit self, record: [u8]) {
+  claim before io.File.write_at(_, _, _) { not io.File.sync called }
   claim before save_head(_, _) { io.File.sync returned _ }
   claim if succeeds { save_head returned _ }
 
@@ -87,6 +90,7 @@ pub fn Journal.append(edit self, record: [u8]) {
 
 // Commits a record in place of all the earlier ones.
 pub fn Journal.replace(edit self, record: [u8]) {
+  claim before io.File.write_at(_, _, _) { not io.File.sync called }
   claim before save_head(_, _) { io.File.sync returned _ }
   claim if succeeds { save_head returned _ }
 
