@@ -10,8 +10,31 @@ table Use    | is_protected: Bool | is_live: Bool {
   superseded | true               | false  // the last commit needs it, and the next one won't
 }
 
-// No slot below `search_from` is free.
-pub type Slots { uses_of: List<Use>, search_from: Size = 0 }
+pub type Slots { uses_of: List<Use>, free: List<Slot> }
+  claim every slot in @free { slot < @uses_of.size and @uses_of[slot] is :free }
+  claim every j in 0..@free.size {
+    every i in 0..j { @free[i] != @free[j] }
+  }
+
+// The lowest slot comes last and so is taken first, which keeps the file short.
+fn free_slots(uses_of: [Use]) -> List<Slot> {
+  claim every slot in result { slot < uses_of.size and uses_of[slot] is :free }
+  claim every j in 0..result.size {
+    every i in 0..j { result[i] > result[j] }
+  }
+
+  var free = List<Slot>()
+  for at in reverse 0..uses_of.size {
+    invariant every slot in free { at <= slot < uses_of.size and uses_of[slot] is :free }
+    invariant every j in 0..free.size {
+      every i in 0..j { free[i] > free[j] }
+    }
+
+    if uses_of[at] is :free { free.push(Slot(at)) }
+  }
+
+  free
+}
 
 // The last commit points to this slot.
 pub spec fn Slots.is_protected(self, slot: Int) -> Bool {
@@ -32,13 +55,12 @@ pub fn Slots.new(committed: [Slot]) -> Slots {
     uses_of[slot] = :committed
   }
 
-  Slots { uses_of }
+  Slots { free: free_slots(uses_of), uses_of }
 }
 
 // The number of slots that the file has to hold.
 pub fn Slots.count(self) -> Size { @uses_of.size }
 
-// Takes the lowest free slot, which keeps the file short.
 pub fn Slots.allocate(edit self) -> Slot {
   claim not (old self).is_protected(result) and not (old self).is_live(result)
   claim every slot: Int { @is_protected(slot) == (old self).is_protected(slot) }
@@ -46,10 +68,13 @@ pub fn Slots.allocate(edit self) -> Slot {
     @is_live(slot) == (slot == result or (old self).is_live(slot))
   }
 
-  while @search_from < @uses_of.size and @uses_of[@search_from] is not :free { @search_from += 1 }
-  if @search_from == @uses_of.size { @uses_of.push(:free) }
-  @uses_of[@search_from] = :fresh
-  Slot(@search_from)
+  if @free.pop() is some(slot) {
+    @uses_of[slot] = :fresh
+    return slot
+  }
+
+  @uses_of.push(:fresh)
+  Slot(@uses_of.size - 1)
 }
 
 // Gives up a slot whose page has changed or gone.
@@ -63,7 +88,7 @@ pub fn Slots.release(edit self, slot: Slot) {
     :committed => @uses_of[slot] = :superseded
     :fresh => {
       @uses_of[slot] = :free
-      @search_from = min(@search_from, slot)
+      @free.push(slot)
     }
     :free | :superseded => panic("a slot was released twice")
   }
@@ -75,7 +100,7 @@ pub fn Slots.mark_committed(edit self) {
   claim every slot: Int { @is_live(slot) == (old self).is_live(slot) }
 
   @uses_of = @uses_of.map(use => if use.is_live { Use.committed } else { :free })
-  @search_from = 0
+  @free = free_slots(@uses_of)
 }
 
 test "a committed slot is reused only after the next commit" {
