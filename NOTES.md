@@ -16,3 +16,25 @@ The spec is a brief, so these were decided here.
 4. A feed is loaded whole or not at all, and one that was reported as loaded survives a power cut.
 5. Draining takes the largest backlog first, and changes no search's answer.
 6. A damaged file is reported, and never shown as listings or taken for an older catalog.
+
+## Other rules
+- An id or a seller's name is 1 to 255 bytes with no control characters, so that a page holds several
+  rows. Names match byte for byte. Spaces around a feed's cells are dropped.
+- A price is 0 or more, with a point or a comma and at most two decimals. `1.500` is refused, since it
+  may mean either 1.50 or 1500.
+- A feed's rows apply in order, and its other columns are ignored. Deleting a listing that isn't there
+  changes nothing, so it's safe to load a feed again. Do that after exit code 3, when it may or may not
+  have been committed.
+- `load` stops at the first feed that it refuses, and keeps the ones before it. A shell goes on.
+- A range of prices includes both ends, and is listed by price and then id. A seller's listings are
+  listed by id.
+- A row that changes a listing reads its page in the index by id, to find the old price and seller.
+  It's the indexes by price and seller whose reads are avoided.
+- The counts are of index changes, and a new price is a removal and an insert in each index.
+- When the buffer is over `--max-waiting`, the largest backlogs are merged at once.
+- A search saves its merges, so it needs a store that it can write, and fails on a disk that's full.
+- One run has the store at a time, and a shell has it until it ends. Others wait for `--wait`, 30 s.
+- A shell starts draining after 200 ms without input, and looks for input after every 64 pages. Its
+  `load` takes one name, inside `--feeds` or else the working folder.
+- An empty page is given up, but sparse pages aren't joined. Freed slots are reused, and a large commit
+  can leave the page file twice the size of its pages.
