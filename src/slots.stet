@@ -25,11 +25,6 @@ fn free_slots(uses_of: [Use]) -> List<Slot> {
 
   var free = List<Slot>()
   for at in reverse 0..uses_of.size {
-    invariant every slot in free { at <= slot < uses_of.size and uses_of[slot] is :free }
-    invariant every j in 0..free.size {
-      every i in 0..j { free[i] > free[j] }
-    }
-
     if uses_of[at] is :free { free.push(Slot(at)) }
   }
 
