@@ -67,8 +67,8 @@ under a minute, 100 MB of memory and 1.7 GB of disk.
   draining takes that one is only tested.
 - A page is never written to a slot that's marked as committed or in use. Marking the right slots is
   only tested.
-- A commit writes its pages and makes a sync before it touches the journal, writes its record and
-  makes a sync before it replaces the head, and frees the old slots only after that.
+- A commit's steps keep their order: any page writes, a sync, the journal's record, a sync, the head,
+  and only then the freeing of old slots. That it writes and syncs the right things is only tested.
 - A feed is committed only after its last applied row, and is reported as loaded only after that.
 
 ## What's tested, or checked as it runs
@@ -79,4 +79,4 @@ under a minute, 100 MB of memory and 1.7 GB of disk.
 - The reads avoided match a real run with no buffer. They can differ once a page has been emptied,
   since the two runs give it up at different times.
 - The head, the journal and each page have checksums, which are checked whenever they're read. A
-  change that doesn't match its page, as a repeated one wouldn't, stops the program.
+  change that inserts a row that's there, or removes one that isn't, stops the program.
