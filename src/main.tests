@@ -1,8 +1,9 @@
 // These tests run the real main on a simulated machine.
 import server/scenarios {
-  CommandResult, check_all_or_nothing, check_concurrent, power_loss, read_file_bytes, run_command,
-  start_command, wait, write_file,
+  CommandResult, HostProcess, check_all_or_nothing, check_concurrent, power_loss, read_file_bytes,
+  run_command, set_disk_fault, start_command, wait, write_file,
 }
+import sim
 
 const feed_header = "action,listing,seller,price\n"
 const result_header = "listing,seller,price\n"
@@ -241,6 +242,76 @@ test "whatever fails, a store is made or can be made again" with scenarios {
     power_loss()
     load_sample()
     expect output_of("s listing MLB2") == "{result_header}MLB2,Ana,19.90\n"
+  })
+}
+
+// Leaves removals waiting for 198 pages, which is over three batches of idle work.
+fn load_many_backlogs() {
+  numbers = List.filled_by(400, number => 1000 + number)
+  write_file("all", feed_header + set_rows(numbers, 0))
+  write_file("some", feed_header + numbers.chunks(4).map(group => delete_row(group[0])).join(""))
+  for command in ["--max-waiting 0 load all", "load some"] { _ = output_of("s {command}") }
+  expect pages_waiting_in(output_of("s stats")) == [198]
+}
+
+// What each `stats` in this output said.
+fn pages_waiting_in(output: Str) -> List<Int> {
+  output.lines().filter_map(line => line.strip_prefix("pages with changes waiting: ")?.to_int())
+}
+
+fn ask_pages_waiting(shell: HostProcess) -> Int {
+  answer_count = pages_waiting_in(shell.stdout()).size
+  shell.type_text("stats\n")
+
+  // This looks often, so that it returns before the shell can be idle again.
+  for _ in 0..1000 {
+    wait(50ms)
+    if pages_waiting_in(shell.stdout()).get(answer_count) is some(pages) { return pages }
+  }
+
+  panic("the shell didn't answer")
+}
+
+test "one quiet spell drains every batch, with no long pause between them" with scenarios {
+  with_store(() => {
+    load_many_backlogs()
+    shell = start_command("s shell")
+    wait(400ms)  // A commit takes about 25 ms on the simulated disk.
+    shell.signal(:kill)
+    power_loss()
+    expect pages_waiting_in(output_of("s stats")) == [0]
+  })
+}
+
+test "a shell drains only once it has had 200 ms without input" with scenarios {
+  with_store(() => {
+    load_sample()
+    shell = start_command("s shell")
+    for _ in 0..3 {
+      wait(190ms)
+      shell.type_text("stats\n")
+    }
+
+    wait(210ms)
+    _ = ask_pages_waiting(shell)
+    expect pages_waiting_in(shell.stdout()) == [2, 2, 2, 0]
+  })
+}
+
+test "a command that arrives during a drain waits for just one batch of 64 pages" with scenarios {
+  // Otherwise a simulated read takes 2 ms even when input is ready, and the shell looks for 1 ms.
+  sim.set_max_delay(0ms)
+  with_store(() => {
+    load_many_backlogs()
+    shell = start_command("s shell")
+    expect ask_pages_waiting(shell) == 198
+
+    // A batch now takes seconds to commit, so each question arrives in the middle of one.
+    set_disk_fault(:slow(1s))
+    for expected in [134, 70, 6, 0] {
+      wait(500ms)
+      expect ask_pages_waiting(shell) == expected
+    }
   })
 }
 
