@@ -206,22 +206,79 @@ fn load_backlogs() {
   expect output_of("s stats").contains("changes waiting: 14\n")
 }
 
-fn whole_catalog() -> List<Text> { ["s price 0 999", "s seller {long_name("Ana")}"] }
+fn whole_catalog() -> List<Text> { ["s price 0 9999", "s seller {long_name("Ana")}"] }
+
+// Finishes what's left of a merge. The catalog must then have just these listings, and each change
+// that was ever deferred must have been merged once.
+fn expect_merged_once(numbers: [Int], price: Int, change_count: Int) {
+  _ = output_of("s drain")
+  power_loss()
+  counts = "changes deferred: {change_count}\nchanges merged: {change_count}\nchanges waiting: 0\n"
+  expect output_of("s stats").contains(counts)
+
+  expected = set_rows(numbers, price).replace("set,", "").replace("\n", ".00\n").lines().sorted()
+  for search in whole_catalog() { expect output_of(search).lines()[1..].sorted() == expected }
+}
+
+fn expect_backlogs_merged_once() {
+  numbers = List.filled_by(14, number => number).filter(number => number != 3)
+  expect_merged_once(numbers, 100, change_count: 32)
+}
 
 test "whatever fails during a merge, no change is lost or repeated" with scenarios {
   command = each("drain", "--cache-pages 1 drain", "price 0 999")
   with_store(() => {
     load_backlogs()
     _ = simulate(() => run_command("s {command}"))
+    expect_backlogs_merged_once()
+  })
+}
 
-    // What's left of the merge is done, and lasts.
-    _ = output_of("s drain")
+// Leaves a shell idle for longer than any fault lasts. It must then have drained everything, unless
+// a failing disk, SIGKILL or SIGTERM stopped it.
+fn idle_under_faults(options: Str) {
+  shell = simulate(() => {
+    started = start_command("s {options} shell")
+
+    // This line isn't ended until the input is. After a failed sync the simulator runs the shell
+    // again with the same input, and expects it to write again what was lost.
+    started.type_text("drain")
+    wait(20m)
+    started.close_input()
+    started
+  })
+
+  exit_code = shell.wait_for_exit(1m)
+  expect exit_code is some(0 | 3 | 137 | 143)
+  if exit_code == 0 {
+    expect shell.stdout() == "merged 0 changes into 0 pages, 0 still waiting\n"
+  }
+}
+
+test "no later run relies on what an idle merge failed to sync" with scenarios {
+  next_commands: List<Text> = each([], ["shell"], ["drain"], ["shell", "drain 1"])
+  with_store(() => {
+    load_backlogs()
+    shell = start_command("s shell")
+    wait(100ms)
+
+    // The simulator's own check would object to lost bytes in free slots, which nothing reads.
+    set_disk_fault(:error_after(each(0..4)), checks_next_run: false)
+    expect shell.wait_for_exit(1s) == 3
+
+    set_disk_fault(:ok)
+    for command in next_commands { _ = output_of("s {command}") }
     power_loss()
-    expect output_of("s stats").contains("changes waiting: 0\n")
+    expect_backlogs_merged_once()
+  })
+}
 
-    numbers = List.filled_by(14, number => number).filter(number => number != 3)
-    expected = set_rows(numbers, 100).replace("set,", "").replace("\n", ".00\n").lines().sorted()
-    for search in whole_catalog() { expect output_of(search).lines()[1..].sorted() == expected }
+test "whatever fails during a shell's idle merges, no change is lost or repeated" with scenarios {
+  options = each("", "--cache-pages 1")
+  with_store(() => {
+    load_backlogs()
+    idle_under_faults(options)
+    expect_backlogs_merged_once()
   })
 }
 
@@ -312,6 +369,18 @@ test "a command that arrives during a drain waits for just one batch of 64 pages
       wait(500ms)
       expect ask_pages_waiting(shell) == expected
     }
+  })
+}
+
+test "whatever fails, an idle drain stops between two batches and can be finished" with scenarios {
+  set_time_limit(120s)
+  with_store(() => {
+    load_many_backlogs()
+    idle_under_faults("")
+    expect pages_waiting_in(output_of("s stats")) is [198 | 134 | 70 | 6 | 0]
+
+    numbers = List.filled_by(400, number => 1000 + number).filter(number => number % 4 != 0)
+    expect_merged_once(numbers, 0, change_count: 200)
   })
 }
 
