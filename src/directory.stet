@@ -4,7 +4,7 @@
 import bytes { Bytes }
 import sorted { SortedMap }
 import ./backlog { Backlog }
-import ./buffer { Buffer, Deferred }
+import ./buffer { Buffer, Deferred, changes_for }
 import ./counts { Counts }
 import ./damage { Damaged }
 import ./page { Change }
@@ -19,12 +19,46 @@ pub type PageId = Size
 // map, and describe the pages as they are on disk.
 pub data Leaf { index: Index, fence: List<u8>, place: Place? = none, free_units: u8 = 0 }
 
-type Update = written(PageId, Leaf) | dropped(PageId)
+pub type Update = written(PageId, Leaf) | dropped(PageId)
 
 // A page is read before it's written or dropped, and reading merges it. So an update also ends the
 // page's backlog, and the journal has no way to record one of the two without the other.
-data Record { updates: List<Update>, deferred: List<Deferred>, counts: Counts }
+pub data Record { updates: List<Update>, deferred: List<Deferred>, counts: Counts }
 Record is Bytes { is_saved = true }
+
+// All that's known about one page. It has no leaf if there's no such page.
+pub spec data PageState { leaf: Leaf? = none, waiting: List<Change> = [] }
+
+spec fn after_updates(updates: [Update], id: PageId, state: PageState) -> PageState {
+  last = updates.last() else return state
+  match last {
+    :written(updated, leaf) if updated == id => PageState { leaf }
+    :dropped(updated) if updated == id => PageState {}
+    else => after_updates(updates[..updates.size - 1], id, state)
+  }
+}
+
+spec fn after_record(record: Record, id: PageId, state: PageState) -> PageState {
+  updated = after_updates(record.updates, id, state)
+  PageState { leaf: updated.leaf, waiting: updated.waiting + changes_for(record.deferred, id) }
+}
+
+// What a journal with these records says about a page.
+pub spec fn recorded(records: [Record], id: PageId) -> PageState {
+  last = records.last() else return PageState {}
+  after_record(last, id, recorded(records[..records.size - 1], id))
+}
+
+spec fn state_in(leaves: Map<PageId, Leaf>, buffer: Buffer, id: PageId) -> PageState {
+  PageState { leaf: leaves.get(id), waiting: buffer.waiting(id) }
+}
+
+// Each backlog was allowed just the room that the free-space map gives its page.
+spec fn has_mapped_room(leaves: Map<PageId, Leaf>, buffer: Buffer) -> Bool {
+  every id: PageId {
+    if buffer.backlog(id) is some(backlog) { leaves.get(id)?.free_units == backlog.free_units }
+  }
+}
 
 // A record for the journal. A checkpoint describes every page, and so replaces the earlier records.
 pub data Commit { record: List<u8>, is_checkpoint: Bool }
@@ -37,38 +71,119 @@ pub type Directory {
   next_id: PageId = 0,
   unsaved: Set<PageId> = Set(),
   journal_items: Size = 0,  // how much there is to replay, obsolete or not
+
+  // The journal's records, up to the last that `take_commit` returned.
+  pub readonly history: ProofOnly<List<Record>>,
+
+  // The pages that are new, or whose backlogs have been taken, and that haven't been written since.
+  pub readonly unwritten: ProofOnly<SpecSet<PageId>> = proof_only(SpecSet<PageId>()),
+}
+  claim has_mapped_room(@leaves, @buffer)
+  claim every id, _ in @leaves { id < @next_id }
+  // The journal lacks only what the next record will have.
+  claim every id: PageId {
+    if @unsaved.has(id) {
+      @buffer.saved_size(id) == 0
+    } else {
+      @unwritten.has(id)
+        or recorded(@history, id) == PageState {
+          leaf: @leaves.get(id),
+          waiting: @buffer.waiting(id)[..@buffer.saved_size(id)],
+        }
+    }
+  }
+
+pub spec fn Directory.state(self, id: PageId) -> PageState { state_in(@leaves, @buffer, id) }
+
+// A restart from the journal would find every page just as it is now.
+pub spec fn Directory.is_recorded(self) -> Bool {
+  every id: PageId { recorded(@history, id) == @state(id) }
+}
+
+// Every page but this one is as it was.
+pub spec fn Directory.changed_only(self, before: Directory, id: PageId) -> Bool {
+  identical(@history, before.history) and every other: PageId {
+    other == id
+      or (@state(other) == before.state(other)
+        and @unwritten.has(other) == before.unwritten.has(other))
+  }
 }
 
 // Rebuilds the directory from the journal's records.
 pub fn Directory.replay(records: [u8]) -> Directory {
-  var directory = Directory { fences: Index.all.map(_ => SortedMap.new()) }, at = 0
+  claim if succeeds { result.is_recorded() and result.unwritten.is_empty() }
+
+  var leaves = Map<PageId, Leaf>(), buffer = Buffer.new(), counts = Counts {}
+  var journal_items = 0, at = 0
+  spec var history = List<Record>()
   while at < records.size {
+    invariant has_mapped_room(leaves, buffer)
+    invariant every id: PageId { recorded(history, id) == state_in(leaves, buffer, id) }
+
     record = bytes.try_decode_at<Record>(records, edit at) else fail Damaged.journal
-    directory.journal_items += record.item_count()
-    directory.counts = record.counts
-    for update in record.updates { directory.replay_update(update) }
-    for deferred in record.deferred { directory.replay_deferred(deferred) }
+    journal_items += record.item_count()
+    counts = record.counts
+    replay_updates(record.updates, edit leaves, edit buffer)
+    replay_deferred(record.deferred, leaves, edit buffer)
+    spec history += [record]
   }
 
-  directory.buffer.mark_saved()
-  for id, leaf in directory.leaves {
-    _ = directory.fences[Int(leaf.index)].put(leaf.fence, id)
-    directory.next_id = max(directory.next_id, id + 1)
+  buffer.mark_saved()
+  var fences = Index.all.map(_ => SortedMap<List<u8>, PageId>.new()), next_id = 0
+  for id, leaf in leaves {
+    invariant every other, _ in leaves { _rest.has(other) or other < next_id }
+
+    _ = fences[Int(leaf.index)].put(leaf.fence, id)
+    next_id = max(next_id, id + 1)
   }
 
-  directory
+  Directory { leaves, fences, buffer, counts, next_id, journal_items, history: proof_only(history) }
 }
 
-fn Directory.replay_update(edit self, update: Update) {
-  (:written(id, _) | :dropped(id)) = update
-  _ = @buffer.take_backlog(id)
-  if update is :written(_, leaf) { @leaves[id] = leaf } else { _ = @leaves.swap_remove(id) }
+fn replay_updates(updates: [Update], edit leaves: Map<PageId, Leaf>, edit buffer: Buffer) {
+  proved require has_mapped_room(leaves, buffer)
+  claim has_mapped_room(leaves, buffer)
+  claim every id: PageId {
+    state_in(leaves, buffer, id) == after_updates(updates, id, state_in(old leaves, old buffer, id))
+  }
+
+  for at, update in updates {
+    invariant has_mapped_room(leaves, buffer)
+    invariant every id: PageId {
+      state_in(leaves, buffer, id)
+        == after_updates(updates[..at], id, state_in(old leaves, old buffer, id))
+    }
+
+    (:written(id, _) | :dropped(id)) = update
+    _ = buffer.take_backlog(id)
+    if update is :written(_, leaf) { leaves[id] = leaf } else { _ = leaves.swap_remove(id) }
+  }
 }
 
-fn Directory.replay_deferred(edit self, deferred: Deferred) {
-  if not @leaves.has(deferred.id) { fail Damaged.journal }
-  for change in deferred.changes {
-    if not @try_defer(deferred.id, change) { fail Damaged.journal }
+fn replay_deferred(entries: [Deferred], leaves: Map<PageId, Leaf>, edit buffer: Buffer) {
+  proved require has_mapped_room(leaves, buffer)
+  claim has_mapped_room(leaves, buffer)
+  claim if succeeds {
+    every id: PageId {
+      buffer.waiting(id) == (old buffer).waiting(id) + changes_for(entries, id)
+    }
+  }
+
+  for at, entry in entries {
+    invariant has_mapped_room(leaves, buffer)
+    invariant every id: PageId {
+      buffer.waiting(id) == (old buffer).waiting(id) + changes_for(entries[..at], id)
+    }
+
+    leaf = leaves.get(entry.id) else fail Damaged.journal
+    spec before = buffer
+    for done, change in entry.changes {
+      invariant has_mapped_room(leaves, buffer)
+      invariant buffer.waiting(entry.id) == before.waiting(entry.id) + entry.changes[..done]
+      invariant every id: PageId { id == entry.id or buffer.waiting(id) == before.waiting(id) }
+
+      if not buffer.try_add(entry.id, leaf.free_units, change) { fail Damaged.journal }
+    }
   }
 }
 
@@ -100,61 +215,125 @@ pub fn Directory.next_fence(self, index: Index, key: [u8]) -> List<u8>? {
 }
 
 pub fn Directory.add_page(edit self, index: Index, fence: [u8]) -> PageId {
+  claim (old self).state(result) == PageState {} and @changed_only(old self, result)
+  claim @state(result) is PageState { leaf: some(Leaf { place: none, .. }), waiting: [] }
+  claim @unwritten.has(result)
+
   id = @next_id
   @next_id += 1
   @leaves[id] = Leaf { index, fence }
   _ = @fences[Int(index)].put(copy fence, id)
+  @unwritten = proof_only(@unwritten.with_key(id))
   id
 }
 
 // Forgets an empty page. The page before it takes over its keys.
 pub fn Directory.drop_page(edit self, id: PageId) {
+  proved require @state(id).waiting.is_empty()
+  claim @state(id) == PageState {} and not @unwritten.has(id) and @changed_only(old self, id)
+
   leaf = @leaves.swap_remove(id) else panic("a page was dropped twice")
   _ = @fences[Int(leaf.index)].remove(leaf.fence)
   _ = @unsaved.add(id)
+  @unwritten = proof_only(@unwritten.without(id))
 }
 
 // The page mustn't be in memory. Returns false if the free-space map can't vouch for the change.
 pub fn Directory.try_defer(edit self, id: PageId, change: Change) -> Bool {
+  claim @state(id).waiting == (old self).state(id).waiting + if result { [change] } else { [] }
+  claim @state(id).leaf == (old self).state(id).leaf and @state(id).leaf is not none
+  claim @changed_only(old self, id) and identical(@unwritten, old @unwritten)
+
   @buffer.try_add(id, @leaf(id).free_units, change)
 }
 
 // The caller has to merge these changes, and write or drop the page before the next commit.
-pub fn Directory.take_backlog(edit self, id: PageId) -> Backlog? { @buffer.take_backlog(id) }
+pub fn Directory.take_backlog(edit self, id: PageId) -> Backlog? {
+  claim (result?.changes else []) == (old self).state(id).waiting
+  claim if result is some(backlog) { @state(id).leaf?.free_units == backlog.free_units }
+  claim @state(id) == PageState { leaf: (old self).state(id).leaf } and @changed_only(old self, id)
+  claim @unwritten.has(id) == (result is not none or (old @unwritten).has(id))
 
-pub fn Directory.set_written(edit self, id: PageId, place: Place, free_units: u8) {
-  @leaves[id] = Leaf { ..@leaf(id), place, free_units }
-  _ = @unsaved.add(id)
+  backlog = try @buffer.take_backlog(id)
+  @unwritten = proof_only(@unwritten.with_key(id))
+  backlog
 }
 
-pub fn Directory.has_unsaved(self) -> Bool { not @unsaved.is_empty() or @buffer.has_unsaved() }
+pub fn Directory.set_written(edit self, id: PageId, place: Place, free_units: u8) {
+  proved require @state(id).waiting.is_empty()
+  claim (old self).state(id).leaf is some(was)
+    and @state(id) == PageState { leaf: Leaf { ..was, place, free_units } }
+  claim not @unwritten.has(id) and @changed_only(old self, id)
 
-// Describes what has changed since the last call. Every new page has to have been written. Once
-// half of the journal would be obsolete, this is a checkpoint.
+  @leaves[id] = Leaf { ..@leaf(id), place, free_units }
+  _ = @unsaved.add(id)
+  @unwritten = proof_only(@unwritten.without(id))
+}
+
+pub fn Directory.has_unsaved(self) -> Bool {
+  claim if @unwritten.is_empty() { result or @is_recorded() }
+
+  not @unsaved.is_empty() or @buffer.has_unsaved()
+}
+
+// Describes what has changed since the last call. Every new or merged page has to have been
+// written. Once half of the journal would be obsolete, this is a checkpoint.
 pub fn Directory.take_commit(edit self) -> Commit {
-  var record = Record {
-    updates: @unsaved.map(id => @update_for(id)),
-    deferred: @buffer.unsaved(),
-    counts: @counts,
+  proved require @unwritten.is_empty()
+  claim @is_recorded()
+  claim every id: PageId { @state(id) == (old self).state(id) }
+  claim identical(@unwritten, old @unwritten)
+
+  var record = @changes_record()
+  is_checkpoint = @journal_items + record.item_count() > 2 * (@leaves.size + @buffer.change_count)
+  if is_checkpoint {
+    record = @checkpoint_record()
+    @journal_items = 0
   }
 
   @unsaved.clear()
   @buffer.mark_saved()
-  is_checkpoint = @journal_items + record.item_count() > 2 * (@leaves.size + @buffer.change_count)
-  if is_checkpoint {
-    record = Record {
-      updates: @leaves.map((id, _) => @update_for(id)),
-      deferred: @buffer.all(),
-      counts: @counts,
-    }
-
-    @journal_items = 0
-  }
-
   @journal_items += record.item_count()
+  @history = proof_only(if is_checkpoint { [record] } else { @history + [record] })
   Commit { record: bytes.encode(record), is_checkpoint }
 }
 
-fn Directory.update_for(self, id: PageId) -> Update {
-  if @leaves.get(id) is some(leaf) { :written(id, leaf) } else { :dropped(id) }
+fn Directory.changes_record(self) -> Record {
+  claim every id: PageId {
+    @unwritten.has(id) or after_record(result, id, recorded(@history, id)) == @state(id)
+  }
+
+  updates = @updates_for(@unsaved.keys())
+  Record { updates, deferred: @buffer.unsaved(), counts: @counts }
+}
+
+fn Directory.checkpoint_record(self) -> Record {
+  claim every id: PageId { after_record(result, id, PageState {}) == @state(id) }
+
+  Record { updates: @updates_for(@leaves.keys()), deferred: @buffer.all(), counts: @counts }
+}
+
+fn Directory.updates_for(self, ids: [PageId]) -> List<Update> {
+  claim every id: PageId {
+    every state: PageState {
+      after_updates(result, id, state)
+        == if ids.has(id) { PageState { leaf: @leaves.get(id) } } else { state }
+    }
+  }
+
+  var updates = List<Update>()
+  for at, updated in ids {
+    invariant every id: PageId {
+      every state: PageState {
+        after_updates(updates, id, state)
+          == if ids[..at].has(id) { PageState { leaf: @leaves.get(id) } } else { state }
+      }
+    }
+
+    updates.push(
+      if @leaves.get(updated) is some(leaf) { :written(updated, leaf) } else { :dropped(updated) }
+    )
+  }
+
+  updates
 }
