@@ -11,10 +11,26 @@ import ./slots { Slot, Slots }
 pub data Place { slot: Slot, checksum: u32 }
 pub Place is Bytes
 
-pub type PageFile { file: io.File, slots: Slots }
+pub type PageFile {
+  file: io.File,
+  pub readonly slots: Slots,
+
+  // The page that this run last wrote to each slot, or read from it.
+  pub readonly seen: ProofOnly<SpecMap<Slot, Page>> = proof_only(SpecMap<Slot, Page>()),
+}
 
 // `committed` has the slot of every page in the last commit.
 pub fn PageFile.open(folder: Path, committed: [Slot]) -> PageFile {
+  claim if succeeds {
+    result.seen.is_empty()
+      and (every slot in committed {
+        result.slots.is_protected(slot) and result.slots.is_live(slot)
+      })
+      and every j in 0..committed.size {
+        every i in 0..j { committed[i] != committed[j] }
+      }
+  }
+
   file = io.open_to_write("{folder}/pages")
   slots = Slots.new(committed)
 
@@ -26,10 +42,24 @@ pub fn PageFile.open(folder: Path, committed: [Slot]) -> PageFile {
   PageFile { file, slots }
 }
 
-pub fn PageFile.read_page(self, place: Place) -> Page {
+pub fn PageFile.read_page(edit self, place: Place) -> Page {
+  // The page is the one in that slot's block, and the block has the checksum that was saved for it.
+  claim if succeeds {
+    any io.File.read_exact(_, at, _) returned some(block) {
+      at == place.slot * page_size
+        and crc.crc32c(0, block) == place.checksum
+        and result.is_in(block)
+    }
+  }
+
+  claim if succeeds { identical(@seen, (old @seen).with_entry(place.slot, result)) }
+  claim identical(@slots, old @slots)
+
   block = @file.read_exact(Int(place.slot) * page_size, page_size) else fail Damaged.page
   if crc.crc32c(0, block) != place.checksum { fail Damaged.page }
-  Page.decode(block) else fail Damaged.page
+  page = Page.decode(block) else fail Damaged.page
+  @seen = proof_only(@seen.with_entry(place.slot, page))
+  page
 }
 
 pub fn PageFile.write_page(edit self, page: Page) -> Place {
@@ -41,9 +71,20 @@ pub fn PageFile.write_page(edit self, page: Page) -> Place {
       and not (old @slots).is_live(at / page_size)
   }
 
+  claim if succeeds {
+    any io.File.write_at(_, at, block) returned _ {
+      at == result.slot * page_size
+        and crc.crc32c(0, block) == result.checksum
+        and page.is_in(block)
+    }
+  }
+
+  claim if succeeds { identical(@seen, (old @seen).with_entry(result.slot, page)) }
+
   block = page.encode()
   slot = @slots.allocate()
   @file.write_at(Int(slot) * page_size, block)
+  @seen = proof_only(@seen.with_entry(slot, page))
   Place { slot, checksum: crc.crc32c(0, block) }
 }
 

@@ -16,7 +16,7 @@ test "a page's committed copy outlasts its uncommitted ones" {
   uncommitted = first_run.write_page(page_with("new"))
   expect first_run.read_page(uncommitted) == page_with("new")
 
-  second_run = PageFile.open(".", [committed.slot])
+  var second_run = PageFile.open(".", [committed.slot])
   expect second_run.read_page(committed) == page_with("old")
   expect io.read("pages").size == page_size
 }
@@ -30,4 +30,8 @@ test "a changed, misplaced or missing page is reported" {
   pages.file.write_at(page_size - 1, [1])
   expect pages.read_page(first) fails Damaged.page
   expect PageFile.open(".", [2]) fails Damaged.page
+}
+
+test "two pages in one slot are reported" {
+  expect PageFile.open(".", [0, 1, 0]) fails Damaged.journal
 }

@@ -1,5 +1,6 @@
 // Decides where in the page file a page is written. A page is never written over the copy that the
 // last commit points to, so a crash at any moment leaves that commit whole.
+import ./damage { Damaged }
 
 pub type Slot = u32
 
@@ -41,12 +42,28 @@ pub spec fn Slots.is_live(self, slot: Int) -> Bool {
   0 <= slot < @uses_of.size and @uses_of[slot].is_live
 }
 
+// Fails if a slot is listed twice, since one page could then be written over the other.
 pub fn Slots.new(committed: [Slot]) -> Slots {
-  claim every slot in committed { result.is_protected(slot) and result.is_live(slot) }
+  claim succeeds == every j in 0..committed.size {
+    every i in 0..j { committed[i] != committed[j] }
+  }
+
+  claim if succeeds {
+    every slot in committed { result.is_protected(slot) and result.is_live(slot) }
+  }
 
   var uses_of = List<Use>()
-  for slot in committed {
+  for at, slot in committed {
+    invariant every other: Slot {
+      committed[..at].has(other) == (other < uses_of.size and uses_of[other] is :committed)
+    }
+
+    invariant every j in 0..at {
+      every i in 0..j { committed[i] != committed[j] }
+    }
+
     uses_of.grow_to(Int(slot) + 1, :free)
+    if uses_of[slot] is :committed { fail Damaged.journal }
     uses_of[slot] = :committed
   }
 
