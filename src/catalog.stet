@@ -7,6 +7,9 @@ pub type Action = set(Listing) | delete(Name)
 
 // Returns false if the catalog was already as the action asks.
 pub fn apply(edit engine: Engine, action: Action) -> Bool {
+  proved require engine.is_sound()
+  claim if succeeds { engine.is_sound() }
+
   (before, after): (Listing?, Listing?) = match action {
     :set(listing) => (find(edit engine, listing.id), listing)
     :delete(id) => (find(edit engine, id), none)
@@ -14,6 +17,8 @@ pub fn apply(edit engine: Engine, action: Action) -> Bool {
 
   if before == after { return false }
   for index in Index.all {
+    invariant engine.is_sound()
+
     if before is some(listing) { engine.change(index, :remove(listing.row(index))) }
     if after is some(listing) { engine.change(index, :insert(listing.row(index))) }
   }
@@ -23,6 +28,9 @@ pub fn apply(edit engine: Engine, action: Action) -> Bool {
 
 // Visits the listings that match, by price and then id for a range of prices, and otherwise by id.
 pub fn search<E>(edit engine: Engine, query: Query, visit: fn(Listing) fails E) {
+  proved require engine.is_sound()
+  claim if succeeds { engine.is_sound() }
+
   range = query.rows()
   engine.scan(range.index, range.from, range.until, row => {
     visit(Listing.from_row(range.index, row) else panic("an index holds only listings"))
@@ -30,6 +38,9 @@ pub fn search<E>(edit engine: Engine, query: Query, visit: fn(Listing) fails E) 
 }
 
 fn find(edit engine: Engine, id: Name) -> Listing? {
+  proved require engine.is_sound()
+  claim if succeeds { engine.is_sound() }
+
   var found: Listing? = none
   search(edit engine, :listing(id), listing => { found = listing })
   found

@@ -11,6 +11,9 @@ import ./listing { Query }
 pub data FeedRefused { message: Text }
 
 pub fn load(edit engine: Engine, path: Path) {
+  proved require engine.is_sound()
+  claim if succeeds { engine.is_sound() }
+
   // A feed is committed once, after its last row, and is only then reported as loaded.
   claim before catalog.apply(_, _) { not Engine.commit called }
   claim before Engine.commit(_) { feed.Parser.finish returned _ }
@@ -22,6 +25,8 @@ pub fn load(edit engine: Engine, path: Path) {
   {
     var parser = feed.Parser.new(next_line(edit reader) else [])
     while next_line(edit reader) is some(line) {
+      invariant engine.is_sound()
+
       action = parser.add_line(line) else continue
       row_count += 1
       if catalog.apply(edit engine, action) { changed_count += 1 }
@@ -43,6 +48,9 @@ fn next_line(edit reader: io.Reader) -> List<u8>? {
 }
 
 pub fn drain(edit engine: Engine, max_pages: Size?) {
+  proved require engine.is_sound()
+  claim if succeeds { engine.is_sound() }
+
   (changes_before, pages_before) = (engine.waiting_changes(), engine.waiting_pages())
   engine.drain(max_pages else pages_before)
   engine.commit()
@@ -52,6 +60,9 @@ pub fn drain(edit engine: Engine, max_pages: Size?) {
 }
 
 pub fn search(edit engine: Engine, query: Query) {
+  proved require engine.is_sound()
+  claim if succeeds { engine.is_sound() }
+
   start = engine.counts()
   var sheet = csv.Writer.for_programs(',', line_ending: :lf)
   io.with_stdout(add => {

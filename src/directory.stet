@@ -29,6 +29,8 @@ Record is Bytes { is_saved = true }
 // All that's known about one page. It has no leaf if there's no such page.
 pub spec data PageState { leaf: Leaf? = none, waiting: List<Change> = [] }
 
+pub spec fn PageState.slot(self) -> Slot? { @leaf?.place?.slot }
+
 spec fn after_updates(updates: [Update], id: PageId, state: PageState) -> PageState {
   last = updates.last() else return state
   match last {
@@ -100,6 +102,19 @@ pub spec fn Directory.is_recorded(self) -> Bool {
   every id: PageId { recorded(@history, id) == @state(id) }
 }
 
+pub spec fn Directory.is_all_written(self) -> Bool {
+  every id: PageId { not @unwritten.has(id) }
+}
+
+// No two pages are in the same slot.
+pub spec fn Directory.has_a_slot_each(self) -> Bool {
+  every a: PageId {
+    every b: PageId {
+      a == b or @state(a).slot() is none or @state(a).slot() != @state(b).slot()
+    }
+  }
+}
+
 // Every page but this one is as it was.
 pub spec fn Directory.changed_only(self, before: Directory, id: PageId) -> Bool {
   identical(@history, before.history) and every other: PageId {
@@ -111,7 +126,7 @@ pub spec fn Directory.changed_only(self, before: Directory, id: PageId) -> Bool 
 
 // Rebuilds the directory from the journal's records.
 pub fn Directory.replay(records: [u8]) -> Directory {
-  claim if succeeds { result.is_recorded() and result.unwritten.is_empty() }
+  claim if succeeds { result.is_recorded() and result.is_all_written() }
 
   var leaves = Map<PageId, Leaf>(), buffer = Buffer.new(), counts = Counts {}
   var journal_items = 0, at = 0
@@ -194,6 +209,16 @@ fn Record.item_count(self) -> Size {
 pub fn Directory.page_count(self, index: Index) -> Size { @fences[Int(index)].size }
 
 pub fn Directory.used_slots(self) -> List<Slot> {
+  claim every id: PageId {
+    if @state(id).slot() is some(slot) { result.has(slot) }
+  }
+
+  claim if every j in 0..result.size {
+    every i in 0..j { result[i] != result[j] }
+  } {
+    @has_a_slot_each()
+  }
+
   @leaves.filter_map((_, leaf) => leaf.place?.slot)
 }
 
@@ -271,7 +296,7 @@ pub fn Directory.set_written(edit self, id: PageId, place: Place, free_units: u8
 }
 
 pub fn Directory.has_unsaved(self) -> Bool {
-  claim if @unwritten.is_empty() { result or @is_recorded() }
+  claim if @is_all_written() { result or @is_recorded() }
 
   not @unsaved.is_empty() or @buffer.has_unsaved()
 }
@@ -279,7 +304,7 @@ pub fn Directory.has_unsaved(self) -> Bool {
 // Describes what has changed since the last call. Every new or merged page has to have been
 // written. Once half of the journal would be obsolete, this is a checkpoint.
 pub fn Directory.take_commit(edit self) -> Commit {
-  proved require @unwritten.is_empty()
+  proved require @is_all_written()
   claim @is_recorded()
   claim every id: PageId { @state(id) == (old self).state(id) }
   claim identical(@unwritten, old @unwritten)

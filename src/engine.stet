@@ -9,7 +9,8 @@ import io
 import lru { Lru }
 import ./backlog
 import ./counts { Counts }
-import ./directory { Directory, Index, PageId }
+import ./damage { Damaged }
+import ./directory { Directory, Index, PageId, recorded }
 import ./journal { Journal }
 import ./page { Change, Page }
 import ./page_file { PageFile }
@@ -32,7 +33,65 @@ pub type Engine {
   unbuffered_cache: Lru<PageId, ()>,
 }
 
+// What holds between any two calls, unless one has failed. Every caller has to prove it, so no code
+// can go on using an engine after a failure.
+pub spec fn Engine.is_sound(self) -> Bool {
+  @has_sound_parts() and every id: PageId { @is_in_step(id, @cached(id)) }
+}
+
+spec fn Engine.cached(self, id: PageId) -> Page? { lru.value_of(@cache, id) }
+
+// The page's copy on disk, if this run has written or read it.
+spec fn Engine.on_disk(self, id: PageId) -> Page? {
+  if @directory.state(id).slot() is some(slot) { @pages.seen.get(slot) } else { none }
+}
+
+// `in_memory` is the page, if it's in memory.
+spec fn Engine.is_in_step(self, id: PageId, in_memory: Page?) -> Bool {
+  state = @directory.state(id)
+  is_dirty = @dirty.has(id)
+
+  // A page in memory has nothing waiting, and is marked dirty if it differs from its copy on disk.
+  // A page that's new or merged stays dirty, and so in memory, until it's written.
+  (if in_memory is some(page) {
+    state.leaf is not none and state.waiting.is_empty() and (is_dirty or @on_disk(id) == page)
+  } else {
+    not is_dirty
+  }) and (is_dirty or not @directory.unwritten.has(id))
+}
+
+spec fn Engine.has_sound_parts(self) -> Bool {
+  lru.is_well_formed(@cache)
+    and lru.is_within_limits(@cache)
+    and @cache.max_entries == @settings.cache_pages
+    and @cache.max_weight == 0
+    and (every entry in @cache.entries { lru.never_expires(entry) })
+    and @directory.has_a_slot_each()
+    and every id: PageId { @is_mapped_right(id) and @is_safe_on_disk(id) }
+}
+
+// The free-space map has the room of the page as it is on disk.
+spec fn Engine.is_mapped_right(self, id: PageId) -> Bool {
+  if @on_disk(id) is some(page) {
+    @directory.state(id).leaf?.free_units == backlog.free_units_of(page)
+  } else {
+    true
+  }
+}
+
+// Neither the page's latest copy nor the one that the journal points to can be written over.
+spec fn Engine.is_safe_on_disk(self, id: PageId) -> Bool {
+  (if @directory.state(id).slot() is some(slot) { @pages.slots.is_live(slot) } else { true })
+    and if recorded(@directory.history, id).slot() is some(slot) {
+      @pages.slots.is_protected(slot)
+    } else {
+      true
+    }
+}
+
 pub fn Engine.open(folder: Path, settings: Settings) -> Engine {
+  claim if succeeds { result.is_sound() }
+
   (journal, records) = Journal.open(folder)
   directory = Directory.replay(records)
   pages = PageFile.open(folder, directory.used_slots())
@@ -40,6 +99,8 @@ pub fn Engine.open(folder: Path, settings: Settings) -> Engine {
   unbuffered_cache = Lru<PageId, ()>.new(max_entries: settings.cache_pages, max_weight: 0)
   var engine = Engine { folder, settings, journal, pages, directory, cache, unbuffered_cache }
   for index in Index.all {
+    invariant engine.is_sound()
+
     if engine.directory.page_count(index) == 0 { engine.add_page(index, [], Page.empty()) }
   }
 
@@ -48,31 +109,49 @@ pub fn Engine.open(folder: Path, settings: Settings) -> Engine {
 
 // The caller knows what the index holds: an inserted row has to be new, and a removed one present.
 pub fn Engine.change(edit self, index: Index, change: Change) {
+  proved require @is_sound()
+  claim if succeeds { @is_sound() }
+
   loop {
+    invariant @is_sound()
+
     id = @directory.locate(index, change.row())
     @count_unbuffered_use(id)
     may_defer = @settings.max_waiting > 0 and @cache.peek_index(id) is none
     if may_defer and @directory.try_defer(id, change) {
       @directory.counts.deferred += 1
-      while @waiting_changes() > @settings.max_waiting { @drain(1) }
+      while @waiting_changes() > @settings.max_waiting {
+        invariant @is_sound()
+
+        @drain(1)
+      }
+
       return
     }
 
     at = @fetch(id)
+    spec fetched = @cache
     outcome = @cache.value(at).apply(change)
+    proof edited_in_place(@cache, fetched, at)
     if outcome is :conflict { panic("a change doesn't match what its index holds") }
     _ = @dirty.add(id)
     if outcome is :applied { return }
 
     (fence, upper) = @cache.value(at).split()
+    proof edited_in_place(@cache, fetched, at)
     @add_page(index, fence, upper)
   }
 }
 
 // Visits the rows that are at least `from` and below `until`, in order.
 pub fn Engine.scan<E>(edit self, index: Index, from: [u8], until: [u8], visit: fn([u8]) fails E) {
+  proved require @is_sound()
+  claim if succeeds { @is_sound() }
+
   var key = copy from
   while key < until {
+    invariant @is_sound()
+
     next_fence = @directory.next_fence(index, key)
     id = @directory.locate(index, key)
     @count_unbuffered_use(id)
@@ -93,10 +172,21 @@ pub fn Engine.waiting_pages(self) -> Size { @directory.buffer.page_count() }
 
 // Merges the largest backlogs, which clear the most changes for one read.
 pub fn Engine.drain(edit self, max_pages: Size) {
-  for _ in 0..max_pages { _ = @fetch(@directory.buffer.largest() else return) }
+  proved require @is_sound()
+  claim if succeeds { @is_sound() }
+
+  for _ in 0..max_pages {
+    invariant @is_sound()
+
+    _ = @fetch(@directory.buffer.largest() else return)
+  }
 }
 
 pub fn Engine.commit(edit self) {
+  proved require @is_sound()
+  claim if succeeds { @is_sound() }
+  claim if succeeds { @directory.is_recorded() and @dirty.is_empty() }
+
   // The journal never points to a page that isn't durable, and no slot is reused before the
   // journal has stopped pointing to it.
   claim before PageFile.write_page(_, _) { not io.File.sync called }
@@ -106,12 +196,21 @@ pub fn Engine.commit(edit self) {
     Journal.append returned _ or Journal.replace returned _
   }
 
-  for id in @dirty.keys().sorted() {
+  ids = @dirty.keys().sorted()
+  for at, id in ids {
+    invariant @is_sound()
+    invariant every other: PageId { @dirty.has(other) == ids[at..].has(other) }
+
     page = copy @cache.value(@cache.peek_index(id) else panic("a dirty page is cached"))
     @write_back(id, page)
   }
 
+  prove every id: PageId { not @directory.unwritten.has(id) } by {
+    prove @is_in_step(id, @cached(id))
+  }
+
   if not @directory.has_unsaved() { return }
+  spec written = self
   @pages.sync()
   commit = @directory.take_commit()
   if commit.is_checkpoint {
@@ -121,13 +220,25 @@ pub fn Engine.commit(edit self) {
   }
 
   @pages.mark_committed()
+  prove every id: PageId { @is_safe_on_disk(id) } by {
+    prove written.is_safe_on_disk(id)
+    prove recorded(@directory.history, id) == written.directory.state(id)
+    prove @directory.state(id) == written.directory.state(id)
+  }
 }
 
 // Forgets everything since the last commit.
-pub fn Engine.roll_back(edit self) { self = Engine.open(@folder, @settings) }
+pub fn Engine.roll_back(edit self) {
+  claim if succeeds { @is_sound() }
+
+  self = Engine.open(@folder, @settings)
+}
 
 // With no buffer, every use of a page would need it in the cache.
 fn Engine.count_unbuffered_use(edit self, id: PageId) {
+  proved require @is_sound()
+  claim @is_sound()
+
   if @unbuffered_cache.find_index(id) is none {
     _ = @unbuffered_cache.put(id, (), weight: 0)
     @directory.counts.reads_avoided += 1
@@ -136,9 +247,17 @@ fn Engine.count_unbuffered_use(edit self, id: PageId) {
 
 // Returns the page's position in the cache, which holds until another page is fetched or added.
 fn Engine.fetch(edit self, id: PageId) -> Int {
+  proved require @is_sound()
+  claim if succeeds { @is_sound() }
+  claim if succeeds {
+    0 <= result < @cache.entries.size and @cache.entries[result].key == id
+  }
+
   if @cache.find_index(id) is some(at) { return at }
+  @make_room()
   place = @directory.leaf(id).place else panic("a page is written before it leaves the cache")
   var page = @pages.read_page(place)
+  if backlog.free_units_of(page) != @directory.leaf(id).free_units { fail Damaged.journal }
   @directory.counts.page_reads += 1
   @directory.counts.reads_avoided -= 1
   if @directory.take_backlog(id) is some(waiting) {
@@ -150,29 +269,60 @@ fn Engine.fetch(edit self, id: PageId) -> Int {
     }
   }
 
-  @admit(id, page)
-  @cache.peek_index(id) else panic("it was just admitted")
+  _ = @cache.put(id, page, weight: 0)
+  @cache.peek_index(id) else panic("it was just cached")
 }
 
 fn Engine.add_page(edit self, index: Index, fence: [u8], take page: Page) {
+  proved require @is_sound()
+  claim if succeeds { @is_sound() }
+
+  @make_room()
   id = @directory.add_page(index, fence)
-  @admit(id, page)
+  _ = @cache.put(id, page, weight: 0)
   _ = @dirty.add(id)
   _ = @unbuffered_cache.put(id, (), weight: 0)
 }
 
-fn Engine.admit(edit self, id: PageId, take page: Page) {
-  if @cache.size() >= @settings.cache_pages {
-    (oldest_id, oldest) = @cache.pop_oldest() else panic("the cache is full")
-    if @dirty.has(oldest_id) { @write_back(oldest_id, oldest) }
+// Makes room in the cache for one more page.
+fn Engine.make_room(edit self) {
+  proved require @is_sound()
+  claim if succeeds { @is_sound() }
+  claim if succeeds { @cache.entries.size < @cache.max_entries }
+  claim if succeeds {
+    every id: PageId {
+      if (old self).cached(id) is none {
+        @cached(id) is none and @directory.state(id) == (old @directory).state(id)
+      }
+    }
   }
 
-  _ = @cache.put(id, page, weight: 0)
+  if @cache.size() < @settings.cache_pages { return }
+  (oldest_id, oldest) = @cache.pop_oldest() else panic("the cache is full")
+  if @dirty.has(oldest_id) { @write_back(oldest_id, oldest) }
 }
 
 // Writes a dirty page to a new slot, or gives up the page if it's empty and isn't its index's
-// first.
+// first. It may just have left the cache.
 fn Engine.write_back(edit self, id: PageId, page: Page) {
+  proved require @has_sound_parts() and @is_in_step(id, page) and (@cached(id) else page) == page
+  proved require every other: PageId { other == id or @is_in_step(other, @cached(other)) }
+  claim if succeeds {
+    @is_sound() and @cache.entries.size <= old @cache.entries.size
+  }
+
+  claim if succeeds { @directory.changed_only(old @directory, id) }
+  claim if succeeds {
+    if @directory.state(id).leaf is none { page.count() == 0 } else { @on_disk(id) == page }
+  }
+
+  claim if succeeds {
+    every other: PageId {
+      @dirty.has(other) == (other != id and (old @dirty).has(other))
+        and if (old self).cached(other) is none { @cached(other) is none }
+    }
+  }
+
   _ = @dirty.swap_remove(id)
   if @directory.leaf(id).place is some(stale) { @pages.release(stale) }
   if page.count() == 0 and not @directory.leaf(id).fence.is_empty() {
@@ -181,5 +331,46 @@ fn Engine.write_back(edit self, id: PageId, page: Page) {
     @unbuffered_cache.remove(id)
   } else {
     @directory.set_written(id, @pages.write_page(page), backlog.free_units_of(page))
+  }
+
+  spec was = old self
+  prove every other: PageId { was.is_safe_on_disk(other) and was.is_mapped_right(other) }
+  prove every other: PageId {
+    if other != id and was.directory.state(other).slot() is some(slot) {
+      was.directory.state(id).slot() != slot
+        and @directory.state(id).slot() != slot
+        and @pages.slots.is_live(slot)
+    }
+  }
+
+  prove every other: PageId {
+    other == id or identical(@on_disk(other), was.on_disk(other))
+  }
+
+  prove every other: PageId { other == id or identical(@cached(other), was.cached(other)) }
+  prove @directory.has_a_slot_each()
+  prove every other: PageId { @is_safe_on_disk(other) } by { cases other == id }
+  prove every other: PageId { @is_mapped_right(other) } by { cases other == id }
+}
+
+// Editing one page in the cache leaves the others alone.
+proof fn edited_in_place(cache: Lru<PageId, Page>, before: Lru<PageId, Page>, at: Int) {
+  require lru.has_same_entries_except_value_at(cache, before, at), 0 <= at < cache.entries.size
+  require lru.is_well_formed(before), lru.is_within_limits(before)
+  claim lru.is_well_formed(cache) and lru.is_within_limits(cache) by {
+    lru.value_of_after_update(cache, before, at, 0)
+  }
+
+  claim every id: PageId {
+    identical(
+      lru.value_of(cache, id),
+      if id == cache.entries[at].key {
+        some(cache.entries[at].value)
+      } else {
+        lru.value_of(before, id)
+      },
+    )
+  } by {
+    lru.value_of_after_update(cache, before, at, id)
   }
 }

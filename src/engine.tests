@@ -182,3 +182,12 @@ test "the reads avoided are those that an engine with no buffer really makes" (
   expect buffered.reads_avoided == unbuffered.page_reads - buffered.page_reads
   expect unbuffered.deferred == 0 and unbuffered.reads_avoided == 0
 }
+
+test "a page whose entry in the free-space map is wrong is reported" {
+  var engine = cold_engine_with([1, 2], Settings { cache_pages: 4, max_waiting: 1000 })
+  id = engine.directory.locate(:by_price, [1])
+  leaf = engine.directory.leaf(id)
+  place = leaf.place else panic("it was committed")
+  engine.directory.set_written(id, place, leaf.free_units + 1)
+  expect engine.keys_between(0, 9) fails Damaged.journal
+}

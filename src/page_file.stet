@@ -80,6 +80,13 @@ pub fn PageFile.write_page(edit self, page: Page) -> Place {
   }
 
   claim if succeeds { identical(@seen, (old @seen).with_entry(result.slot, page)) }
+  claim if succeeds {
+    not (old @slots).is_live(result.slot) and every slot: Int {
+      @slots.is_live(slot) == (slot == result.slot or (old @slots).is_live(slot))
+    }
+  }
+
+  claim every slot: Int { @slots.is_protected(slot) == (old @slots).is_protected(slot) }
 
   block = page.encode()
   slot = @slots.allocate()

@@ -21,8 +21,12 @@ data BadCommand { message: Text }
 
 // Returns whether every command was carried out. Feeds are named inside the folder `feeds`.
 pub fn run(edit engine: Engine, feeds: Path) -> Bool {
+  proved require engine.is_sound()
+
   var input = io.stdin(), is_all_done = true
   while next_line(edit engine, edit input) is some(line) {
+    invariant engine.is_sound()
+
     problem = run_line(edit engine, feeds, line) else continue
     Log.line("vitrine: {system.unquoted_line(problem)}")
     is_all_done = false
@@ -32,8 +36,13 @@ pub fn run(edit engine: Engine, feeds: Path) -> Bool {
 }
 
 fn next_line(edit engine: Engine, edit input: io.Reader) -> List<u8>? {
+  proved require engine.is_sound()
+  claim if succeeds { engine.is_sound() }
+
   var patience = idle_delay
   while engine.waiting_changes() > 0 {
+    invariant engine.is_sound()
+
     {
       return tasks.limit_waits(patience, () => input.read_line())
     } catch io.Error { reason: :busy | :canceled, .. } {}
@@ -48,6 +57,9 @@ fn next_line(edit engine: Engine, edit input: io.Reader) -> List<u8>? {
 
 // Returns what was wrong, if the command was refused.
 fn run_line(edit engine: Engine, feeds: Path, line: [u8]) -> Text? {
+  proved require engine.is_sound()
+  claim if succeeds { engine.is_sound() }
+
   run_command(edit engine, feeds, line) catch e {
     match e {
       BadCommand(bad) => return bad.message
@@ -63,6 +75,9 @@ fn run_line(edit engine: Engine, feeds: Path, line: [u8]) -> Text? {
 }
 
 fn run_command(edit engine: Engine, feeds: Path, line: [u8]) {
+  proved require engine.is_sound()
+  claim if succeeds or fails BadCommand(_) { engine.is_sound() }
+
   text = line.utf8() else fail BadCommand { message: "the line isn't UTF-8" }
   words = shlex.split(text) else fail BadCommand { message: "a quote isn't closed" }
   match words {
