@@ -7,7 +7,8 @@
 // back to the last commit, and after any failure it has to be dropped. The caller locks the folder.
 import io
 import lru { Lru }
-import ./backlog
+import ./backlog { Backlog }
+import ./buffer { Buffer }
 import ./counts { Counts }
 import ./damage { Damaged }
 import ./directory { Directory, Index, PageId, recorded }
@@ -54,7 +55,10 @@ spec fn Engine.is_in_step(self, id: PageId, in_memory: Page?) -> Bool {
   // A page in memory has nothing waiting, and is marked dirty if it differs from its copy on disk.
   // A page that's new or merged stays dirty, and so in memory, until it's written.
   (if in_memory is some(page) {
-    state.leaf is not none and state.waiting.is_empty() and (is_dirty or @on_disk(id) == page)
+    state.leaf is not none
+      and state.waiting.is_empty()
+      and (is_dirty or identical(@on_disk(id), some(page)))
+      and @is_in_order(page)
   } else {
     not is_dirty
   }) and (is_dirty or not @directory.unwritten.has(id))
@@ -67,7 +71,13 @@ spec fn Engine.has_sound_parts(self) -> Bool {
     and @cache.max_weight == 0
     and (every entry in @cache.entries { lru.never_expires(entry) })
     and @directory.has_a_slot_each()
-    and every id: PageId { @is_mapped_right(id) and @is_safe_on_disk(id) }
+    and every id: PageId {
+      @is_mapped_right(id) and @is_safe_on_disk(id) and @is_in_order(@on_disk(id))
+    }
+}
+
+spec fn Engine.is_in_order(self, page: Page?) -> Bool {
+  if @pages.is_faithful and page is some(known) { known.is_sorted() } else { true }
 }
 
 // The free-space map has the room of the page as it is on disk.
@@ -87,6 +97,40 @@ spec fn Engine.is_safe_on_disk(self, id: PageId) -> Bool {
     } else {
       true
     }
+}
+
+// Whether a page has this row, counting its waiting changes. It's none if this run hasn't seen the
+// page yet.
+spec fn Engine.has_row(self, id: PageId, row: [u8]) -> Bool? {
+  state = @directory.state(id)
+  if state.leaf is none { return false }
+  page = (@cached(id) else @on_disk(id)) else return none
+  backlog.is_present_after(state.waiting, row, page.has(row))
+}
+
+// No page that had been seen has gained or lost a row, so no change was dropped or applied twice.
+pub spec fn Engine.has_rows_of(self, before: Engine) -> Bool {
+  not @pages.is_faithful
+    or before.pages.is_faithful and every id: PageId {
+      every row: List<u8> {
+        before.has_row(id, row) is none or @has_row(id, row) == before.has_row(id, row)
+      }
+    }
+}
+
+spec fn Engine.keeps_page(self, before: Engine, id: PageId) -> Bool {
+  @directory.state(id) == before.directory.state(id)
+    and identical(@cached(id), before.cached(id))
+    and identical(@on_disk(id), before.on_disk(id))
+    and @dirty.has(id) == before.dirty.has(id)
+}
+
+// The changes that wait for a page all fit in it as it is on disk, so merging them can't split it.
+pub proof fn waiting_changes_fit(engine: Engine, id: PageId) {
+  require engine.is_sound()
+  claim if engine.on_disk(id) is some(page) {
+    engine.directory.state(id).waiting.sum(change => change.space_needed()) <= page.free_bytes()
+  }
 }
 
 pub fn Engine.open(folder: Path, settings: Settings) -> Engine {
@@ -147,10 +191,11 @@ pub fn Engine.change(edit self, index: Index, change: Change) {
 pub fn Engine.scan<E>(edit self, index: Index, from: [u8], until: [u8], visit: fn([u8]) fails E) {
   proved require @is_sound()
   claim if succeeds { @is_sound() }
+  claim if succeeds { @has_rows_of(old self) }
 
   var key = copy from
   while key < until {
-    invariant @is_sound()
+    invariant @is_sound() and @has_rows_of(old self)
 
     next_fence = @directory.next_fence(index, key)
     id = @directory.locate(index, key)
@@ -174,9 +219,11 @@ pub fn Engine.waiting_pages(self) -> Size { @directory.buffer.page_count() }
 pub fn Engine.drain(edit self, max_pages: Size) {
   proved require @is_sound()
   claim if succeeds { @is_sound() }
+  claim if succeeds { @has_rows_of(old self) }
+  claim before Engine.fetch(_, id) { last Buffer.largest returned some(largest) and id == largest }
 
   for _ in 0..max_pages {
-    invariant @is_sound()
+    invariant @is_sound() and @has_rows_of(old self)
 
     _ = @fetch(@directory.buffer.largest() else return)
   }
@@ -185,6 +232,7 @@ pub fn Engine.drain(edit self, max_pages: Size) {
 pub fn Engine.commit(edit self) {
   proved require @is_sound()
   claim if succeeds { @is_sound() }
+  claim if succeeds { @has_rows_of(old self) }
   claim if succeeds { @directory.is_recorded() and @dirty.is_empty() }
 
   // The journal never points to a page that isn't durable, and no slot is reused before the
@@ -198,7 +246,7 @@ pub fn Engine.commit(edit self) {
 
   ids = @dirty.keys().sorted()
   for at, id in ids {
-    invariant @is_sound()
+    invariant @is_sound() and @has_rows_of(old self)
     invariant every other: PageId { @dirty.has(other) == ids[at..].has(other) }
 
     page = copy @cache.value(@cache.peek_index(id) else panic("a dirty page is cached"))
@@ -237,7 +285,7 @@ pub fn Engine.roll_back(edit self) {
 // With no buffer, every use of a page would need it in the cache.
 fn Engine.count_unbuffered_use(edit self, id: PageId) {
   proved require @is_sound()
-  claim @is_sound()
+  claim @is_sound() and @has_rows_of(old self)
 
   if @unbuffered_cache.find_index(id) is none {
     _ = @unbuffered_cache.put(id, (), weight: 0)
@@ -249,6 +297,15 @@ fn Engine.count_unbuffered_use(edit self, id: PageId) {
 fn Engine.fetch(edit self, id: PageId) -> Int {
   proved require @is_sound()
   claim if succeeds { @is_sound() }
+  claim if succeeds { @has_rows_of(old self) }
+  claim Backlog.merge_into never returned :full
+  claim if succeeds and @pages.is_faithful and (old self).cached(id) is none {
+    @on_disk(id) is some(page) and every row: List<u8> {
+      @has_row(id, row)
+        == backlog.is_present_after((old @directory).state(id).waiting, row, page.has(row))
+    }
+  }
+
   claim if succeeds {
     0 <= result < @cache.entries.size and @cache.entries[result].key == id
   }
@@ -274,7 +331,7 @@ fn Engine.fetch(edit self, id: PageId) -> Int {
 }
 
 fn Engine.add_page(edit self, index: Index, fence: [u8], take page: Page) {
-  proved require @is_sound()
+  proved require @is_sound() and @is_in_order(page)
   claim if succeeds { @is_sound() }
 
   @make_room()
@@ -288,12 +345,12 @@ fn Engine.add_page(edit self, index: Index, fence: [u8], take page: Page) {
 fn Engine.make_room(edit self) {
   proved require @is_sound()
   claim if succeeds { @is_sound() }
+  claim if succeeds { @has_rows_of(old self) }
   claim if succeeds { @cache.entries.size < @cache.max_entries }
+  claim @pages.is_faithful == old @pages.is_faithful
   claim if succeeds {
     every id: PageId {
-      if (old self).cached(id) is none {
-        @cached(id) is none and @directory.state(id) == (old @directory).state(id)
-      }
+      (old self).cached(id) is not none or @keeps_page(old self, id)
     }
   }
 
@@ -311,17 +368,20 @@ fn Engine.write_back(edit self, id: PageId, page: Page) {
     @is_sound() and @cache.entries.size <= old @cache.entries.size
   }
 
-  claim if succeeds { @directory.changed_only(old @directory, id) }
   claim if succeeds {
-    if @directory.state(id).leaf is none { page.count() == 0 } else { @on_disk(id) == page }
+    @directory.changed_only(old @directory, id) and not @dirty.has(id)
   }
 
   claim if succeeds {
-    every other: PageId {
-      @dirty.has(other) == (other != id and (old @dirty).has(other))
-        and if (old self).cached(other) is none { @cached(other) is none }
-    }
+    every row: List<u8> { @has_row(id, row) == page.has(row) }
   }
+
+  claim if succeeds {
+    every other: PageId { other == id or @keeps_page(old self, other) }
+  }
+
+  claim if succeeds and (old self).cached(id) is none { @cached(id) is none }
+  claim @pages.is_faithful == old @pages.is_faithful
 
   _ = @dirty.swap_remove(id)
   if @directory.leaf(id).place is some(stale) { @pages.release(stale) }

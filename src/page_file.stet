@@ -17,12 +17,21 @@ pub type PageFile {
 
   // The page that this run last wrote to each slot, or read from it.
   pub readonly seen: ProofOnly<SpecMap<Slot, Page>> = proof_only(SpecMap<Slot, Page>()),
+
+  // What the claims on rows assume of the disk: each read so far gave the page that was last seen
+  // in its slot, or a sorted page if an earlier run wrote it.
+  pub readonly is_faithful: ProofOnly<Bool> = proof_only(true),
+}
+
+spec fn is_expected(page: Page, last_seen: Page?) -> Bool {
+  if last_seen is some(seen) { identical(page, seen) } else { page.is_sorted() }
 }
 
 // `committed` has the slot of every page in the last commit.
 pub fn PageFile.open(folder: Path, committed: [Slot]) -> PageFile {
   claim if succeeds {
     result.seen.is_empty()
+      and result.is_faithful
       and (every slot in committed {
         result.slots.is_protected(slot) and result.slots.is_live(slot)
       })
@@ -53,11 +62,16 @@ pub fn PageFile.read_page(edit self, place: Place) -> Page {
   }
 
   claim if succeeds { identical(@seen, (old @seen).with_entry(place.slot, result)) }
+  claim if succeeds {
+    @is_faithful == (old @is_faithful and is_expected(result, (old @seen).get(place.slot)))
+  }
+
   claim identical(@slots, old @slots)
 
   block = @file.read_exact(Int(place.slot) * page_size, page_size) else fail Damaged.page
   if crc.crc32c(0, block) != place.checksum { fail Damaged.page }
   page = Page.decode(block) else fail Damaged.page
+  @is_faithful = proof_only(@is_faithful and is_expected(page, @seen.get(place.slot)))
   @seen = proof_only(@seen.with_entry(place.slot, page))
   page
 }
@@ -80,6 +94,7 @@ pub fn PageFile.write_page(edit self, page: Page) -> Place {
   }
 
   claim if succeeds { identical(@seen, (old @seen).with_entry(result.slot, page)) }
+  claim @is_faithful == old @is_faithful
   claim if succeeds {
     not (old @slots).is_live(result.slot) and every slot: Int {
       @slots.is_live(slot) == (slot == result.slot or (old @slots).is_live(slot))
