@@ -5,7 +5,7 @@ import bytes { Bytes }
 import sorted { SortedMap }
 import ./backlog { Backlog }
 import ./buffer { Buffer, Deferred, changes_for }
-import ./counts { Counts }
+import ./counts { Counts, SavedCounts }
 import ./damage { Damaged }
 import ./page { Change }
 import ./page_file { Place }
@@ -23,7 +23,7 @@ pub type Update = written(PageId, Leaf) | dropped(PageId)
 
 // A page is read before it's written or dropped, and reading merges it. So an update also ends the
 // page's backlog, and the journal has no way to record one of the two without the other.
-pub data Record { updates: List<Update>, deferred: List<Deferred>, counts: Counts }
+pub data Record { updates: List<Update>, deferred: List<Deferred>, counts: SavedCounts }
 Record is Bytes { is_saved = true }
 
 // All that's known about one page. It has no leaf if there's no such page.
@@ -49,6 +49,12 @@ spec fn after_record(record: Record, id: PageId, state: PageState) -> PageState 
 pub spec fn recorded(records: [Record], id: PageId) -> PageState {
   last = records.last() else return PageState {}
   after_record(last, id, recorded(records[..records.size - 1], id))
+}
+
+// These bytes are the records, end to end.
+pub spec fn spell(journal: [u8], records: [Record]) -> Bool {
+  journal == records.flat_map(record => bytes.written(record))
+    and every record in records { bytes.fits(record) }
 }
 
 spec fn state_in(leaves: Map<PageId, Leaf>, buffer: Buffer, id: PageId) -> PageState {
@@ -127,6 +133,9 @@ pub spec fn Directory.changed_only(self, before: Directory, id: PageId) -> Bool 
 // Rebuilds the directory from the journal's records.
 pub fn Directory.replay(records: [u8]) -> Directory {
   claim if succeeds { result.is_recorded() and result.is_all_written() }
+  claim every written: List<Record> {
+    if succeeds and spell(records, written) { result.history == written }
+  }
 
   var leaves = Map<PageId, Leaf>(), buffer = Buffer.new(), counts = Counts {}
   var journal_items = 0, at = 0
@@ -134,10 +143,17 @@ pub fn Directory.replay(records: [u8]) -> Directory {
   while at < records.size {
     invariant has_mapped_room(leaves, buffer)
     invariant every id: PageId { recorded(history, id) == state_in(leaves, buffer, id) }
+    invariant every written: List<Record> {
+      if spell(records, written) {
+        0 <= at <= records.size
+          and history.is_prefix_of(written)
+          and spell(records[at..], written[history.size..])
+      }
+    }
 
     record = bytes.try_decode_at<Record>(records, edit at) else fail Damaged.journal
     journal_items += record.item_count()
-    counts = record.counts
+    counts = record.counts.restored()
     replay_updates(record.updates, edit leaves, edit buffer)
     replay_deferred(record.deferred, leaves, edit buffer)
     spec history += [record]
@@ -306,6 +322,12 @@ pub fn Directory.has_unsaved(self) -> Bool {
 pub fn Directory.take_commit(edit self) -> Commit {
   proved require @is_all_written()
   claim @is_recorded()
+  claim every journal: List<u8> {
+    if spell(journal, old @history) {
+      spell(if result.is_checkpoint { result.record } else { journal + result.record }, @history)
+    }
+  }
+
   claim every id: PageId { @state(id) == (old self).state(id) }
   claim identical(@unwritten, old @unwritten)
 
@@ -329,13 +351,13 @@ fn Directory.changes_record(self) -> Record {
   }
 
   updates = @updates_for(@unsaved.keys())
-  Record { updates, deferred: @buffer.unsaved(), counts: @counts }
+  Record { updates, deferred: @buffer.unsaved(), counts: @counts.saved() }
 }
 
 fn Directory.checkpoint_record(self) -> Record {
   claim every id: PageId { after_record(result, id, PageState {}) == @state(id) }
 
-  Record { updates: @updates_for(@leaves.keys()), deferred: @buffer.all(), counts: @counts }
+  Record { updates: @updates_for(@leaves.keys()), deferred: @buffer.all(), counts: @counts.saved() }
 }
 
 fn Directory.updates_for(self, ids: [PageId]) -> List<Update> {

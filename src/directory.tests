@@ -1,3 +1,5 @@
+import codec
+
 type Letter = u8 where 1 <= it <= 5
 type Step = split_at(Letter) | rewrite(Letter) | drop(Letter) | defer(Letter) | commit
 
@@ -56,4 +58,19 @@ test "replaying the journal gives the directory as it was committed" (steps: Lis
       }
     }
   }
+}
+
+// What the first release wrote for `init` and a feed of one row.
+const first_journal: List<Text> = [
+  "83831052c97ae263c2ff090084df36a1a02afa97fa18ffc05dae82e43787ab001b8941f99840c2ff090184df36",
+  "a1a02afa97fa18ffc0475182e43787ab011b8941f99840c2ff090284df36a1a02afa97fa18ffc05ff182e43787",
+  "ab021b8941f9984060834c3649a352c900000083831052c97ae261c2ff090084df36a1a02afa97fa18fec05dae",
+  "82e43787ab031bacc3aebf40a202d85d63ec0161c18b504d00000000000000646100416e610261c18b504e416e",
+  "610061000000000000000064834c3649a352c9020002",
+]
+
+test "a journal from the first release still replays" {
+  directory = Directory.replay(codec.from_hex(first_journal.join("")) else panic("it's hex"))
+  expect directory.counts == Counts { deferred: 2, reads_avoided: 2 }
+  expect directory.used_slots().sorted() == [1, 2, 3] and directory.buffer.change_count == 2
 }
