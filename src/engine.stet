@@ -11,7 +11,7 @@ import ./backlog { Backlog }
 import ./buffer { Buffer }
 import ./counts { Counts }
 import ./damage { Damaged }
-import ./directory { Directory, Index, PageId, recorded }
+import ./directory { Directory, Index, PageId, Record, recorded, spell }
 import ./journal { Journal }
 import ./page { Change, Page }
 import ./page_file { PageFile }
@@ -118,6 +118,11 @@ pub spec fn Engine.has_rows_of(self, before: Engine) -> Bool {
     }
 }
 
+spec fn Engine.has_journal_of(self, before: Engine) -> Bool {
+  @journal.records == before.journal.records
+    and identical(@directory.history, before.directory.history)
+}
+
 spec fn Engine.keeps_page(self, before: Engine, id: PageId) -> Bool {
   @directory.state(id) == before.directory.state(id)
     and identical(@cached(id), before.cached(id))
@@ -136,14 +141,21 @@ pub proof fn waiting_changes_fit(engine: Engine, id: PageId) {
 pub fn Engine.open(folder: Path, settings: Settings) -> Engine {
   claim if succeeds { result.is_sound() }
 
+  // The directory starts from just the records that the journal's bytes hold.
+  claim every written: List<Record> {
+    if succeeds and spell(result.journal.records, written) { result.directory.history == written }
+  }
+
   (journal, records) = Journal.open(folder)
   directory = Directory.replay(records)
+  spec history = directory.history
   pages = PageFile.open(folder, directory.used_slots())
   cache = Lru<PageId, Page>.new(max_entries: settings.cache_pages, max_weight: 0)
   unbuffered_cache = Lru<PageId, ()>.new(max_entries: settings.cache_pages, max_weight: 0)
   var engine = Engine { folder, settings, journal, pages, directory, cache, unbuffered_cache }
   for index in Index.all {
-    invariant engine.is_sound()
+    invariant engine.is_sound() and engine.journal.records == records
+    invariant identical(engine.directory.history, history)
 
     if engine.directory.page_count(index) == 0 { engine.add_page(index, [], Page.empty()) }
   }
@@ -234,6 +246,9 @@ pub fn Engine.commit(edit self) {
   claim if succeeds { @is_sound() }
   claim if succeeds { @has_rows_of(old self) }
   claim if succeeds { @directory.is_recorded() and @dirty.is_empty() }
+  claim if succeeds and spell(old @journal.records, old @directory.history) {
+    spell(@journal.records, @directory.history)
+  }
 
   // The journal never points to a page that isn't durable, and no slot is reused before the
   // journal has stopped pointing to it.
@@ -246,6 +261,7 @@ pub fn Engine.commit(edit self) {
 
   ids = @dirty.keys().sorted()
   for at, id in ids {
+    invariant @has_journal_of(old self)
     invariant @is_sound() and @has_rows_of(old self)
     invariant every other: PageId { @dirty.has(other) == ids[at..].has(other) }
 
@@ -332,6 +348,7 @@ fn Engine.fetch(edit self, id: PageId) -> Int {
 
 fn Engine.add_page(edit self, index: Index, fence: [u8], take page: Page) {
   proved require @is_sound() and @is_in_order(page)
+  claim if succeeds { @has_journal_of(old self) }
   claim if succeeds { @is_sound() }
 
   @make_room()
@@ -344,6 +361,7 @@ fn Engine.add_page(edit self, index: Index, fence: [u8], take page: Page) {
 // Makes room in the cache for one more page.
 fn Engine.make_room(edit self) {
   proved require @is_sound()
+  claim if succeeds { @has_journal_of(old self) }
   claim if succeeds { @is_sound() }
   claim if succeeds { @has_rows_of(old self) }
   claim if succeeds { @cache.entries.size < @cache.max_entries }
@@ -368,9 +386,7 @@ fn Engine.write_back(edit self, id: PageId, page: Page) {
     @is_sound() and @cache.entries.size <= old @cache.entries.size
   }
 
-  claim if succeeds {
-    @directory.changed_only(old @directory, id) and not @dirty.has(id)
-  }
+  claim if succeeds { @has_journal_of(old self) and not @dirty.has(id) }
 
   claim if succeeds {
     every row: List<u8> { @has_row(id, row) == page.has(row) }

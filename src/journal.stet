@@ -22,7 +22,17 @@ table Side | other: Side {
 data Head { side: Side, size: Size, checksum: u32 }
 Head is Bytes { is_saved = true }
 
-pub type Journal { folder: Path, file: io.File, head: Head }
+pub type Journal {
+  folder: Path,
+  file: io.File,
+  head: Head,
+  pub readonly records: ProofOnly<List<u8>>,  // the committed records, end to end
+}
+  claim describes(@head, @records)
+
+spec fn describes(head: Head, records: [u8]) -> Bool {
+  head.size == records.size and head.checksum == crc.crc32c_of(0, records)
+}
 
 fn save_head(folder: Path, head: Head) {
   var saved = bytes.encode(head)
@@ -58,6 +68,9 @@ pub fn create(folder: Path) {
 // Returns the journal and its committed records, end to end.
 pub fn Journal.open(folder: Path) -> (Journal, List<u8>) {
   claim if succeeds { io.sync returned _ }
+  claim if succeeds {
+    result.0.records == result.1 and last read_head returned head and head == result.0.head
+  }
 
   head = read_head(folder)
 
@@ -71,7 +84,7 @@ pub fn Journal.open(folder: Path) -> (Journal, List<u8>) {
   records = file.read_exact(0, head.size) else fail Damaged.journal
   if crc.crc32c(0, records) != head.checksum { fail Damaged.journal }
   if size > head.size { file.resize(head.size) }
-  (Journal { folder, file, head }, records)
+  (Journal { folder, file, head, records: proof_only(records) }, records)
 }
 
 // Commits one more record.
@@ -80,12 +93,26 @@ pub fn Journal.append(edit self, record: [u8]) {
   claim before save_head(_, _) { io.File.sync returned _ }
   claim if succeeds { save_head returned _ }
 
+  // No committed byte is touched, and the new head covers the old records and this one.
+  claim before io.File.write_at(_, at, data) { at == (old @records).size and data == record }
+  claim never uses files except [io.File.write_at, io.File.sync, save_head]
+  claim before save_head(_, head) {
+    io.File.write_at returned _
+      and head.side == old @head.side
+      and describes(head, old @records + record)
+  }
+
+  claim if succeeds {
+    @records == old @records + record and save_head(head: @head) returned _
+  }
+
   @file.write_at(@head.size, record)
   @file.sync()
   checksum = crc.crc32c(@head.checksum, record)
   head = Head { ..@head, size: @head.size + record.size, checksum }
   save_head(@folder, head)
   @head = head
+  @records = proof_only(@records + record)
 }
 
 // Commits a record in place of all the earlier ones.
@@ -94,6 +121,24 @@ pub fn Journal.replace(edit self, record: [u8]) {
   claim before save_head(_, _) { io.File.sync returned _ }
   claim if succeeds { save_head returned _ }
 
+  // The record goes in the other file, so the old ones stay whole until the head has moved.
+  claim before open_side(_, side) { side != old @head.side }
+  claim before io.File.resize(file, _) {
+    any open_side(_, _) returned other { file.name == other.name }
+  }
+
+  claim before io.File.write_at(file, at, data) {
+    any open_side(_, _) returned other { file.name == other.name } and at == 0 and data == record
+  }
+
+  claim before save_head(_, head) {
+    io.File.write_at returned _
+      and open_side(side: head.side) returned _
+      and describes(head, record)
+  }
+
+  claim if succeeds { @records == record and save_head(head: @head) returned _ }
+
   head = Head { side: @head.side.other, size: record.size, checksum: crc.crc32c(0, record) }
   file = open_side(@folder, head.side)
   file.resize(0)
@@ -101,4 +146,5 @@ pub fn Journal.replace(edit self, record: [u8]) {
   file.sync()
   save_head(@folder, head)
   (@file, @head) = (file, head)
+  @records = proof_only(record)
 }

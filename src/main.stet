@@ -4,10 +4,16 @@ import io
 import system
 import ./commands { FeedRefused }
 import ./damage { Damaged }
+import ./directory
 import ./engine { CachePages, Engine, Settings }
 import ./journal { FolderProblem }
 import ./listing { Name, Price }
 import ./shell
+
+// Only a commit adds to the journal, so the claims on Engine.commit cover every record.
+claim never uses journal.Journal.append except [Engine.commit]
+claim never uses journal.Journal.replace except [Engine.commit]
+claim never uses directory.Directory.take_commit except [Engine.commit]
 
 // Keeps a catalog of listings in the folder STORE.
 data Options {
