@@ -384,6 +384,49 @@ test "whatever fails, an idle drain stops between two batches and can be finishe
   })
 }
 
+table StoreFile | path: Str {
+  head          | "s/head"
+  journal_a     | "s/journal.a"
+  journal_b     | "s/journal.b"
+  pages         | "s/pages"
+}
+
+type Harm = flip_byte | cut_short | older_copy
+
+test "a damaged file is reported, or else the answers are right" (
+  file: StoreFile,
+  harm: Harm,
+  position: u16,
+) with scenarios {
+  // An older head is a whole earlier commit, which nothing in the folder contradicts.
+  if file is :head and harm is :older_copy { return }
+
+  with_store(() => {
+    older = read_file_bytes(file.path) else []
+    load_backlogs()
+    answers = whole_catalog().map(search => output_of(search))
+
+    var contents = read_file_bytes(file.path) else panic("the store has used both journals")
+    at = Int(position) * 7919 % contents.size
+    match harm {
+      :flip_byte => contents[at] ^= 0x10
+      :cut_short => contents.truncate(at)
+      :older_copy => contents = older
+    }
+
+    write_file(file.path, contents)
+    for number, search in whole_catalog() {
+      result = run_command(search)
+      if result.exit_code == 0 {
+        expect result.stdout == answers[number]
+      } else {
+        expect result.exit_code == 4 and result.stderr.starts_with("vitrine: the store is damaged")
+        expect answers[number].starts_with(result.stdout)
+      }
+    }
+  })
+}
+
 table Concurrent | arguments: Str {
   load_one       | "s load one"
   load_other     | "s load other"

@@ -97,12 +97,15 @@ def check_kills(catalog):
 def check_idle_drain(catalog):
     catalog = write_feed(catalog, range(0, LISTINGS, 20))
     run("store", "load", "feed.csv")
-    assert number_after("changes waiting", run("store", "stats")) > 0
+
+    # A shell that stopped after one batch of 64 pages couldn't finish in seven quiet spells.
+    quiet_spells = (0.5, 1, 2, 4, 8, 16, 32)
+    assert number_after("pages with changes waiting", run("store", "stats")) > 64 * len(quiet_spells)
 
     pipes = {"stdin": subprocess.PIPE, "stdout": subprocess.PIPE}
     with subprocess.Popen([PROGRAM, "store", "shell"], encoding="utf-8", **pipes) as shell:
-        for _ in range(120):
-            time.sleep(0.5)
+        for seconds in quiet_spells:
+            time.sleep(seconds)
             print("stats", file=shell.stdin, flush=True)
             stats = "".join(shell.stdout.readline() for _ in range(8))
             if number_after("changes waiting", stats) == 0:
