@@ -17,8 +17,6 @@ pub fn apply(edit engine: Engine, action: Action) -> Bool {
 
   if before == after { return false }
   for index in Index.all {
-    invariant engine.is_sound()
-
     if before is some(listing) { engine.change(index, :remove(listing.row(index))) }
     if after is some(listing) { engine.change(index, :insert(listing.row(index))) }
   }

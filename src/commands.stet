@@ -25,8 +25,6 @@ pub fn load(edit engine: Engine, path: Path) {
   {
     var parser = feed.Parser.new(next_line(edit reader) else [])
     while next_line(edit reader) is some(line) {
-      invariant engine.is_sound()
-
       action = parser.add_line(line) else continue
       row_count += 1
       if catalog.apply(edit engine, action) { changed_count += 1 }

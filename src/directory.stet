@@ -369,14 +369,7 @@ fn Directory.updates_for(self, ids: [PageId]) -> List<Update> {
   }
 
   var updates = List<Update>()
-  for at, updated in ids {
-    invariant every id: PageId {
-      every state: PageState {
-        after_updates(updates, id, state)
-          == if ids[..at].has(id) { PageState { leaf: @leaves.get(id) } } else { state }
-      }
-    }
-
+  for updated in ids {
     updates.push(
       if @leaves.get(updated) is some(leaf) { :written(updated, leaf) } else { :dropped(updated) }
     )

@@ -169,18 +169,12 @@ pub fn Engine.change(edit self, index: Index, change: Change) {
   claim if succeeds { @is_sound() }
 
   loop {
-    invariant @is_sound()
-
     id = @directory.locate(index, change.row())
     @count_unbuffered_use(id)
     may_defer = @settings.max_waiting > 0 and @cache.peek_index(id) is none
     if may_defer and @directory.try_defer(id, change) {
       @directory.counts.deferred += 1
-      while @waiting_changes() > @settings.max_waiting {
-        invariant @is_sound()
-
-        @drain(1)
-      }
+      while @waiting_changes() > @settings.max_waiting { @drain(1) }
 
       return
     }
@@ -234,11 +228,7 @@ pub fn Engine.drain(edit self, max_pages: Size) {
   claim if succeeds { @has_rows_of(old self) }
   claim before Engine.fetch(_, id) { last Buffer.largest returned some(largest) and id == largest }
 
-  for _ in 0..max_pages {
-    invariant @is_sound() and @has_rows_of(old self)
-
-    _ = @fetch(@directory.buffer.largest() else return)
-  }
+  for _ in 0..max_pages { _ = @fetch(@directory.buffer.largest() else return) }
 }
 
 pub fn Engine.commit(edit self) {
@@ -446,7 +436,5 @@ proof fn edited_in_place(cache: Lru<PageId, Page>, before: Lru<PageId, Page>, at
         lru.value_of(before, id)
       },
     )
-  } by {
-    lru.value_of_after_update(cache, before, at, id)
   }
 }

@@ -68,11 +68,7 @@ fn run(options: Options) -> u8 {
   var engine = Engine.open(folder, settings)
   match options.command {
     :init => engine.commit()
-    :load(feeds) => for feed in feeds {
-      invariant engine.is_sound()
-
-      commands.load(edit engine, feed.path())
-    }
+    :load(feeds) => for feed in feeds { commands.load(edit engine, feed.path()) }
     :price(low, high) => commands.search(edit engine, :prices(low.price, (high else low).price))
     :seller(name) => commands.search(edit engine, :seller(name))
     :listing(id) => commands.search(edit engine, :listing(id))

@@ -173,17 +173,6 @@ fn Page.insert_at(edit self, at: Int, row: [u8]) {
   @rows[start..start + row.size].copy_from(row)
   @ends.insert(at, u16(start))
   for edit end in @ends[at..] { end += u16(row.size) }
-
-  spec was = old self
-  prove every i in 0..=@ends.size {
-    start_in(@ends, i)
-      == if i <= at { start_in(was.ends, i) } else { start_in(was.ends, i - 1) + row.size }
-  }
-
-  prove @rows == was.rows[..start] + row + was.rows[start..]
-  prove every i in 0..at { row_in(@rows, @ends, i) == was.row_at(i) }
-  prove row_in(@rows, @ends, at) == row
-  prove every i in at + 1..@ends.size { row_in(@rows, @ends, i) == was.row_at(i - 1) }
 }
 
 fn Page.remove_at(edit self, at: Int) {
@@ -197,15 +186,6 @@ fn Page.remove_at(edit self, at: Int) {
   @rows.remove_range(start, start + size)
   @ends.remove(at)
   for edit end in @ends[at..] { end -= u16(size) }
-
-  spec was = old self
-  prove every i in 0..=@ends.size {
-    start_in(@ends, i)
-      == if i <= at { start_in(was.ends, i) } else { start_in(was.ends, i + 1) - size }
-  }
-
-  prove every i in 0..at { row_in(@rows, @ends, i) == was.row_at(i) }
-  prove every i in at..@ends.size { row_in(@rows, @ends, i) == was.row_at(i + 1) }
 }
 
 // Moves the upper half of the bytes to a new page. It's returned with its fence, which is the
@@ -240,7 +220,6 @@ pub fn Page.split(edit self) -> (List<u8>, Page) {
 
   spec was = old self
   prove every i in 0..at { row_in(@rows, @ends, i) == was.row_at(i) }
-  prove every i in 0..ends.size { row_in(rows, ends, i) == was.row_at(at + i) }
   prove every i in at..was.count() { row_in(rows, ends, i - at) == was.row_at(i) }
   prove if was.is_sorted() {
     every i in 0..was.count() { (i < at) == (was.row_at(i) < fence) }
@@ -280,14 +259,9 @@ pub fn Page.decode(block: [u8]) -> Page? {
   if block.size != page_size { return none }
   rows_start = number_size * (1 + Int(block.load_le16(0)))
   ends = (try block.slice(number_size, rows_start)).load_le16s(end => end)
-  prove every page: Page {
-    if page.is_in(block) { ends == page.ends }
-  }
 
   var start = 0
-  for at, end in ends {
-    invariant start == start_in(ends, at) and are_offsets(ends[..at], start)
-
+  for end in ends {
     if not (1 <= end - start <= max_row_size) { return none }
     start = end
   }

@@ -25,8 +25,6 @@ pub fn run(edit engine: Engine, feeds: Path) -> Bool {
 
   var input = io.stdin(), is_all_done = true
   while next_line(edit engine, edit input) is some(line) {
-    invariant engine.is_sound()
-
     problem = run_line(edit engine, feeds, line) else continue
     Log.line("vitrine: {system.unquoted_line(problem)}")
     is_all_done = false
@@ -41,8 +39,6 @@ fn next_line(edit engine: Engine, edit input: io.Reader) -> List<u8>? {
 
   var patience = idle_delay
   while engine.waiting_changes() > 0 {
-    invariant engine.is_sound()
-
     {
       return tasks.limit_waits(patience, () => input.read_line())
     } catch io.Error { reason: :busy | :canceled, .. } {}

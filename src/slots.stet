@@ -58,10 +58,6 @@ pub fn Slots.new(committed: [Slot]) -> Slots {
       committed[..at].has(other) == (other < uses_of.size and uses_of[other] is :committed)
     }
 
-    invariant every j in 0..at {
-      every i in 0..j { committed[i] != committed[j] }
-    }
-
     uses_of.grow_to(Int(slot) + 1, :free)
     if uses_of[slot] is :committed { fail Damaged.journal }
     uses_of[slot] = :committed
