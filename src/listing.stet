@@ -58,6 +58,14 @@ pub data RowRange { index: Index, from: List<u8>, until: List<u8> }
 // A range of prices includes both of its ends.
 pub type Query = listing(Name) | seller(Name) | prices(low: Price, high: Price)
 
+pub spec fn Query.matches(self, listing: Listing) -> Bool {
+  match self {
+    :listing(id) => listing.id == id
+    :seller(seller) => listing.seller == seller
+    :prices(low, high) => low <= listing.price <= high
+  }
+}
+
 pub fn Query.rows(self) -> RowRange {
   match self {
     :listing(id) => starting_with(:by_listing, id)
@@ -72,4 +80,37 @@ pub fn Query.rows(self) -> RowRange {
 
 fn starting_with(index: Index, name: Name) -> RowRange {
   RowRange { index, from: concat([name, [0]]), until: concat([name, [1]]) }
+}
+
+// A search's range has the row of every listing that matches it, and of no other.
+pub proof fn range_is_exact(query: Query, listing: Listing) {
+  range = query.rows()
+  row = listing.row(range.index)
+  claim (range.from <= row < range.until) == query.matches(listing)
+
+  if query is :listing(id) { name_decides(id, listing.id, row) }
+  if query is :seller(seller) { name_decides(seller, listing.seller, row) }
+  if query is :prices(_, _) {
+    price_decides(range.from, row)
+    price_decides(range.until, row)
+  }
+}
+
+proof fn name_decides(wanted: [u8], name: [u8], row: [u8]) {
+  require (name + [0]).is_prefix_of(row)
+  require every byte in wanted { byte >= ' ' }, every byte in name { byte >= ' ' }
+  claim (wanted + [0] <= row < wanted + [1]) == (name == wanted)
+
+  size = wanted.common_prefix(name).size
+  less_past(row, wanted + [0], size)
+  less_past(row, wanted + [1], size)
+  if name == wanted { less_past(row, wanted + [0], size + 1) }
+}
+
+proof fn price_decides(limit: [u8], row: [u8]) {
+  require limit.size == 8, row.size >= 8
+  claim (row < limit) == (big_endian(row[..8]) < big_endian(limit))
+
+  big_endian_order(row[..8], limit)
+  if row[..8] == limit { less_past(row, limit, 8) } else { less_before(row, limit, 8) }
 }

@@ -36,8 +36,14 @@ test "a query's range has exactly the rows that match" (listing: Listing, low: P
 }
 
 test "a name doesn't match one that it starts with" {
-  listing = Listing { id: "ab", seller: "ab", price: 1 }
+  stored: Name = each("a", "ab", "ab ", "ab c", "abc")
+  listing = Listing { id: stored, seller: stored, price: 1 }
   name: Name = each("a", "ab", "ab ", "abc", "b")
-  expect Query.listing(name).covers(listing) == (name == "ab")
-  expect Query.seller(name).covers(listing) == (name == "ab")
+  expect Query.listing(name).covers(listing) == (name == stored)
+  expect Query.seller(name).covers(listing) == (name == stored)
+}
+
+test "a name has no control character" {
+  byte = u8(each(0..128))
+  expect (Name.of("a{Char(byte)}b") is none) == (byte < 0x20 or byte == 0x7f)
 }
