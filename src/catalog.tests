@@ -31,6 +31,14 @@ fn found_in_model(model: Map<Text, Listing>, query: Query) -> List<Listing> {
   }
 }
 
+fn expect_all_searches_agree(edit engine: Engine, model: Map<Text, Listing>) {
+  expect found(edit engine, :prices(0, 99)) == found_in_model(model, :prices(0, 99))
+  for number in 0..8 {
+    query = Query.seller(name_of(number))
+    expect found(edit engine, query) == found_in_model(model, query)
+  }
+}
+
 type SmallCache = Int where 1 <= it <= 8
 
 test "searches agree with a plain map of listings" (
@@ -43,7 +51,16 @@ test "searches agree with a plain map of listings" (
   settings = Settings { cache_pages, max_waiting }
   var engine = Engine.open("store", settings), rng = random.new(seed)
   var model = Map<Text, Listing>(), committed = Map<Text, Listing>()
-  for _ in 0..250 {
+  for step in 0..350 {
+    // Deleting most of the catalog empties pages in every index, whose keys are then used again.
+    if step == 250 {
+      expect_all_searches_agree(edit engine, model)
+      for listing in found_in_model(model, :prices(0, 26)) {
+        expect apply(edit engine, :delete(listing.id))
+        _ = model.swap_remove(listing.id)
+      }
+    }
+
     (id, seller, price) = (name_of(rng.below(70)), name_of(rng.below(8)), price_of(rng.below(30)))
     match rng.below(40) {
       0 => {
@@ -69,9 +86,5 @@ test "searches agree with a plain map of listings" (
     }
   }
 
-  expect found(edit engine, :prices(0, 99)) == found_in_model(model, :prices(0, 99))
-  for number in 0..8 {
-    query = Query.seller(name_of(number))
-    expect found(edit engine, query) == found_in_model(model, query)
-  }
+  expect_all_searches_agree(edit engine, model)
 }

@@ -67,7 +67,7 @@ pub fn create(folder: Path) {
 
 // Returns the journal and its committed records, end to end.
 pub fn Journal.open(folder: Path) -> (Journal, List<u8>) {
-  claim if succeeds { io.sync returned _ }
+  claim if succeeds { io.sync(folder) returned _ }
   claim if succeeds {
     result.0.records == result.1 and last read_head returned head and head == result.0.head
   }

@@ -150,6 +150,16 @@ test "a shell drains while it's idle, and saves that work" with scenarios {
   })
 }
 
+test "a shell drains even a single change" with scenarios {
+  with_store(() => {
+    write_file("one", "{feed_header}set,a,Ana,1\n")
+    expect output_of("s --max-waiting 1 load one").contains("deferred 2, merged 1,")
+    shell = start_command("s shell")
+    wait(1s)
+    expect ask_pages_waiting(shell) == 0
+  })
+}
+
 test "a shell goes on after a bad command or feed, and keeps none of that feed" with scenarios {
   with_store(() => {
     write_file("in/good", "{feed_header}set,a,Ana Bia,1\n")
@@ -179,6 +189,15 @@ test "another run gives up on a store that a shell holds" with scenarios {
     wait(1s)
     expect run_command("s --wait 1s stats")
       == CommandResult { exit_code: 3, stderr: "vitrine: another run is using the store\n" }
+  })
+}
+
+test "another run waits 30 s for the store, unless it's told otherwise" with scenarios {
+  with_store(() => {
+    _ = start_command("s shell")
+    wait(1s)
+    other = start_command("s stats")
+    expect other.wait_for_exit(29s) is none and other.wait_for_exit(2s) == 3
   })
 }
 
