@@ -5,6 +5,9 @@
 //
 // Changes take effect at once, and become durable together at `commit`. Dropping an Engine rolls
 // back to the last commit, and after any failure it has to be dropped. The caller locks the folder.
+// engine_rules.stet defines the terms that the claims use.
+part engine_rules
+
 import io
 import lru { Lru }
 import ./backlog { Backlog }
@@ -32,110 +35,6 @@ pub type Engine {
 
   // The pages that would be cached if no change were ever deferred, for counting the reads avoided.
   unbuffered_cache: Lru<PageId, ()>,
-}
-
-// What holds between any two calls, unless one has failed. Every caller has to prove it, so no code
-// can go on using an engine after a failure.
-pub spec fn Engine.is_sound(self) -> Bool {
-  @has_sound_parts() and every id: PageId { @is_in_step(id, @cached(id)) }
-}
-
-spec fn Engine.cached(self, id: PageId) -> Page? { lru.value_of(@cache, id) }
-
-// The page's copy on disk, if this run has written or read it.
-spec fn Engine.on_disk(self, id: PageId) -> Page? {
-  if @directory.state(id).slot() is some(slot) { @pages.seen.get(slot) } else { none }
-}
-
-// `in_memory` is the page, if it's in memory.
-spec fn Engine.is_in_step(self, id: PageId, in_memory: Page?) -> Bool {
-  state = @directory.state(id)
-  is_dirty = @dirty.has(id)
-
-  // A page in memory has nothing waiting, and is marked dirty if it differs from its copy on disk.
-  // A page that's new or merged stays dirty, and so in memory, until it's written.
-  (if in_memory is some(page) {
-    state.leaf is not none
-      and state.waiting.is_empty()
-      and (is_dirty or identical(@on_disk(id), some(page)))
-      and @is_in_order(page)
-  } else {
-    not is_dirty
-  }) and (is_dirty or not @directory.unwritten.has(id))
-}
-
-spec fn Engine.has_sound_parts(self) -> Bool {
-  lru.is_well_formed(@cache)
-    and lru.is_within_limits(@cache)
-    and @cache.max_entries == @settings.cache_pages
-    and @cache.max_weight == 0
-    and (every entry in @cache.entries { lru.never_expires(entry) })
-    and @directory.has_a_slot_each()
-    and every id: PageId {
-      @is_mapped_right(id) and @is_safe_on_disk(id) and @is_in_order(@on_disk(id))
-    }
-}
-
-spec fn Engine.is_in_order(self, page: Page?) -> Bool {
-  if @pages.is_faithful and page is some(known) { known.is_sorted() } else { true }
-}
-
-// The free-space map has the room of the page as it is on disk.
-spec fn Engine.is_mapped_right(self, id: PageId) -> Bool {
-  if @on_disk(id) is some(page) {
-    @directory.state(id).leaf?.free_units == backlog.free_units_of(page)
-  } else {
-    true
-  }
-}
-
-// Neither the page's latest copy nor the one that the journal points to can be written over.
-spec fn Engine.is_safe_on_disk(self, id: PageId) -> Bool {
-  (if @directory.state(id).slot() is some(slot) { @pages.slots.is_live(slot) } else { true })
-    and if recorded(@directory.history, id).slot() is some(slot) {
-      @pages.slots.is_protected(slot)
-    } else {
-      true
-    }
-}
-
-// Whether a page has this row, counting its waiting changes. It's none if this run hasn't seen the
-// page yet.
-spec fn Engine.has_row(self, id: PageId, row: [u8]) -> Bool? {
-  state = @directory.state(id)
-  if state.leaf is none { return false }
-  page = (@cached(id) else @on_disk(id)) else return none
-  backlog.is_present_after(state.waiting, row, page.has(row))
-}
-
-// No page that had been seen has gained or lost a row, so no change was dropped or applied twice.
-pub spec fn Engine.has_rows_of(self, before: Engine) -> Bool {
-  not @pages.is_faithful
-    or before.pages.is_faithful and every id: PageId {
-      every row: List<u8> {
-        before.has_row(id, row) is none or @has_row(id, row) == before.has_row(id, row)
-      }
-    }
-}
-
-spec fn Engine.has_journal_of(self, before: Engine) -> Bool {
-  @journal.records == before.journal.records
-    and identical(@directory.history, before.directory.history)
-}
-
-spec fn Engine.keeps_page(self, before: Engine, id: PageId) -> Bool {
-  @directory.state(id) == before.directory.state(id)
-    and identical(@cached(id), before.cached(id))
-    and identical(@on_disk(id), before.on_disk(id))
-    and @dirty.has(id) == before.dirty.has(id)
-}
-
-// The changes that wait for a page all fit in it as it is on disk, so merging them can't split it.
-pub proof fn waiting_changes_fit(engine: Engine, id: PageId) {
-  require engine.is_sound()
-  claim if engine.on_disk(id) is some(page) {
-    engine.directory.state(id).waiting.sum(change => change.space_needed()) <= page.free_bytes()
-  }
 }
 
 pub fn Engine.open(folder: Path, settings: Settings) -> Engine {
@@ -196,8 +95,7 @@ pub fn Engine.change(edit self, index: Index, change: Change) {
 // Visits the rows that are at least `from` and below `until`, in order.
 pub fn Engine.scan<E>(edit self, index: Index, from: [u8], until: [u8], visit: fn([u8]) fails E) {
   proved require @is_sound()
-  claim if succeeds { @is_sound() }
-  claim if succeeds { @has_rows_of(old self) }
+  claim if succeeds { @is_sound() and @has_rows_of(old self) }
 
   var key = copy from
   while key < until {
@@ -224,8 +122,7 @@ pub fn Engine.waiting_pages(self) -> Size { @directory.buffer.page_count() }
 // Merges the largest backlogs, which clear the most changes for one read.
 pub fn Engine.drain(edit self, max_pages: Size) {
   proved require @is_sound()
-  claim if succeeds { @is_sound() }
-  claim if succeeds { @has_rows_of(old self) }
+  claim if succeeds { @is_sound() and @has_rows_of(old self) }
   claim before Engine.fetch(_, id) { last Buffer.largest returned some(largest) and id == largest }
 
   for _ in 0..max_pages { _ = @fetch(@directory.buffer.largest() else return) }
@@ -233,8 +130,9 @@ pub fn Engine.drain(edit self, max_pages: Size) {
 
 pub fn Engine.commit(edit self) {
   proved require @is_sound()
-  claim if succeeds { @is_sound() }
-  claim if succeeds { @has_rows_of(old self) }
+  claim if succeeds { @is_sound() and @has_rows_of(old self) }
+
+  // The journal's bytes now hold every page's place and backlog, and no change is only in memory.
   claim if succeeds { @directory.is_recorded() and @dirty.is_empty() }
   claim if succeeds and spell(old @journal.records, old @directory.history) {
     spell(@journal.records, @directory.history)
@@ -302,8 +200,9 @@ fn Engine.count_unbuffered_use(edit self, id: PageId) {
 // Returns the page's position in the cache, which holds until another page is fetched or added.
 fn Engine.fetch(edit self, id: PageId) -> Int {
   proved require @is_sound()
-  claim if succeeds { @is_sound() }
-  claim if succeeds { @has_rows_of(old self) }
+  claim if succeeds { @is_sound() and @has_rows_of(old self) }
+
+  // A page that's read gets each of its waiting changes once, and has room for them.
   claim Backlog.merge_into never returned :full
   claim if succeeds and @pages.is_faithful and (old self).cached(id) is none {
     @on_disk(id) is some(page) and every row: List<u8> {
@@ -318,6 +217,7 @@ fn Engine.fetch(edit self, id: PageId) -> Int {
 
   if @cache.find_index(id) is some(at) { return at }
   @make_room()
+  spec before = self
   place = @directory.leaf(id).place else panic("a page is written before it leaves the cache")
   var page = @pages.read_page(place)
   if backlog.free_units_of(page) != @directory.leaf(id).free_units { fail Damaged.journal }
@@ -333,13 +233,17 @@ fn Engine.fetch(edit self, id: PageId) -> Int {
   }
 
   _ = @cache.put(id, page, weight: 0)
+
+  // Only this page has changed, and no other page is in its slot.
+  prove every other: PageId { other == id or @keeps_page(before, other) }
+  prove @has_sound_parts() and @is_in_step(id, @cached(id))
+
   @cache.peek_index(id) else panic("it was just cached")
 }
 
 fn Engine.add_page(edit self, index: Index, fence: [u8], take page: Page) {
   proved require @is_sound() and @is_in_order(page)
-  claim if succeeds { @has_journal_of(old self) }
-  claim if succeeds { @is_sound() }
+  claim if succeeds { @is_sound() and @has_journal_of(old self) }
 
   @make_room()
   id = @directory.add_page(index, fence)
@@ -351,9 +255,10 @@ fn Engine.add_page(edit self, index: Index, fence: [u8], take page: Page) {
 // Makes room in the cache for one more page.
 fn Engine.make_room(edit self) {
   proved require @is_sound()
-  claim if succeeds { @has_journal_of(old self) }
-  claim if succeeds { @is_sound() }
-  claim if succeeds { @has_rows_of(old self) }
+  claim if succeeds {
+    @is_sound() and @has_rows_of(old self) and @has_journal_of(old self)
+  }
+
   claim if succeeds { @cache.entries.size < @cache.max_entries }
   claim @pages.is_faithful == old @pages.is_faithful
   claim if succeeds {
@@ -417,24 +322,4 @@ fn Engine.write_back(edit self, id: PageId, page: Page) {
   prove @directory.has_a_slot_each()
   prove every other: PageId { @is_safe_on_disk(other) } by { cases other == id }
   prove every other: PageId { @is_mapped_right(other) } by { cases other == id }
-}
-
-// Editing one page in the cache leaves the others alone.
-proof fn edited_in_place(cache: Lru<PageId, Page>, before: Lru<PageId, Page>, at: Int) {
-  require lru.has_same_entries_except_value_at(cache, before, at), 0 <= at < cache.entries.size
-  require lru.is_well_formed(before), lru.is_within_limits(before)
-  claim lru.is_well_formed(cache) and lru.is_within_limits(cache) by {
-    lru.value_of_after_update(cache, before, at, 0)
-  }
-
-  claim every id: PageId {
-    identical(
-      lru.value_of(cache, id),
-      if id == cache.entries[at].key {
-        some(cache.entries[at].value)
-      } else {
-        lru.value_of(before, id)
-      },
-    )
-  }
 }
