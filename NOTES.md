@@ -8,6 +8,9 @@ The spec is a brief, so these were decided here.
   arriving. Without a session, `drain` does the same work when the operator asks.
 - **What is a read avoided?** It's the reads that the same work would have taken with no buffer, less
   the reads that it did take. A merge costs a read, so draining gives some of the saving back.
+- **Is an older copy of `head` damage?** Rule 6 can't cover it. If someone puts one back, the later
+  records look like an unfinished commit, so the store may open as it was then and cut them off. Back
+  up and restore the whole folder.
 
 ## Rules that must always hold
 1. A change is deferred only when it can't force its page to split.
@@ -33,6 +36,7 @@ The spec is a brief, so these were decided here.
 - The counts are of index changes, and a new price is a removal and an insert in each index.
 - When the buffer is over `--max-waiting`, the largest backlogs are merged at once.
 - A search saves its merges, so it needs a store that it can write, and fails on a disk that's full.
+- A search that meets a damaged page may already have printed the listings before it. It exits with 4.
 - One run has the store at a time, and a shell has it until it ends. Others wait for `--wait`, 30 s.
 - A shell starts draining after 200 ms without input, and looks for input after every 64 pages. Its
   `load` takes one name, inside `--feeds` or else the working folder.

@@ -57,26 +57,60 @@ under a minute, 100 MB of memory and 1.7 GB of disk.
   moves a merged page and ends its backlog, so a kill leaves both or neither.
 - `head` says how much of the journal is committed (src/journal.stet). Replacing it is the commit.
 - src/engine.stet decides when to defer, merge and drain. It also follows which pages an engine with
-  no buffer would have cached, to count the reads avoided.
+  no buffer would have cached, to count the reads avoided. Its rules are in src/engine_rules.stet.
 
 ## What's proved
-- The changes that a backlog accepts all fit in their page, if the page has the room that the map
-  gave it, and a page's entry in the map never overstates its room. That the entry is kept with the
-  right page is only tested, and each merge checks that its changes did fit.
-- The backlog that the buffer names as its largest has at least as many changes as any other. That
-  draining takes that one is only tested.
-- A page is never written to a slot that's marked as committed or in use. Marking the right slots is
-  only tested.
+The proofs are about one run, and about calls that return. They don't model a crash or the disk. Those
+about the engine's rows assume that a block reads back as it was written, and that a page from an
+earlier run is in order.
+
+**Pages**
+- A change to a sorted page adds or removes exactly its row, and the rows stay in order. An insert of a
+  row that's there, or a removal of one that isn't, is refused and changes nothing.
+- A split keeps every row, in order, on the correct side of the new boundary. A page's block decodes
+  to the same page.
+- A merge gives the rows that applying each waiting change once, oldest first, would give.
+
+**Deferring**
+- A page in memory has nothing waiting, and one that differs from its copy on disk is written before
+  it leaves memory, or given up if it's empty.
+- The changes that wait for a page fit in the room that the free-space map gives that page, and the map
+  has the room of the page as this run last wrote or read it. So a merge never finds its page full.
+  For a page that an earlier run wrote, the map's entry is checked on every read. That a change is
+  deferred whenever it could be is only tested.
+
+**Searching and draining**
+- Reading a page merges all that's waiting for it. After that, no search, drain or commit adds a row to
+  it or loses one.
+- The range of rows that a search asks for is exactly the listings that match.
+- A drain only ever reads the page with the largest backlog. How many it reads is only tested.
+- These stop at the page. Finding the right pages for a row or a range, handing a new change to its
+  page, keeping the three indexes in step, and turning rows back into listings are only tested. So
+  it's tests, and not a proof, that show that a whole search is right.
+
+**Committing**
+- After a commit, the journal's records give every page's place, room and waiting changes just as they
+  are in memory, and every merged page has been written. So no record keeps a backlog that's already in
+  its page, or drops one that isn't. If replaying those bytes succeeds, it gives that same state. That
+  it does succeed is only tested.
+- No page is written over its own or another's latest copy, or over one that the journal points to.
+- A record goes after the committed bytes, or in the other journal file, and the new head has the size
+  and checksum of just the committed records. Saving and reading the head are only tested.
 - A commit's steps keep their order: any page writes, a sync, the journal's record, a sync, the head,
-  and only then the freeing of old slots. That it writes and syncs the right things is only tested.
+  and only then the freeing of old slots. That this survives a kill or a power cut is only tested.
 - A feed is committed only after its last applied row, and is reported as loaded only after that.
 
 ## What's tested, or checked as it runs
 - Searches agree with a plain model through random changes, drains, commits and restarts.
-- A kill, a power cut or a disk fault at each file operation of a load, a drain or a search loses no
-  committed change, repeats none and revives no listing. test/large.py also kills the built program.
+- A kill, a power cut or a disk fault at each file operation of a load, a drain, a search or a shell's
+  idle merge loses no committed change, repeats none and revives no listing. An idle drain of several
+  batches gets a sample of those faults. test/large.py also kills the built program.
+- A shell starts draining after 200 ms without input, and finishes in one quiet spell. A command that
+  arrives meanwhile waits for one batch of 64 pages.
 - Two runs at once act as if one came after the other.
 - The reads avoided match a real run with no buffer. They can differ once a page has been emptied,
   since the two runs give it up at different times.
-- The head, the journal and each page have checksums, which are checked whenever they're read. A
-  change that inserts a row that's there, or removes one that isn't, stops the program.
+- The head, the journal and each page have checksums, which are checked whenever they're read. A store
+  with a changed byte, a file that's cut short, or an older copy of its pages or journal is reported as
+  damaged, or else answers correctly. An older copy of `head` may not be noticed (see NOTES.md).
+- A change that inserts a row that's there, or removes one that isn't, stops the program.
