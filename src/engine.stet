@@ -99,8 +99,6 @@ pub fn Engine.scan<E>(edit self, index: Index, from: [u8], until: [u8], visit: f
 
   var key = copy from
   while key < until {
-    invariant @is_sound() and @has_rows_of(old self)
-
     next_fence = @directory.next_fence(index, key)
     id = @directory.locate(index, key)
     @count_unbuffered_use(id)

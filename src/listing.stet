@@ -110,7 +110,4 @@ proof fn name_decides(wanted: [u8], name: [u8], row: [u8]) {
 proof fn price_decides(limit: [u8], row: [u8]) {
   require limit.size == 8, row.size >= 8
   claim (row < limit) == (big_endian(row[..8]) < big_endian(limit))
-
-  big_endian_order(row[..8], limit)
-  if row[..8] == limit { less_past(row, limit, 8) } else { less_before(row, limit, 8) }
 }

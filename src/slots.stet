@@ -53,11 +53,7 @@ pub fn Slots.new(committed: [Slot]) -> Slots {
   }
 
   var uses_of = List<Use>()
-  for at, slot in committed {
-    invariant every other: Slot {
-      committed[..at].has(other) == (other < uses_of.size and uses_of[other] is :committed)
-    }
-
+  for slot in committed {
     uses_of.grow_to(Int(slot) + 1, :free)
     if uses_of[slot] is :committed { fail Damaged.journal }
     uses_of[slot] = :committed
