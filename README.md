@@ -67,9 +67,9 @@ earlier run is in order.
 **Pages**
 - A change to a sorted page adds or removes exactly its row, and the rows stay in order. An insert of a
   row that's there, or a removal of one that isn't, is refused and changes nothing.
-- A split keeps every row, in order, on the correct side of the new boundary. A page's block decodes
-  to the same page.
-- A merge gives the rows that applying each waiting change once, oldest first, would give.
+- Splitting a sorted page keeps every row, in order, on the correct side of the new boundary.
+- Merging into one gives the rows that applying each waiting change once, oldest first, would give.
+- A page's block decodes to the same page.
 
 **Deferring**
 - A page in memory has nothing waiting, and one that differs from its copy on disk is written before
@@ -95,7 +95,8 @@ earlier run is in order.
   it does succeed is only tested.
 - No page is written over its own or another's latest copy, or over one that the journal points to.
 - A record goes after the committed bytes, or in the other journal file, and the new head has the size
-  and checksum of just the committed records. Saving and reading the head are only tested.
+  and checksum of just the committed records. Saving and reading the head, and keeping open the file
+  that it names, are only tested.
 - A commit's steps keep their order: any page writes, a sync, the journal's record, a sync, the head,
   and only then the freeing of old slots. That this survives a kill or a power cut is only tested.
 - A feed is committed only after its last applied row, and is reported as loaded only after that.
