@@ -97,7 +97,7 @@ pub proof fn range_is_exact(query: Query, listing: Listing) {
 }
 
 proof fn name_decides(wanted: [u8], name: [u8], row: [u8]) {
-  require (name + [0]).is_prefix_of(row)
+  require wanted.size <= max_name_size, name.size <= max_name_size, (name + [0]).is_prefix_of(row)
   require every byte in wanted { byte >= ' ' }, every byte in name { byte >= ' ' }
   claim (wanted + [0] <= row < wanted + [1]) == (name == wanted)
 
