@@ -469,3 +469,21 @@ test "two commands at once act as if one ran after the other" (
     )
   })
 }
+
+test "a shell doesn't harm a store that has taken its folder's name" with scenarios {
+  with_store(() => {
+    load_sample()
+    expect run_command("backup init").exit_code == 0
+    write_file("next", "{feed_header}set,MLB9,Bia,9\n")
+    shell = start_command("s shell")
+    wait(100ms)
+
+    io.rename("s", "moved")
+    io.rename("backup", "s")
+    shell.type_text("load next\n")
+    shell.close_input()
+    expect shell.wait_for_exit(1s) == 0
+    expect output_of("s price 0 999") == result_header
+    expect output_of("moved seller Bia") == "{result_header}MLB9,Bia,9.00\n"
+  })
+}
