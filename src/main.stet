@@ -15,6 +15,15 @@ claim never uses journal.Journal.append except [Engine.commit]
 claim never uses journal.Journal.replace except [Engine.commit]
 claim never uses directory.Directory.take_commit except [Engine.commit]
 
+// The store's folder is opened once, and its files are reached only through that. Its path may lead
+// to another store by the time of a commit.
+claim never uses files except [
+  io.make_folders, io.Folder.open_to_edit, io.Folder.subfolder, io.Folder.lock,
+  io.Folder.list_names, io.Folder.read, io.Folder.save, io.Folder.sync, io.Folder.open_to_write,
+  io.File.size, io.File.read_exact, io.File.write_at, io.File.resize, io.File.sync,
+  io.reader, io.stdin, io.Reader.read_line,
+]
+
 // Keeps a catalog of listings in the folder STORE.
 data Options {
   store: cli.File,
@@ -53,6 +62,8 @@ Amount is Shown, FromText {
 }
 
 fn run(options: Options) -> u8 {
+  claim io.Folder.open_to_edit.calls.size <= 1
+
   folder = options.store.path()
   if options.command is :init { io.make_folders(folder) }
   _lock = io.lock("{folder}/", options.wait) catch e {
