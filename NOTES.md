@@ -38,6 +38,8 @@ The spec is a brief, so these were decided here.
 - A search saves its merges, so it needs a store that it can write, and fails on a disk that's full.
 - A search that meets a damaged page may already have printed the listings before it. It exits with 4.
 - One run has the store at a time, and a shell has it until it ends. Others wait for `--wait`, 30 s.
+- A run stays with the folder that it opened, even if that's moved or another store takes its name.
+  The files in that folder can't be symbolic links.
 - A shell starts draining after 200 ms without input, and looks for input after every 64 pages. Its
   `load` takes one name, inside `--feeds` or else the working folder.
 - An empty page is given up, but sparse pages aren't joined. Freed slots are reused, and a large commit

@@ -46,10 +46,10 @@ test "searches agree with a plain map of listings" (
   cache_pages: SmallCache,
   max_waiting: u8,
 ) {
-  io.make_folders("store")
-  journal.create("store")
+  folder = io.Folder.open_or_create("store")
+  journal.create(folder)
   settings = Settings { cache_pages, max_waiting }
-  var engine = Engine.open("store", settings), rng = random.new(seed)
+  var engine = Engine.open(folder, settings), rng = random.new(seed)
   var model = Map<Text, Listing>(), committed = Map<Text, Listing>()
   for step in 0..350 {
     // Deleting most of the catalog empties pages in every index, whose keys are then used again.
@@ -64,7 +64,7 @@ test "searches agree with a plain map of listings" (
     (id, seller, price) = (name_of(rng.below(70)), name_of(rng.below(8)), price_of(rng.below(30)))
     match rng.below(40) {
       0 => {
-        engine = Engine.open("store", settings)
+        engine = Engine.open(folder, settings)
         model = committed
       }
       1..=5 => {

@@ -25,7 +25,7 @@ pub type CachePages = Int where it >= 1
 pub data Settings { cache_pages: CachePages, max_waiting: Size }
 
 pub type Engine {
-  folder: Path,
+  folder: read io.Folder,
   settings: Settings,
   journal: Journal,
   pages: PageFile,
@@ -37,7 +37,7 @@ pub type Engine {
   unbuffered_cache: Lru<PageId, ()>,
 }
 
-pub fn Engine.open(folder: Path, settings: Settings) -> Engine {
+pub fn Engine.open(folder: io.Folder, settings: Settings) -> Engine {
   claim if succeeds { result.is_sound() }
 
   // The directory starts from just the records that the journal's bytes hold.

@@ -3,10 +3,11 @@ import system { FakeDisk }
 
 with Fs, Disk, FileInfo, FileControl = FakeDisk.new()
 
-fn new_engine(settings: Settings) -> Engine {
-  io.make_folders("store")
-  journal.create("store")
-  Engine.open("store", settings)
+fn store() -> io.Folder { io.Folder.open_or_create("store") }
+
+fn new_engine(folder: io.Folder, settings: Settings) -> Engine {
+  journal.create(folder)
+  Engine.open(folder, settings)
 }
 
 // Rows are long, so that a few dozen of them take several pages.
@@ -36,13 +37,14 @@ type SmallCache = Int where 1 <= it <= 4
 
 test "the engine agrees with a plain set" (seed: u32, cache_pages: SmallCache, max_waiting: u8) {
   settings = Settings { cache_pages, max_waiting }
-  var engine = new_engine(settings), rng = random.new(seed)
+  folder = store()
+  var engine = new_engine(folder, settings), rng = random.new(seed)
   var model = Set<u8>(), committed = Set<u8>()
   for _ in 0..300 {
     key = u8(rng.below(100))
     match rng.below(30) {
       0 => {
-        engine = Engine.open("store", settings)
+        engine = Engine.open(folder, settings)
         model = committed
       }
       1..=3 => {
@@ -67,7 +69,8 @@ test "the engine agrees with a plain set" (seed: u32, cache_pages: SmallCache, m
 }
 
 test "emptied pages are given back" {
-  var engine = new_engine(Settings { cache_pages: 2, max_waiting: 1000 }), model = Set<u8>()
+  folder = store()
+  var engine = new_engine(folder, Settings { cache_pages: 2, max_waiting: 1000 }), model = Set<u8>()
   for key in 0..100 { engine.toggle(edit model, u8(key)) }
   engine.commit()
   expect engine.directory.page_count(:by_price) > 8
@@ -79,7 +82,8 @@ test "emptied pages are given back" {
 }
 
 test "rewriting a page doesn't grow the files" {
-  var engine = new_engine(Settings { cache_pages: 2, max_waiting: 1000 }), model = Set<u8>()
+  folder = store()
+  var engine = new_engine(folder, Settings { cache_pages: 2, max_waiting: 1000 }), model = Set<u8>()
   for _ in 0..50 {
     engine.toggle(edit model, 1)
     engine.commit()
@@ -90,36 +94,38 @@ test "rewriting a page doesn't grow the files" {
 }
 
 // Commits a page with these keys, and opens the store again so that nothing is in memory.
-fn cold_engine_with(keys: [u8], settings: Settings) -> Engine {
-  var engine = new_engine(settings)
+fn cold_engine_with(folder: io.Folder, keys: [u8], settings: Settings) -> Engine {
+  var engine = new_engine(folder, settings)
   for key in keys { engine.change(:by_price, :insert(row_of(key))) }
   engine.commit()
-  Engine.open("store", settings)
+  Engine.open(folder, settings)
 }
 
 test "a change waits durably, without a read, until its page is read" {
   settings = Settings { cache_pages: 4, max_waiting: 1000 }
-  var engine = cold_engine_with([1, 2], settings)
+  folder = store()
+  var engine = cold_engine_with(folder, [1, 2], settings)
   pages_before = io.read("store/pages")
   engine.change(:by_price, :insert(row_of(3)))
   engine.change(:by_price, :remove(row_of(1)))
   engine.commit()
   expect engine.cache.size() == 0 and io.read("store/pages") == pages_before
 
-  engine = Engine.open("store", settings)
+  engine = Engine.open(folder, settings)
   expect engine.directory.buffer.change_count == 2
   expect engine.keys_between(0, 9) == [2, 3]
   engine.commit()
 
-  engine = Engine.open("store", settings)
+  engine = Engine.open(folder, settings)
   expect engine.directory.buffer.change_count == 0
   expect engine.keys_between(0, 9) == [2, 3]
 }
 
 test "a change that could split its page isn't deferred" {
   // Each of these rows takes 522 bytes, so a page holds seven.
+  folder = store()
   var engine =
-    cold_engine_with([4, 9, 14, 19, 24, 29], Settings { cache_pages: 4, max_waiting: 1000 })
+    cold_engine_with(folder, [4, 9, 14, 19, 24, 29], Settings { cache_pages: 4, max_waiting: 1000 })
   engine.change(:by_price, :insert(row_of(34)))
   expect engine.directory.buffer.change_count == 1 and engine.directory.page_count(:by_price) == 1
 
@@ -130,7 +136,8 @@ test "a change that could split its page isn't deferred" {
 
 test "a row that's removed after a merge isn't revived by the insert in the journal" {
   settings = Settings { cache_pages: 4, max_waiting: 1000 }
-  var engine = cold_engine_with(List.filled_by(60, key => u8(key + 10)), settings)
+  folder = store()
+  var engine = cold_engine_with(folder, List.filled_by(60, key => u8(key + 10)), settings)
   engine.change(:by_price, :insert(row_of(5)))
   engine.commit()
   expect engine.directory.buffer.change_count == 1
@@ -139,13 +146,14 @@ test "a row that's removed after a merge isn't revived by the insert in the jour
   engine.change(:by_price, :remove(row_of(5)))
   engine.commit()
 
-  engine = Engine.open("store", settings)
+  engine = Engine.open(folder, settings)
   expect engine.keys_between(0, 9).is_empty()
 }
 
 test "a drain or a full buffer merges the largest backlog" {
   settings = Settings { cache_pages: 4, max_waiting: 3 }
-  var engine = cold_engine_with(List.filled_by(60, key => u8(key)), settings)
+  folder = store()
+  var engine = cold_engine_with(folder, List.filled_by(60, key => u8(key)), settings)
   for key in [u8(0), 58, 59] { engine.change(:by_price, :remove(row_of(key))) }
   expect engine.waiting_changes() == 3 and engine.waiting_pages() == 2
 
@@ -167,7 +175,9 @@ test "the reads avoided are those that an engine with no buffer really makes" (
 ) {
   counts = [Size(max_waiting), 0].map(limit => {
     io.remove_tree("store")
-    var engine = new_engine(Settings { cache_pages, max_waiting: limit }), rng = random.new(seed)
+    folder = store()
+    var engine = new_engine(folder, Settings { cache_pages, max_waiting: limit })
+    var rng = random.new(seed)
     var keys = List.filled_by(150, key => u8(key))
     rng.shuffle(edit keys)
     for key in keys {
@@ -184,7 +194,8 @@ test "the reads avoided are those that an engine with no buffer really makes" (
 }
 
 test "a page whose entry in the free-space map is wrong is reported" {
-  var engine = cold_engine_with([1, 2], Settings { cache_pages: 4, max_waiting: 1000 })
+  folder = store()
+  var engine = cold_engine_with(folder, [1, 2], Settings { cache_pages: 4, max_waiting: 1000 })
   id = engine.directory.locate(:by_price, [1])
   leaf = engine.directory.leaf(id)
   place = leaf.place else panic("it was committed")

@@ -23,7 +23,7 @@ data Head { side: Side, size: Size, checksum: u32 }
 Head is Bytes { is_saved = true }
 
 pub type Journal {
-  folder: Path,
+  folder: read io.Folder,
   file: io.File,
   head: Head,
   pub readonly records: ProofOnly<List<u8>>,  // the committed records, end to end
@@ -34,14 +34,14 @@ spec fn describes(head: Head, records: [u8]) -> Bool {
   head.size == records.size and head.checksum == crc.crc32c_of(0, records)
 }
 
-fn save_head(folder: Path, head: Head) {
+fn save_head(folder: io.Folder, head: Head) {
   var saved = bytes.encode(head)
   saved.put_le32(crc.crc32c(0, saved))
-  io.save("{folder}/head", saved)
+  folder.save("head", saved)
 }
 
-fn read_head(folder: Path) -> Head {
-  saved = io.read("{folder}/head") catch io.Error { reason: :missing, .. } {
+fn read_head(folder: io.Folder) -> Head {
+  saved = folder.read("head") catch io.Error { reason: :missing, .. } {
     fail FolderProblem.no_store
   }
 
@@ -50,14 +50,14 @@ fn read_head(folder: Path) -> Head {
   bytes.try_decode<Head>(body) else fail Damaged.head
 }
 
-fn open_side(folder: Path, side: Side) -> io.File {
-  io.open_to_write("{folder}/journal.{side.name}")
+fn open_side(folder: io.Folder, side: Side) -> io.File {
+  folder.open_to_write("journal.{side.name}")
 }
 
 // Starts a journal with no records, unless there's one already. The head is a store's first file,
 // so a folder that has others and no head is someone else's, or a store that has lost it.
-pub fn create(folder: Path) {
-  names = io.list_names(folder)
+pub fn create(folder: io.Folder) {
+  names = folder.list_names()
   if names.has("head") { return }
 
   // A save that was killed may have left a hidden file.
@@ -66,8 +66,8 @@ pub fn create(folder: Path) {
 }
 
 // Returns the journal and its committed records, end to end.
-pub fn Journal.open(folder: Path) -> (Journal, List<u8>) {
-  claim if succeeds { io.sync(folder) returned _ }
+pub fn Journal.open(folder: io.Folder) -> (Journal, List<u8>) {
+  claim if succeeds { io.Folder.sync returned _ }
   claim if succeeds {
     result.0.records == result.1 and last read_head returned head and head == result.0.head
   }
@@ -76,7 +76,7 @@ pub fn Journal.open(folder: Path) -> (Journal, List<u8>) {
 
   // The last run may have been killed before its head was durable. This run is about to rely on
   // that head, by writing over pages that only the one before it needed.
-  io.sync(folder)
+  folder.sync()
 
   file = open_side(folder, head.side)
   size = file.size()

@@ -2,18 +2,20 @@ import system { FakeDisk }
 
 with Fs, Disk, FileInfo, FileControl = FakeDisk.new()
 
-fn journal_with(record: Str) -> Journal {
-  io.make_folders("store")
-  create("store")
-  var journal = Journal.open("store").0
+fn store() -> io.Folder { io.Folder.open_or_create("store") }
+
+fn journal_with(folder: io.Folder, record: Str) -> Journal {
+  create(folder)
+  var journal = Journal.open(folder).0
   journal.append(record)
   journal
 }
 
-fn committed() -> Text { Journal.open("store").1.utf8_lossy() }
+fn committed() -> Text { Journal.open(store()).1.utf8_lossy() }
 
 test "records are read back until they're replaced" {
-  var journal = journal_with("one ")
+  folder = store()
+  var journal = journal_with(folder, "one ")
   journal.append("two")
   expect committed() == "one two"
 
@@ -26,7 +28,8 @@ test "records are read back until they're replaced" {
 }
 
 test "a power cut leaves the old records or the new ones" {
-  var journal = journal_with("old")
+  folder = store()
+  var journal = journal_with(folder, "old")
   is_replacing = each(false, true)
   Disk.power_loss_after = each(0..14)
   is_done = {
@@ -43,13 +46,15 @@ test "a power cut leaves the old records or the new ones" {
 }
 
 test "damage to the last record isn't taken for an unfinished commit" {
-  _ = journal_with("record")
+  folder = store()
+  _ = journal_with(folder, "record")
   io.save("store/journal.a", each("recorD", "rec", ""))
   expect committed() fails Damaged.journal
 }
 
 test "a change to any byte of the head is reported" (position: u8) {
-  _ = journal_with("record")
+  folder = store()
+  _ = journal_with(folder, "record")
   var head = io.read("store/head")
   head[Int(position) % head.size] ^= 1
   io.save("store/head", head)
@@ -57,8 +62,9 @@ test "a change to any byte of the head is reported" (position: u8) {
 }
 
 test "a store that has lost its head isn't started again" {
-  _ = journal_with("record")
+  folder = store()
+  _ = journal_with(folder, "record")
   io.remove("store/head")
   expect committed() fails FolderProblem.no_store
-  expect create("store") fails FolderProblem.not_empty
+  expect create(folder) fails FolderProblem.not_empty
 }

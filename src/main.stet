@@ -18,10 +18,22 @@ claim never uses directory.Directory.take_commit except [Engine.commit]
 // The store's folder is opened once, and its files are reached only through that. Its path may lead
 // to another store by the time of a commit.
 claim never uses files except [
-  io.make_folders, io.Folder.open_to_edit, io.Folder.subfolder, io.Folder.lock,
-  io.Folder.list_names, io.Folder.read, io.Folder.save, io.Folder.sync, io.Folder.open_to_write,
-  io.File.size, io.File.read_exact, io.File.write_at, io.File.resize, io.File.sync,
-  io.reader, io.stdin, io.Reader.read_line,
+  io.make_folders,
+  io.Folder.open_to_edit,
+  io.Folder.lock,
+  io.Folder.list_names,
+  io.Folder.read,
+  io.Folder.save,
+  io.Folder.sync,
+  io.Folder.open_to_write,
+  io.File.size,
+  io.File.read_exact,
+  io.File.write_at,
+  io.File.resize,
+  io.File.sync,
+  io.reader,
+  io.stdin,
+  io.Reader.read_line,
 ]
 
 // Keeps a catalog of listings in the folder STORE.
@@ -61,19 +73,25 @@ Amount is Shown, FromText {
   fn read(text: Str) -> Amount? { Amount { price: try listing.parse_price(text) } }
 }
 
-fn run(options: Options) -> u8 {
-  claim io.Folder.open_to_edit.calls.size <= 1
-
-  folder = options.store.path()
-  if options.command is :init { io.make_folders(folder) }
-  _lock = io.lock("{folder}/", options.wait) catch e {
+fn lock_store(path: Path, wait: Duration) -> (io.Folder, io.Lock) {
+  {
+    folder = io.Folder.open_to_edit(path)
+    lock = folder.lock(wait)
+    (folder, lock)
+  } catch e {
     match e.reason {
       :missing => fail FolderProblem.no_store
       :busy => fail FolderProblem.in_use
       else => fail e
     }
   }
+}
 
+fn run(options: Options) -> u8 {
+  claim io.Folder.open_to_edit.calls.size <= 1
+
+  if options.command is :init { io.make_folders(options.store.path()) }
+  (folder, _lock) = lock_store(options.store.path(), options.wait)
   if options.command is :init { journal.create(folder) }
   settings = Settings { cache_pages: options.cache_pages, max_waiting: options.max_waiting }
   var engine = Engine.open(folder, settings)

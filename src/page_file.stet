@@ -28,7 +28,7 @@ spec fn is_expected(page: Page, last_seen: Page?) -> Bool {
 }
 
 // `committed` has the slot of every page in the last commit.
-pub fn PageFile.open(folder: Path, committed: [Slot]) -> PageFile {
+pub fn PageFile.open(folder: io.Folder, committed: [Slot]) -> PageFile {
   claim if succeeds {
     result.seen.is_empty()
       and result.is_faithful
@@ -40,7 +40,7 @@ pub fn PageFile.open(folder: Path, committed: [Slot]) -> PageFile {
       }
   }
 
-  file = io.open_to_write("{folder}/pages")
+  file = folder.open_to_write("pages")
   slots = Slots.new(committed)
 
   // Blocks past the end may be from a failed sync, and can't be trusted until they're cut off.
