@@ -487,3 +487,23 @@ test "a shell doesn't harm a store that has taken its folder's name" with scenar
     expect output_of("moved seller Bia") == "{result_header}MLB9,Bia,9.00\n"
   })
 }
+
+test "a feed that's still being uploaded doesn't give a price that's cut short" with scenarios {
+  with_store(() => {
+    write_file("upload", "{feed_header}set,a,Ana,9")
+    shell = start_command("s shell")
+    wait(100ms)
+
+    // The rest arrives while the load is reading the page for its first row.
+    set_disk_fault(:stalled("s/pages"))
+    shell.type_text("load upload\n")
+    wait(100ms)
+    write_file("upload", "{feed_header}set,a,Ana,927.63\n")
+    set_disk_fault(:ok)
+
+    shell.close_input()
+    exit_code = shell.wait_for_exit(1s)
+    expect output_of("s listing a") == result_header
+    expect exit_code == 1 and shell.stderr() == "vitrine: ./upload: it changed while it was read\n"
+  })
+}
