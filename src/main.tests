@@ -210,6 +210,8 @@ fn set_rows(numbers: [Int], price: Int) -> Text {
     .join("")
 }
 
+fn as_results(rows: Str) -> Text { rows.replace("set,", "").replace("\n", ".00\n") }
+
 fn delete_row(number: Int) -> Text { "delete,{long_name("{number}")},,\n" }
 
 // Leaves changes waiting that would do harm if they were replayed or applied out of order: listing
@@ -235,7 +237,7 @@ fn expect_merged_once(numbers: [Int], price: Int, change_count: Int) {
   counts = "changes deferred: {change_count}\nchanges merged: {change_count}\nchanges waiting: 0\n"
   expect output_of("s stats").contains(counts)
 
-  expected = set_rows(numbers, price).replace("set,", "").replace("\n", ".00\n").lines().sorted()
+  expected = as_results(set_rows(numbers, price)).lines().sorted()
   for search in whole_catalog() { expect output_of(search).lines()[1..].sorted() == expected }
 }
 
@@ -505,5 +507,35 @@ test "a feed that's still being uploaded doesn't give a price that's cut short" 
     exit_code = shell.wait_for_exit(1s)
     expect output_of("s listing a") == result_header
     expect exit_code == 1 and shell.stderr() == "vitrine: ./upload: it changed while it was read\n"
+  })
+}
+
+table Rewrite | listing_count: Int {
+  same_size   | 20
+  longer      | 25
+  shorter     | 15
+}
+
+test "a feed that's rewritten during its load is refused, or one version is loaded" with scenarios {
+  (rewrite, operation) = (each(Rewrite.all), each(1..=60))
+  first = set_rows(List.filled_by(20, number => 10 + number), 100)
+  second = set_rows(List.filled_by(rewrite.listing_count, number => 10 + number), 200)
+  with_store(() => {
+    write_file("feed", feed_header + first)
+    wait(1s)
+    (result, rewritten) = sim.pause_at_file_operation(
+      operation,
+      1m,
+      () => run_command("s load feed"),
+      _ => write_file("feed", feed_header + second),
+    )
+
+    if operation == 60 { expect rewritten is none }  // So no operation was left out.
+    found = output_of("s price 0 999")
+    if result.exit_code == 0 {
+      expect [first, second].any(rows => found == result_header + as_results(rows))
+    } else {
+      expect result.exit_code == 1 and found == result_header and rewritten is not none
+    }
   })
 }
