@@ -28,6 +28,7 @@ The spec is a brief, so these were decided here.
 - A feed's rows apply in order, and its other columns are ignored. Deleting a listing that isn't there
   changes nothing, so it's safe to load a feed again. Do that after exit code 3, when it may or may not
   have been committed.
+- A feed whose size or time changes while it's read is refused.
 - `load` stops at the first feed that it refuses, and keeps the ones before it. A shell goes on.
 - A range of prices includes both ends, and is listed by price and then id. A seller's listings are
   listed by id.

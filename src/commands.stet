@@ -7,7 +7,7 @@ import ./engine { Engine }
 import ./feed
 import ./listing { Query }
 
-// The feed couldn't be read or has a mistake. Its earlier rows are in the engine, uncommitted.
+// The feed couldn't be read, changed or has a mistake. Its rows are in the engine, uncommitted.
 pub data FeedRefused { message: Text }
 
 pub fn load(edit engine: Engine, path: Path) {
@@ -20,8 +20,9 @@ pub fn load(edit engine: Engine, path: Path) {
   claim before Console.print(_) { Engine.commit returned _ }
 
   start = engine.counts()
-  var reader = io.reader(path) catch e { fail FeedRefused { message: "{e.unquoted()}" } }
-  var row_count = 0, changed_count = 0
+  file = or_refuse(() => io.open(path))
+  opened = or_refuse(() => file.stat())
+  var reader = file.reader(), row_count = 0, changed_count = 0
   {
     var parser = feed.Parser.new(next_line(edit reader) else [])
     while next_line(edit reader) is some(line) {
@@ -35,14 +36,23 @@ pub fn load(edit engine: Engine, path: Path) {
     fail FeedRefused { message: "{path.display()}: line {bad.number}: {bad.problem}" }
   }
 
+  // The rows may be from two versions of the feed, or stop part way through a price. A pipe's time
+  // changes with every write, and says nothing.
+  if opened.kind is :file and or_refuse(() => file.stat()) != opened {
+    fail FeedRefused { message: "{path.display()}: it changed while it was read" }
+  }
+
   engine.commit()
   rows = row_count.with_noun("row", "rows")
   work = engine.counts().since(start).summary()
   Console.print("{path.display()}: loaded {rows}, {changed_count} changed; {work}")
 }
 
-fn next_line(edit reader: io.Reader) -> List<u8>? {
-  reader.read_line() catch e { fail FeedRefused { message: "{e.unquoted()}" } }
+fn next_line(edit reader: io.Reader) -> List<u8>? { or_refuse(() => reader.read_line()) }
+
+// A feed that can't be read is refused. Any other io.Error is taken for a fault of the store.
+fn or_refuse<T: Owned>(call: fn() -> T fails io.Error) -> T {
+  call() catch e { fail FeedRefused { message: "{e.unquoted()}" } }
 }
 
 pub fn drain(edit engine: Engine, max_pages: Size?) {

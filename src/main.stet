@@ -31,7 +31,9 @@ claim never uses files except [
   io.File.write_at,
   io.File.resize,
   io.File.sync,
-  io.reader,
+  io.open,
+  io.File.stat,
+  io.File.reader,
   io.stdin,
   io.Reader.read_line,
 ]
