@@ -1,7 +1,7 @@
 // These tests run the real main on a simulated machine.
 import server/scenarios {
   CommandResult, HostProcess, check_all_or_nothing, check_concurrent, power_loss, read_file_bytes,
-  run_command, set_disk_fault, start_command, wait, write_file,
+  remove_file, run_command, set_disk_fault, start_command, wait, write_file,
 }
 import sim
 
@@ -537,5 +537,32 @@ test "a feed that's rewritten during its load is refused, or one version is load
     } else {
       expect result.exit_code == 1 and found == result_header and rewritten is not none
     }
+  })
+}
+
+test "an older head doesn't revive a listing, or destroy the commits after it" with scenarios {
+  with_store(() => {
+    load_sample()
+    older = read_file_bytes("s/head") else panic("a store has a head")
+    write_file("next", "{feed_header}delete,MLB1,,\n")
+    _ = output_of("s load next")
+    latest = read_file_bytes("s/head") else panic("a store has a head")
+
+    write_file("s/head", older)
+    expect run_command("s listing MLB1") == CommandResult {
+      exit_code: 4,
+      stderr: "vitrine: the store is damaged: the head isn't what was written\n",
+    }
+
+    write_file("s/head", latest)
+    expect output_of("s seller Ana") == "{result_header}MLB2,Ana,19.90\n"
+  })
+}
+
+test "a store that has lost its head is damaged, and not missing" with scenarios {
+  with_store(() => {
+    load_sample()
+    remove_file("s/head")
+    expect run_command("s stats").exit_code == 4
   })
 }
