@@ -68,3 +68,22 @@ test "a store that has lost its head isn't started again" {
   expect committed() fails FolderProblem.no_store
   expect create(folder) fails FolderProblem.not_empty
 }
+
+test "only the latest head opens, and trying another loses nothing" (replaces: List<Bool>) {
+  folder = store()
+  create(folder)
+  var journal = Journal.open(folder).0, older_heads = List<List<u8>>()
+  for number, is_replacing in replaces.first_items(8) {
+    older_heads.push(io.read("store/head"))
+    if is_replacing { journal.replace("{number}") } else { journal.append("{number}") }
+  }
+
+  (latest_head, records) = (io.read("store/head"), committed())
+  for head in older_heads {
+    io.save("store/head", head)
+    expect committed() fails Damaged.head | Damaged.journal
+  }
+
+  io.save("store/head", latest_head)
+  expect committed() == records
+}

@@ -412,16 +412,13 @@ table StoreFile | path: Str {
   pages         | "s/pages"
 }
 
-type Harm = flip_byte | cut_short | older_copy
+type Harm = flip_byte | cut_short | older_copy | removed
 
 test "a damaged file is reported, or else the answers are right" (
   file: StoreFile,
   harm: Harm,
   position: u16,
 ) with scenarios {
-  // An older head is a whole earlier commit, which nothing in the folder contradicts.
-  if file is :head and harm is :older_copy { return }
-
   with_store(() => {
     older = read_file_bytes(file.path) else []
     load_backlogs()
@@ -430,12 +427,13 @@ test "a damaged file is reported, or else the answers are right" (
     var contents = read_file_bytes(file.path) else panic("the store has used both journals")
     at = Int(position) * 7919 % contents.size
     match harm {
+      :removed => {}
       :flip_byte => contents[at] ^= 0x10
       :cut_short => contents.truncate(at)
       :older_copy => contents = older
     }
 
-    write_file(file.path, contents)
+    if harm is :removed { remove_file(file.path) } else { write_file(file.path, contents) }
     for number, search in whole_catalog() {
       result = run_command(search)
       if result.exit_code == 0 {
