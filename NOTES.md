@@ -8,9 +8,6 @@ The spec is a brief, so these were decided here.
   arriving. Without a session, `drain` does the same work when the operator asks.
 - **What is a read avoided?** It's the reads that the same work would have taken with no buffer, less
   the reads that it did take. A merge costs a read, so draining gives some of the saving back.
-- **Is an older copy of `head` damage?** Rule 6 can't cover it. If someone puts one back, the later
-  records look like an unfinished commit, so the store may open as it was then and cut them off. Back
-  up and restore the whole folder.
 
 ## Rules that must always hold
 1. A change is deferred only when it can't force its page to split.
@@ -18,7 +15,8 @@ The spec is a brief, so these were decided here.
 3. A kill during a merge never applies a change twice or revives a deleted listing.
 4. A feed is loaded whole or not at all, and one that was reported as loaded survives a power cut.
 5. Draining takes the largest backlog first, and changes no search's answer.
-6. A damaged file is reported, and never shown as listings or taken for an older catalog.
+6. A damaged file is reported, and never shown as listings or taken for an older catalog. README.md
+   says when an older copy can't be told from the latest.
 
 ## Other rules
 - An id or a seller's name is 1 to 255 bytes with no control characters, so that a page holds several

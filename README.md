@@ -56,6 +56,7 @@ under a minute, 100 MB of memory and 1.7 GB of disk.
   (src/directory.stet). All of that is read into memory when the store is opened. One entry both
   moves a merged page and ends its backlog, so a kill leaves both or neither.
 - `head` says how much of the journal is committed (src/journal.stet). Replacing it is the commit.
+  The journal then gets a seal that names the new head, so that an older one is noticed.
 - src/engine.stet decides when to defer, merge and drain. It also follows which pages an engine with
   no buffer would have cached, to count the reads avoided. Its rules are in src/engine_rules.stet.
 
@@ -112,6 +113,7 @@ earlier run is in order.
 - The reads avoided match a real run with no buffer. They can differ once a page has been emptied,
   since the two runs give it up at different times.
 - The head, the journal and each page have checksums, which are checked whenever they're read. A store
-  with a changed byte, a file that's cut short, or an older copy of its pages or journal is reported as
-  damaged, or else answers correctly. An older copy of `head` may not be noticed (see NOTES.md).
+  with a changed byte, or with one file that's cut short, missing or an older copy, is reported as
+  damaged, or else answers correctly. An older `head` may still pass if its journal is put back with it,
+  or if it's put back after a crash and before any run has opened the store.
 - A change that inserts a row that's there, or removes one that isn't, stops the program.

@@ -3,6 +3,9 @@
 // Records are added to one of two files, and the small file `head` says which one and how much of
 // it counts. Replacing the head is the moment of commit. So bytes past that size are an unfinished
 // commit, and a wrong byte before it is damage: the two are never confused.
+//
+// An older copy of the head would make the later records look unfinished. So once a head is saved,
+// a seal that names it goes at the end of the journal, where the next record will write over it.
 import bytes { Bytes }
 import crc
 import io
@@ -34,20 +37,52 @@ spec fn describes(head: Head, records: [u8]) -> Bool {
   head.size == records.size and head.checksum == crc.crc32c_of(0, records)
 }
 
+fn with_checksum(body: [u8]) -> List<u8> { concat([body, crc.crc32c(0, body).le_bytes()]) }
+
+// Returns none if the checksum is wrong.
+fn without_checksum(saved: [u8]) -> [u8]? {
+  body = try saved.slice(0, saved.size - 4)
+  if saved.le32(body.size) == crc.crc32c(0, body) { body } else { none }
+}
+
 fn save_head(folder: io.Folder, head: Head) {
-  var saved = bytes.encode(head)
-  saved.put_le32(crc.crc32c(0, saved))
-  folder.save("head", saved)
+  folder.save("head", with_checksum(bytes.encode(head)))
 }
 
 fn read_head(folder: io.Folder) -> Head {
   saved = folder.read("head") catch io.Error { reason: :missing, .. } {
+    if folder.list_names().has("journal.a") { fail Damaged.head }
     fail FolderProblem.no_store
   }
 
-  body = saved.slice(0, saved.size - 4) else fail Damaged.head
-  if saved.le32(body.size) != crc.crc32c(0, body) { fail Damaged.head }
+  body = without_checksum(saved) else fail Damaged.head
   bytes.try_decode<Head>(body) else fail Damaged.head
+}
+
+const seal_size = 17
+
+fn seal_of(head: Head) -> List<u8> {
+  with_checksum(concat([head.side.name, u64(head.size).le_bytes(), head.checksum.le_bytes()]))
+}
+
+// A seal isn't synced, since no commit depends on it. If it's lost, the next run writes it again.
+fn write_seal(file: io.File, head: Head) { file.write_at(head.size, seal_of(head)) }
+
+// Leaves nothing in the file that isn't in use but a seal of the other side, so no older head opens
+// there. Do this before sealing the file that is in use, since that says that it's been done.
+fn retire_other_side(folder: io.Folder, head: Head) {
+  other = open_side(folder, head.side.other)
+  other.resize(0)
+  write_seal(other, Head { side: head.side, size: 0, checksum: 0 })
+  other.sync()
+}
+
+// The seal that the file ends with, if there's one after the head's records.
+fn read_seal(file: io.File, head: Head) -> List<u8>? {
+  at = file.size() - seal_size
+  if at < head.size { return none }
+  seal = try file.read_exact(at, seal_size)
+  if without_checksum(seal) is none { none } else { seal }
 }
 
 fn open_side(folder: io.Folder, side: Side) -> io.File {
@@ -83,18 +118,32 @@ pub fn Journal.open(folder: io.Folder) -> (Journal, List<u8>) {
   if size < head.size { fail Damaged.journal }
   records = file.read_exact(0, head.size) else fail Damaged.journal
   if crc.crc32c(0, records) != head.checksum { fail Damaged.journal }
-  if size > head.size { file.resize(head.size) }
+  if read_seal(file, head) is some(seal) {
+    if seal != seal_of(head) { fail Damaged.head }
+  } else {
+    if size > head.size { file.resize(head.size) }
+    retire_other_side(folder, head)
+    write_seal(file, head)
+  }
+
   (Journal { folder, file, head, records: proof_only(records) }, records)
 }
 
 // Commits one more record.
 pub fn Journal.append(edit self, record: [u8]) {
-  claim before io.File.write_at(_, _, _) { not io.File.sync called }
+  claim before io.File.write_at(_, _, _) { not io.File.sync called or save_head returned _ }
   claim before save_head(_, _) { io.File.sync returned _ }
   claim if succeeds { save_head returned _ }
 
   // No committed byte is touched, and the new head covers the old records and this one.
-  claim before io.File.write_at(_, at, data) { at == (old @records).size and data == record }
+  claim before io.File.write_at(_, at, data) {
+    if save_head returned _ {
+      at == (old @records + record).size
+    } else {
+      at == (old @records).size and data == record
+    }
+  }
+
   claim never uses files except [io.File.write_at, io.File.sync, save_head]
   claim before save_head(_, head) {
     io.File.write_at returned _
@@ -113,22 +162,32 @@ pub fn Journal.append(edit self, record: [u8]) {
   save_head(@folder, head)
   @head = head
   @records = proof_only(@records + record)
+  write_seal(@file, head)
+}
+
+spec fn is_side(file: io.File, side: Side) -> Bool {
+  any open_side(_, opened_side) returned opened { opened_side == side and opened.name == file.name }
 }
 
 // Commits a record in place of all the earlier ones.
 pub fn Journal.replace(edit self, record: [u8]) {
-  claim before io.File.write_at(_, _, _) { not io.File.sync called }
+  claim before io.File.write_at(_, _, _) { not io.File.sync called or save_head returned _ }
   claim before save_head(_, _) { io.File.sync returned _ }
   claim if succeeds { save_head returned _ }
 
-  // The record goes in the other file, so the old ones stay whole until the head has moved.
-  claim before open_side(_, side) { side != old @head.side }
+  // The record goes in the other file, so the old ones stay whole until the head has moved. From
+  // then on, it's the new record that isn't touched.
+  claim before open_side(_, side) { (side == old @head.side) == (save_head returned _) }
   claim before io.File.resize(file, _) {
-    any open_side(_, _) returned other { file.name == other.name }
+    is_side(file, if save_head returned _ { old @head.side } else { old @head.side.other })
   }
 
   claim before io.File.write_at(file, at, data) {
-    any open_side(_, _) returned other { file.name == other.name } and at == 0 and data == record
+    if save_head returned _ {
+      is_side(file, old @head.side) or at == record.size
+    } else {
+      is_side(file, old @head.side.other) and at == 0 and data == record
+    }
   }
 
   claim before save_head(_, head) {
@@ -145,6 +204,8 @@ pub fn Journal.replace(edit self, record: [u8]) {
   file.write_at(0, record)
   file.sync()
   save_head(@folder, head)
+  retire_other_side(@folder, head)
+  write_seal(file, head)
   (@file, @head) = (file, head)
   @records = proof_only(record)
 }

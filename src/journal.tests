@@ -30,8 +30,10 @@ test "records are read back until they're replaced" {
 test "a power cut leaves the old records or the new ones" {
   folder = store()
   var journal = journal_with(folder, "old")
+  old_head = io.read("store/head")
   is_replacing = each(false, true)
-  Disk.power_loss_after = each(0..14)
+  changes_allowed = each(0..=24)
+  Disk.power_loss_after = changes_allowed
   is_done = {
     if is_replacing { journal.replace("new") } else { journal.append("new") }
     true
@@ -43,6 +45,13 @@ test "a power cut leaves the old records or the new ones" {
   Disk.restart(each(0..10))
   after = if is_replacing { "new" } else { "oldnew" }
   expect committed() == after or (committed() == "old" and not is_done)
+  if changes_allowed == 24 { expect is_done }  // So no step was left out.
+
+  // Opening the journal has finished any sealing that was cut short.
+  if committed() == after {
+    io.save("store/head", old_head)
+    expect committed() fails Damaged.head | Damaged.journal
+  }
 }
 
 test "damage to the last record isn't taken for an unfinished commit" {
@@ -65,7 +74,7 @@ test "a store that has lost its head isn't started again" {
   folder = store()
   _ = journal_with(folder, "record")
   io.remove("store/head")
-  expect committed() fails FolderProblem.no_store
+  expect committed() fails Damaged.head
   expect create(folder) fails FolderProblem.not_empty
 }
 

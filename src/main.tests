@@ -309,7 +309,10 @@ test "whatever fails, a feed is loaded whole or not at all" with scenarios {
   with_store(() => {
     load_backlogs()
     write_file("next", feed_header + delete_row(7) + set_rows([1, 21], 200))
-    check_all_or_nothing("s {options} load next", reads: whole_catalog())
+
+    // A search may commit a checkpoint, so which journal ends up in use depends on the faults.
+    journals: List<Text> = ["s/journal.a", "s/journal.b"]
+    check_all_or_nothing("s {options} load next", reads: whole_catalog(), ignored_files: journals)
   })
 }
 
