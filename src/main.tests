@@ -567,3 +567,12 @@ test "a store that has lost its head is damaged, and not missing" with scenarios
     expect run_command("s stats").exit_code == 4
   })
 }
+
+test "the reads that a shell's searches avoid are still counted after it ends" with scenarios {
+  with_store(() => {
+    load_sample()
+    session = run_command("s shell", input: "drain\nprice 0 999\nseller Ana\nstats\n")
+    expect session.stdout.ends_with("reads avoided: 2\n")
+    expect output_of("s stats").ends_with("reads avoided: 2\n")
+  })
+}
