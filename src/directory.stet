@@ -51,6 +51,11 @@ pub spec fn recorded(records: [Record], id: PageId) -> PageState {
   after_record(last, id, recorded(records[..records.size - 1], id))
 }
 
+// The counts that a journal with these records gives.
+pub spec fn recorded_counts(records: [Record]) -> SavedCounts {
+  records.last()?.counts else SavedCounts {}
+}
+
 // These bytes are the records, end to end.
 pub spec fn spell(journal: [u8], records: [Record]) -> Bool {
   journal == records.flat_map(record => bytes.written(record))
@@ -103,9 +108,10 @@ pub type Directory {
 
 pub spec fn Directory.state(self, id: PageId) -> PageState { state_in(@leaves, @buffer, id) }
 
-// A restart from the journal would find every page just as it is now.
+// A restart from the journal would find every page, and the counts, just as they are now.
 pub spec fn Directory.is_recorded(self) -> Bool {
-  every id: PageId { recorded(@history, id) == @state(id) }
+  recorded_counts(@history) == @counts.saved()
+    and every id: PageId { recorded(@history, id) == @state(id) }
 }
 
 pub spec fn Directory.is_all_written(self) -> Bool {
@@ -143,6 +149,7 @@ pub fn Directory.replay(records: [u8]) -> Directory {
   while at < records.size {
     invariant has_mapped_room(leaves, buffer)
     invariant every id: PageId { recorded(history, id) == state_in(leaves, buffer, id) }
+    invariant recorded_counts(history) == counts.saved()
     invariant every written: List<Record> {
       if spell(records, written) {
         0 <= at <= records.size
