@@ -34,7 +34,7 @@ The spec is a brief, so these were decided here.
   It's the indexes by price and seller whose reads are avoided.
 - The counts are of index changes, and a new price is a removal and an insert in each index.
 - When the buffer is over `--max-waiting`, the largest backlogs are merged at once.
-- A search saves its merges, so it needs a store that it can write, and fails on a disk that's full.
+- A search saves its merges and counts, so it needs a store that it can write, and fails on a disk that's full.
 - A search that meets a damaged page may already have printed the listings before it. It exits with 4.
 - One run has the store at a time, and a shell has it until it ends. Others wait for `--wait`, 30 s.
 - A run stays with the folder that it opened, even if that's moved or another store takes its name.

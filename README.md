@@ -90,10 +90,10 @@ earlier run is in order.
   it's tests, and not a proof, that show that a whole search is right.
 
 **Committing**
-- After a commit, the journal's records give every page's place, room and waiting changes just as they
-  are in memory, and every merged page has been written. So no record keeps a backlog that's already in
-  its page, or drops one that isn't. If replaying those bytes succeeds, it gives that same state. That
-  it does succeed is only tested.
+- After a commit, the journal's records give every page's place, room and waiting changes, and the
+  totals that `stats` shows, just as they are in memory. Every merged page has been written. So no record
+  keeps a backlog that's already in its page, or drops one that isn't. If replaying those bytes succeeds,
+  it gives that same state. That it does succeed is only tested.
 - No page is written over its own or another's latest copy, or over one that the journal points to.
 - A record goes after the committed bytes, or in the other journal file, and the new head has the size
   and checksum of just the committed records. Saving and reading the head, and keeping open the file

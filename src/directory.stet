@@ -81,6 +81,7 @@ pub type Directory {
   fences: List<SortedMap<List<u8>, PageId>>,  // one for each Index
   pub readonly buffer: Buffer = Buffer.new(),
   pub counts: Counts = Counts {},
+  saved_counts: SavedCounts,
   next_id: PageId = 0,
   unsaved: Set<PageId> = Set(),
   journal_items: Size = 0,  // how much there is to replay, obsolete or not
@@ -93,6 +94,7 @@ pub type Directory {
 }
   claim has_mapped_room(@leaves, @buffer)
   claim every id, _ in @leaves { id < @next_id }
+  claim @saved_counts == recorded_counts(@history)
   // The journal lacks only what the next record will have.
   claim every id: PageId {
     if @unsaved.has(id) {
@@ -175,7 +177,16 @@ pub fn Directory.replay(records: [u8]) -> Directory {
     next_id = max(next_id, id + 1)
   }
 
-  Directory { leaves, fences, buffer, counts, next_id, journal_items, history: proof_only(history) }
+  Directory {
+    leaves,
+    fences,
+    buffer,
+    counts,
+    saved_counts: counts.saved(),
+    next_id,
+    journal_items,
+    history: proof_only(history),
+  }
 }
 
 fn replay_updates(updates: [Update], edit leaves: Map<PageId, Leaf>, edit buffer: Buffer) {
@@ -321,7 +332,7 @@ pub fn Directory.set_written(edit self, id: PageId, place: Place, free_units: u8
 pub fn Directory.has_unsaved(self) -> Bool {
   claim if @is_all_written() { result or @is_recorded() }
 
-  not @unsaved.is_empty() or @buffer.has_unsaved()
+  not @unsaved.is_empty() or @buffer.has_unsaved() or @counts.saved() != @saved_counts
 }
 
 // Describes what has changed since the last call. Every new or merged page has to have been
@@ -346,6 +357,7 @@ pub fn Directory.take_commit(edit self) -> Commit {
   }
 
   @unsaved.clear()
+  @saved_counts = record.counts
   @buffer.mark_saved()
   @journal_items += record.item_count()
   @history = proof_only(if is_checkpoint { [record] } else { @history + [record] })
