@@ -39,3 +39,15 @@ test problem_in {
 test "a decimal comma that isn't quoted can't pass for a whole price" {
   expect parse("{header}set,a,b,19,90") fails BadLine { number: 2, .. }
 }
+
+test "spaces around a cell and the names of other columns don't get a feed refused" {
+  text = each(
+    "action, listing, seller, price\nset, a, Ana, 1\n",
+    "{header}set, a, \"Ana\" , 1\n",
+    "action,listing,seller,price,obs; interna\nset,a,Ana,1,x\n",
+    "action,listing,seller,price,\"obs\ninterna\"\nset,a,Ana,1,x\n",
+    "action;listing;seller;price;foto;foto\nset;a;Ana;1;x;y\n",
+  )
+
+  expect parse(text) == [Action.set(Listing { id: "a", seller: "Ana", price: 1 })]
+}
