@@ -1,3 +1,5 @@
+import random
+
 fn parse(text: Str) -> List<Action> {
   lines = text.lines()
   var parser = Parser.new(lines.first() else "")
@@ -50,4 +52,41 @@ test "spaces around a cell and the names of other columns don't get a feed refus
   )
 
   expect parse(text) == [Action.set(Listing { id: "a", seller: "Ana", price: 1 })]
+}
+
+// Writes a row as a spreadsheet or a person might, with quotes and spaces that it may not need.
+fn write_row(edit rng: random.Rng, cells: [Text], separator: Str) -> Text {
+  written = cells.map(cell => {
+    is_quoted = [separator, "\"", "\n"].any(special => cell.contains(special)) or rng.below(3) == 0
+    text = if is_quoted { "\"{cell.replace("\"", "\"\"")}\"" } else { copy cell }
+    " ".repeat(rng.below(2)) + text + " ".repeat(rng.below(2))
+  })
+
+  written.join(separator) + "\n"
+}
+
+const other_cells: List<Text> = ["", "foto", "a,b,c,d,e,f,g", "a;b;c;d;e;f;g", "32\"", "a\n\nb"]
+
+test "a feed's rows don't depend on how it's laid out" (listing: Listing, seed: u32) {
+  var rng = random.new(seed)
+  (id, seller) = (listing.id.trim(), listing.seller.trim())
+  var pairs: List<(Text, Text)> = [
+    ("action", "set"),
+    ("listing", id),
+    ("seller", seller),
+    ("price", listing.price.text()),
+  ]
+  for _ in 0..rng.below(4) {
+    pairs.push((other_cells[rng.below(other_cells.size)], other_cells[rng.below(other_cells.size)]))
+  }
+
+  rng.shuffle(edit pairs)
+  separator = each(",", ";")
+  text = write_row(edit rng, pairs.map(pair => pair.0), separator)
+    + write_row(edit rng, pairs.map(pair => pair.1), separator)
+  if id.is_empty() or seller.is_empty() {
+    expect problem_in(text).contains("must be 1 to 255 bytes")
+  } else {
+    expect parse(text) == [Action.set(Listing { id, seller, price: listing.price })]
+  }
 }
