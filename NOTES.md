@@ -23,9 +23,9 @@ The spec is a brief, so these were decided here.
   rows. Names match byte for byte. Spaces around a feed's cells are dropped.
 - A price is 0 or more, with a point or a comma and at most two decimals. `1.500` is refused, since it
   may mean either 1.50 or 1500.
-- A feed's rows apply in order, and its other columns are ignored. Deleting a listing that isn't there
-  changes nothing, so it's safe to load a feed again. Do that after exit code 3, when it may or may not
-  have been committed.
+- A feed names each of the four columns once, and its other columns are ignored. A row is at most 1 MiB.
+- A feed's rows apply in order. Deleting a listing that isn't there changes nothing, so it's safe to
+  load a feed again. Do that after exit code 3 or 101, when it may or may not have been committed.
 - A feed whose size or time changes while it's read is refused.
 - `load` stops at the first feed that it refuses, and keeps the ones before it. A shell goes on.
 - A range of prices includes both ends, and is listed by price and then id. A seller's listings are

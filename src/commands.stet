@@ -24,7 +24,7 @@ pub fn load(edit engine: Engine, path: Path) {
   opened = or_refuse(() => file.stat())
   var reader = file.reader(), row_count = 0, changed_count = 0
   {
-    var parser = feed.Parser.new(next_line(edit reader) else [])
+    var parser = feed.Parser.new(() => next_line(edit reader))
     while next_line(edit reader) is some(line) {
       action = parser.add_line(line) else continue
       row_count += 1

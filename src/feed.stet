@@ -5,22 +5,68 @@ import ./listing { Listing, Name }
 
 pub data BadLine { number: Int, problem: Text }
 
-const columns: List<Text> = ["action", "listing", "seller", "price"]
+type Column = action | listing | seller | price
 
-pub unique type Parser { rows: csv.LineReader }
+const max_row_bytes = 1 << 20
 
-pub fn Parser.new(header: [u8]) -> Parser {
-  var rows = csv.named_line_reader(if header.has(';') { ';' } else { ',' })
-  if rows.add_line(header) is :invalid(kind) {
-    fail BadLine { number: 1, problem: "{kind.message()}" }
+// `positions` says where each Column is in a row.
+pub unique type Parser { rows: csv.LineReader, positions: List<Int> }
+
+// Takes just the header's lines from `next_line`.
+pub fn Parser.new<E>(next_line: fn() -> List<u8>? fails E) -> Parser {
+  var header = List<List<u8>>(), size = 0, is_in_quotes = false
+  while size <= max_row_bytes and next_line() is some(line) {
+    size += line.size + 1
+    if count_of('"', [line]) % 2 == 1 { is_in_quotes = not is_in_quotes }
+    header.push(line)
+    if not is_in_quotes { break }
   }
 
-  if columns.first_where(column => not rows.names.has(column)) is some(missing) {
-    fail BadLine { number: 1, problem: "the header has no column named {missing}" }
+  // The other columns' names may have either separator in them, so both are tried. If neither
+  // works, the mistake that's reported is the likelier one's.
+  (likelier, other): (csv.Separator, csv.Separator) = if count_of(';', header)
+      > count_of(',', header) {
+    (';', ',')
+  } else {
+    (',', ';')
   }
 
-  Parser { rows }
+  Parser.separated_by(likelier, header) catch mistake {
+    Parser.separated_by(other, header) catch _ { fail mistake }
+  }
 }
+
+fn count_of(wanted: u8, lines: [List<u8>]) -> Int {
+  lines.sum(line => line.count(byte => byte == wanted))
+}
+
+fn Parser.separated_by(separator: csv.Separator, header: [List<u8>]) -> Parser {
+  var rows = csv.named_line_reader_with(csv.Options {
+    separator,
+    leniency: csv.Leniency { trim_around_quotes: true },
+    header_rules: csv.HeaderRules { duplicate_names: :first },
+    max_row_bytes,
+  })
+
+  for line in header {
+    if rows.add_line(line) is :invalid(kind) { fail bad_header("{kind.message()}") }
+  }
+
+  if rows.is_mid_row() and rows.end() is :invalid(kind) { fail bad_header("{kind.message()}") }
+  positions = Column.all.map(column => position_of(column, rows.names))
+  Parser { rows, positions }
+}
+
+fn position_of(column: Column, names: [Text]) -> Int {
+  if names.count(name => name.trim() == column.name) > 1 {
+    fail bad_header("the header has two columns named {column.name}")
+  }
+
+  names.find_where(name => name.trim() == column.name)
+    else fail bad_header("the header has no column named {column.name}")
+}
+
+fn bad_header(problem: Str) -> BadLine { BadLine { number: 1, problem } }
 
 // Returns none if the line doesn't end a row, as when it's blank.
 pub fn Parser.add_line(edit self, line: [u8]) -> Action? {
@@ -36,23 +82,21 @@ pub fn Parser.finish(edit self) {
 }
 
 fn Parser.action(self) -> Action {
-  match @cell("action") {
-    "set" => :set(Listing { id: @name("listing"), seller: @name("seller"), price: @price() })
-    "delete" => :delete(@name("listing"))
+  match @cell(:action) {
+    "set" => :set(Listing { id: @name(:listing), seller: @name(:seller), price: @price() })
+    "delete" => :delete(@name(:listing))
     else => fail @bad_row("the action must be set or delete")
   }
 }
 
-fn Parser.cell(self, column: Str) -> Str {
-  (@rows.get(column) else panic("the header has been checked")).trim()
-}
+fn Parser.cell(self, column: Column) -> Str { @rows.row[@positions[Int(column)]].trim() }
 
-fn Parser.name(self, column: Str) -> Name {
-  Name.of(@cell(column)) else fail @bad_row("the {column} {listing.name_rule}")
+fn Parser.name(self, column: Column) -> Name {
+  Name.of(@cell(column)) else fail @bad_row("the {column.name} {listing.name_rule}")
 }
 
 fn Parser.price(self) -> listing.Price {
-  listing.parse_price(@cell("price")) else fail @bad_row("the price {listing.price_rule}")
+  listing.parse_price(@cell(:price)) else fail @bad_row("the price {listing.price_rule}")
 }
 
 fn Parser.bad_row(self, problem: Str) -> BadLine { BadLine { number: @rows.line, problem } }

@@ -1,9 +1,9 @@
 import random
 
 fn parse(text: Str) -> List<Action> {
-  lines = text.lines()
-  var parser = Parser.new(lines.first() else "")
-  actions = lines.last_items(max(lines.size - 1, 0)).filter_map(line => parser.add_line(line))
+  var unread = text.lines().map(line => copy line.bytes).reversed()
+  var parser = Parser.new(() => unread.pop())
+  actions = unread.reversed().filter_map(line => parser.add_line(line))
   parser.finish()
   actions
 }
@@ -30,6 +30,11 @@ test problem_in {
   header                           => "none"
   ""                               => "1: the header has no column named action"
   "action,listing,price"           => "1: the header has no column named seller"
+  "action;listing;price;a,b"       => "1: the header has no column named seller"
+  "action,listing,price,a;b"       => "1: the header has no column named seller"
+  "price ,{header}"                => "1: the header has two columns named price"
+  "\"{header}set,a,b,1"            => "1: a quote isn't closed"
+  "\"a\nb\",{header},set,a,b,"     => "3: the price must be an amount such as 19.90 or 19,90"
   "{header}\nput,a,b,1"            => "3: the action must be set or delete"
   "{header}set,a,b,"               => "2: the price must be an amount such as 19.90 or 19,90"
   "{header}set,a,b,1.500"          => "2: the price must be an amount such as 19.90 or 19,90"
