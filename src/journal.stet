@@ -172,7 +172,10 @@ spec fn is_side(file: io.File, side: Side) -> Bool {
 // Commits a record in place of all the earlier ones.
 pub fn Journal.replace(edit self, record: [u8]) {
   claim before io.File.write_at(_, _, _) { not io.File.sync called or save_head returned _ }
-  claim before save_head(_, _) { io.File.sync returned _ }
+  claim before save_head(_, head) {
+    any io.File.sync(file) returned _ { is_side(file, head.side) }
+  }
+
   claim if succeeds { save_head returned _ }
 
   // The record goes in the other file, so the old ones stay whole until the head has moved. From

@@ -130,6 +130,14 @@ test "each kind of failure has its exit code" with scenarios {
   })
 }
 
+test "the cache and the buffer have the sizes that README.md gives" with scenarios {
+  with_store(() => {
+    help = output_of("s --help")
+    expect help.contains("in memory (at least 1) (1024 by default)")
+    expect help.contains("deferred (at least 0) (100000 by default)")
+  })
+}
+
 test "a shell drains while it's idle, and saves that work" with scenarios {
   with_store(() => {
     load_sample()

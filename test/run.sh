@@ -9,3 +9,10 @@ printf 'action;listing;seller;price\nset;MLB1;São João;19,90\nset;MLB2;Ana;5\n
 printf 'listing,seller,price\nMLB1,São João,19.90\n' > expected
 "$PROGRAM" store price 10 20 | diff expected -
 "$PROGRAM" store seller 'São João' | diff expected -
+
+# A named pipe changes all the while it's read, and isn't refused for that.
+mkfifo pipe
+{ echo 'action,listing,seller,price'; sleep 0.3; echo 'set,MLB3,Bia,7'; } > pipe &
+"$PROGRAM" store load pipe
+printf 'listing,seller,price\nMLB3,Bia,7.00\n' > expected
+"$PROGRAM" store seller Bia | diff expected -
