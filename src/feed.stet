@@ -24,8 +24,8 @@ pub fn Parser.new<E>(next_line: fn() -> List<u8>? fails E) -> Parser {
 
   // The other columns' names may have either separator in them, so both are tried. If neither
   // works, the mistake that's reported is the likelier one's.
-  (likelier, other): (csv.Separator, csv.Separator) = if count_of(';', header)
-      > count_of(',', header) {
+  has_more_semicolons = count_of(';', header) > count_of(',', header)
+  (likelier, other): (csv.Separator, csv.Separator) = if has_more_semicolons {
     (';', ',')
   } else {
     (',', ';')

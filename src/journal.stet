@@ -102,7 +102,7 @@ pub fn create(folder: io.Folder) {
 
 // Returns the journal and its committed records, end to end.
 pub fn Journal.open(folder: io.Folder) -> (Journal, List<u8>) {
-  claim if succeeds { io.Folder.sync returned _ }
+  claim if succeeds { io.Folder.sync(path: "") returned _ }
   claim if succeeds {
     result.0.records == result.1 and last read_head returned head and head == result.0.head
   }
