@@ -8,6 +8,20 @@ The spec is a brief, so these were decided here.
   arriving. Without a session, `drain` does the same work when the operator asks.
 - **What is a read avoided?** It's the reads that the same work would have taken with no buffer, less
   the reads that it did take. A merge costs a read, so draining gives some of the saving back.
+- **Must that count be exact after deletions?** It's an estimate once pages have been emptied. Loading
+  a million listings into a store that had just deleted as many reported 1,424,085, where a real run
+  showed 1,232,607. An exact count would need a second directory, for the engine with no buffer.
+- **Should a feed have to show that it's complete?** One that was cut short before its load, or whose
+  pipe's writer died, loads as far as it goes, so a last price of `927.63` may be saved as `9.00`.
+  Requiring a final line break or a count of rows would catch that, but refuse some valid CSV.
+- **Should names be made safe to show?** They're printed as they came. A spreadsheet runs a seller's
+  name such as `=1+1` as a formula, and a terminal may obey U+0080 to U+009F. Escaping them would
+  change the output for programs, and refusing them would leave out listings that are stored today.
+- **Should a search work on a full or read-only disk?** It saves its merges and counts, so there it
+  exits with 3, perhaps partway through its listings. It could instead merge in memory alone.
+- **Should a damaged page be rebuilt?** The other two indexes have its listings, but there's no repair.
+  If changes wait for it, `drain` and an idle shell exit with 4 when they reach it. The store then has
+  to be restored, or loaded afresh.
 
 ## Rules that must always hold
 1. A change is deferred only when it can't force its page to split.
@@ -19,8 +33,8 @@ The spec is a brief, so these were decided here.
    says when an older copy can't be told from the latest.
 
 ## Other rules
-- An id or a seller's name is 1 to 255 bytes with no control characters, so that a page holds several
-  rows. Names match byte for byte. Spaces around a feed's cells are dropped.
+- An id or a seller's name is 1 to 255 bytes with no ASCII control characters, so that a page holds
+  several rows. Names match byte for byte. Spaces around a feed's cells are dropped.
 - A price is 0 or more, with a point or a comma and at most two decimals. `1.500` is refused, since it
   may mean either 1.50 or 1500.
 - A feed names each of the four columns once, and its other columns are ignored. A row is at most 1 MiB.
@@ -33,12 +47,13 @@ The spec is a brief, so these were decided here.
 - A row that changes a listing reads its page in the index by id, to find the old price and seller.
   It's the indexes by price and seller whose reads are avoided.
 - The counts are of index changes, and a new price is a removal and an insert in each index.
-- When the buffer is over `--max-waiting`, the largest backlogs are merged at once.
-- A search saves its merges and counts, so it needs a store that it can write, and fails on a disk that's full.
+- When a deferred change leaves the buffer over `--max-waiting`, the largest backlogs are merged at once.
 - A search that meets a damaged page may already have printed the listings before it. It exits with 4.
 - One run has the store at a time, and a shell has it until it ends. Others wait for `--wait`, 30 s.
+  So a search can't be piped into a load of the same store: save its output first.
 - A run stays with the folder that it opened, even if that's moved or another store takes its name.
-  The files in that folder can't be symbolic links.
+  The files in that folder can't be symbolic links. Back up or restore the whole folder, and only while
+  no run has it.
 - A shell starts draining after 200 ms without input, and looks for input after every 64 pages. Its
   `load` takes one name, inside `--feeds` or else the working folder.
 - An empty page is given up, but sparse pages aren't joined. Freed slots are reused, and a large commit

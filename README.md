@@ -43,7 +43,8 @@ deferred 0, merged 0, page reads 1, reads avoided 0
 A feed is UTF-8 CSV with the four columns above, separated by commas or semicolons. `--cache-pages`
 (1,024 pages of 4 KB) and `--max-waiting` (100,000 changes) size the cache and the buffer. The exit
 code is 1 for a refused feed or shell command, 2 for a wrong command line, 3 for a store that's
-missing, in use or on a failing disk, and 4 for a damaged one.
+missing, in use or on a failing disk, and 4 for a damaged one. If the output can't be written, a
+search exits with 3, and the other commands with 101.
 
 Loading a million listings at random prices takes 78,771 page reads and about 5 s. With
 `--max-waiting 0`, which defers nothing, it takes 1,607,005 reads and about 12 s. Five million take
@@ -96,11 +97,14 @@ earlier run is in order.
   it gives that same state. That it does succeed is only tested.
 - No page is written over its own or another's latest copy, or over one that the journal points to.
 - A record goes after the committed bytes, or in the other journal file, and the new head has the size
-  and checksum of just the committed records. Saving and reading the head, and keeping open the file
-  that it names, are only tested.
+  and checksum of just the committed records. Saving and reading the head, keeping open the file that
+  it names, the seal, and cutting off an unfinished commit are only tested.
 - A commit's steps keep their order: any page writes, a sync, the journal's record, a sync, the head,
   and only then the freeing of old slots. That this survives a kill or a power cut is only tested.
 - A feed is committed only after its last applied row, and is reported as loaded only after that.
+  Reading its rows, and noticing that it changed meanwhile, are only tested.
+- A run opens the store's folder once, and writes files only through that open folder. That it holds
+  the folder's lock is only tested.
 
 ## What's tested, or checked as it runs
 - Searches agree with a plain model through random changes, drains, commits and restarts.
@@ -109,6 +113,8 @@ earlier run is in order.
   batches gets a sample of those faults. test/large.py also kills the built program.
 - A shell starts draining after 200 ms without input, and finishes in one quiet spell. A command that
   arrives meanwhile waits for one batch of 64 pages.
+- A feed gives the same rows however its columns are ordered, quoted or padded. One that's rewritten at
+  any file operation of its load is refused, or else one whole version is loaded.
 - Two runs at once act as if one came after the other.
 - The reads avoided match a real run with no buffer. They can differ once a page has been emptied,
   since the two runs give it up at different times.
