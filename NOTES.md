@@ -2,26 +2,12 @@
 
 ## Open questions
 The spec is a brief, so these were decided here.
-- **Who owns a listing?** A listing's id is unique across the marketplace, and whoever loads a feed
-  is trusted. So a row that names another seller moves the listing to that seller.
-- **What is idle time for a command?** A `shell` session stays open, and drains while no input is
-  arriving. Without a session, `drain` does the same work when the operator asks.
-- **What is a read avoided?** It's the reads that the same work would have taken with no buffer, less
-  the reads that it did take. A merge costs a read, so draining gives some of the saving back.
-- **Must that count be exact after deletions?** It's an estimate once pages have been emptied. Loading
-  a million listings into a store that had just deleted as many reported 1,424,085, where a real run
-  showed 1,232,607. An exact count would need a second directory, for the engine with no buffer.
 - **Should a feed have to show that it's complete?** One that was cut short before its load, or whose
   pipe's writer died, loads as far as it goes, so a last price of `927.63` may be saved as `9.00`.
   Requiring a final line break or a count of rows would catch that, but refuse some valid CSV.
-- **Should names be made safe to show?** They're printed as they came. A spreadsheet runs a seller's
-  name such as `=1+1` as a formula, and a terminal may obey U+0080 to U+009F. Escaping them would
-  change the output for programs, and refusing them would leave out listings that are stored today.
+- **Should a name have U+0080 to U+009F in it?** It's accepted and printed, and a terminal may obey it.
 - **Should a search work on a full or read-only disk?** It saves its merges and counts, so there it
   exits with 3, perhaps partway through its listings. It could instead merge in memory alone.
-- **Should a damaged page be rebuilt?** The other two indexes have its listings, but there's no repair.
-  If changes wait for it, `drain` and an idle shell exit with 4 when they reach it. The store then has
-  to be restored, or loaded afresh.
 
 ## Rules that must always hold
 1. A change is deferred only when it can't force its page to split.
@@ -35,9 +21,12 @@ The spec is a brief, so these were decided here.
 ## Other rules
 - An id or a seller's name is 1 to 255 bytes with no ASCII control characters, so that a page holds
   several rows. Names match byte for byte. Spaces around a feed's cells are dropped.
+- A name is printed as it came, even one such as `=1+1` that a spreadsheet would run as a formula.
 - A price is 0 or more, with a point or a comma and at most two decimals. `1.500` is refused, since it
   may mean either 1.50 or 1500.
 - A feed names each of the four columns once, and its other columns are ignored. A row is at most 1 MiB.
+- A listing's id is unique across the marketplace, and a plain `load` is trusted with every seller's
+  listings. So a row that names another seller moves the listing to that seller.
 - A feed's rows apply in order. Deleting a listing that isn't there changes nothing, so it's safe to
   load a feed again. Do that after exit code 3 or 101, when it may or may not have been committed.
 - A feed whose size or time changes while it's read is refused.
@@ -46,14 +35,21 @@ The spec is a brief, so these were decided here.
   listed by id.
 - A row that changes a listing reads its page in the index by id, to find the old price and seller.
   It's the indexes by price and seller whose reads are avoided.
+- The reads avoided are the reads that the same work would have taken with no buffer, less those that it
+  did take. A merge costs a read, so draining gives some of the saving back. Once pages have been emptied
+  the count is an estimate: it was 16% too high for a million listings loaded after as many were deleted.
 - The counts are of index changes, and a new price is a removal and an insert in each index.
 - When a deferred change leaves the buffer over `--max-waiting`, the largest backlogs are merged at once.
 - A search that meets a damaged page may already have printed the listings before it. It exits with 4.
+- A damaged page isn't repaired. If changes wait for it, `drain` and an idle shell exit with 4 when they
+  reach it. The store then has to be restored, or loaded afresh.
 - One run has the store at a time, and a shell has it until it ends. Others wait for `--wait`, 30 s.
   So a search can't be piped into a load of the same store: save its output first.
 - A run stays with the folder that it opened, even if that's moved or another store takes its name.
   The files in that folder can't be symbolic links. Back up or restore the whole folder, and only while
   no run has it.
+- Idle time is when a `shell` is open and no input is arriving. Without a shell, `drain` does the same
+  work when the operator asks.
 - A shell starts draining after 200 ms without input, and looks for input after every 64 pages. Its
   `load` takes one name, inside `--feeds` or else the working folder.
 - An empty page is given up, but sparse pages aren't joined. Freed slots are reused, and a large commit
