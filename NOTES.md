@@ -24,7 +24,8 @@ The spec is a brief, so these were decided here.
 - A name is printed as it came, even one such as `=1+1` that a spreadsheet would run as a formula.
 - A price is 0 or more, with a point or a comma and at most two decimals. `1.500` is refused, since it
   may mean either 1.50 or 1500.
-- A feed names each of the four columns once, and its other columns are ignored. A row is at most 1 MiB.
+- A feed names each of the four columns once, and its other columns are ignored. A row is at most 1 MiB,
+  not counting the line break that ends it.
 - A listing's id is unique across the marketplace, and a plain `load` is trusted with every seller's
   listings. So a row that names another seller moves the listing to that seller.
 - A feed's rows apply in order. Deleting a listing that isn't there changes nothing, so it's safe to

@@ -95,3 +95,17 @@ test "a feed's rows don't depend on how it's laid out" (listing: Listing, seed: 
     expect parse(text) == [Action.set(Listing { id, seller, price: listing.price })]
   }
 }
+
+// The limit is written out here, so that a change to the code's fails the test.
+test "a row or a header may be as long as 1 MiB, not counting its line break" {
+  (size, line_break) = (each(5000, 1_048_576, 1_048_577), each("\n", "\r\n"))
+  long_line = each(1, 2)
+  var lines: List<Text> = ["action,listing,seller,price,description", "set,a,Ana,1,"]
+  lines[long_line - 1] = lines[long_line - 1].pad_end(size, 'x')
+  text = lines.join(line_break) + line_break
+  if size <= 1_048_576 {
+    expect parse(text) == [Action.set(Listing { id: "a", seller: "Ana", price: 1 })]
+  } else {
+    expect problem_in(text) == "{long_line}: a row is too long"
+  }
+}
