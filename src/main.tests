@@ -584,3 +584,28 @@ test "the reads that a shell's searches avoid are still counted after it ends" w
     expect output_of("s stats").ends_with("reads avoided: 2\n")
   })
 }
+
+fn cut_short_message(feed: Str, line: Int) -> Text {
+  "vitrine: {feed}: line {line}: the last line has no line break, so the feed may be cut short\n"
+}
+
+test "a feed that's cut short doesn't set a wrong price, or delete a listing" with scenarios {
+  with_store(() => {
+    write_file("whole", "{feed_header}set,MLB1,Ana,927.63\n")
+    write_file("cut", "{feed_header}set,MLB2,Ana,10\nset,MLB1,Ana,9")
+    expect run_command("s load whole cut") == CommandResult {
+      exit_code: 1,
+      stdout: "whole: loaded 1 row, 1 changed; deferred 2, merged 0, page reads 1, reads avoided 2\n",
+      stderr: cut_short_message("cut", 3),
+    }
+
+    write_file("id", "price;seller;action;listing\r\n;;delete;MLB1")
+    session = run_command("s shell", input: "load id\nseller Ana\n")
+    expect session.exit_code == 1 and session.stdout == "{result_header}MLB1,Ana,927.63\n"
+    expect session.stderr.starts_with(cut_short_message("./id", 2))
+
+    write_file("header", feed_header.trim())
+    expect run_command("s load header")
+      == CommandResult { exit_code: 1, stderr: cut_short_message("header", 1) }
+  })
+}

@@ -16,3 +16,11 @@ mkfifo pipe
 "$PROGRAM" store load pipe
 printf 'listing,seller,price\nMLB3,Bia,7.00\n' > expected
 "$PROGRAM" store seller Bia | diff expected -
+
+# A pipe whose writer stops partway through a line is refused, and changes nothing.
+printf 'action,listing,seller,price\nset,MLB4,Bia,1\nset,MLB3,Bia,9' > pipe &
+status=0
+"$PROGRAM" store load pipe 2> error || status=$?
+test "$status" = 1
+echo 'vitrine: pipe: line 3: the last line has no line break, so the feed may be cut short' | diff - error
+"$PROGRAM" store seller Bia | diff expected -
