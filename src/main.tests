@@ -609,3 +609,30 @@ test "a feed that's cut short doesn't set a wrong price, or delete a listing" wi
       == CommandResult { exit_code: 1, stderr: cut_short_message("header", 1) }
   })
 }
+
+// Each line comes with the catalog that it leaves, or with none if its row goes on in the next.
+const lines_to_cut: List<(Text, Text?)> = [
+  ("\u{feff}\"a", none),
+  ("b\",action,listing,seller,price", ""),
+  (",set,a,Zé,927.63", "a,Zé,927.63\n"),
+  ("", "a,Zé,927.63\n"),
+  ("\"c", none),
+  ("d\",set,a,Bia,\"1,50\"", "a,Bia,1.50\n"),
+]
+
+test "wherever a feed is cut, it loads only if that's just after a whole row" with scenarios {
+  (line_break, at) = (each("\n", "\r\n"), each(0..lines_to_cut.size))
+  (line, catalog) = lines_to_cut[at]
+  earlier = lines_to_cut[..at].map(pair => pair.0 + line_break).join("")
+  whole_line = line + line_break
+  kept = each(1..=whole_line.size)
+  with_store(() => {
+    write_file("feed", concat([earlier, whole_line.bytes[..kept]]))
+    result = run_command("s load feed")
+    if kept == whole_line.size and catalog is some(listings) {
+      expect result.exit_code == 0 and output_of("s price 0 999") == result_header + listings
+    } else {
+      expect result.exit_code == 1 and output_of("s price 0 999") == result_header
+    }
+  })
+}
