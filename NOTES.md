@@ -2,9 +2,6 @@
 
 ## Open questions
 The spec is a brief, so these were decided here.
-- **Should a feed have to show that it's complete?** One that was cut short before its load, or whose
-  pipe's writer died, loads as far as it goes, so a last price of `927.63` may be saved as `9.00`.
-  Requiring a final line break or a count of rows would catch that, but refuse some valid CSV.
 - **Should a name have U+0080 to U+009F in it?** It's accepted and printed, and a terminal may obey it.
 - **Should a search work on a full or read-only disk?** It saves its merges and counts, so there it
   exits with 3, perhaps partway through its listings. It could instead merge in memory alone.
@@ -14,6 +11,7 @@ The spec is a brief, so these were decided here.
 2. A search shows every committed change, whether it's merged or waiting.
 3. A kill during a merge never applies a change twice or revives a deleted listing.
 4. A feed is loaded whole or not at all, and one that was reported as loaded survives a power cut.
+   One that stops partway through a line changes nothing.
 5. Draining takes the largest backlog first, and changes no search's answer.
 6. A damaged file is reported, and never shown as listings or taken for an older catalog. README.md
    says when an older copy can't be told from the latest.

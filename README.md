@@ -40,7 +40,11 @@ deferred 0, merged 0, page reads 1, reads avoided 0
 | `stats` | Shows what's waiting, and the reads avoided over the store's life |
 | `shell [--feeds DIR]` | Runs those commands, apart from `init`, from standard input, and drains while it's quiet |
 
-A feed is UTF-8 CSV with the four columns above, separated by commas or semicolons. `--cache-pages`
+A feed is UTF-8 CSV with the four columns above, separated by commas or semicolons. It has to end with
+a line break (LF or CRLF), even if it's a pipe or has only a header, or it's refused as one that may be
+cut short. A feed that's cut just after a line break can't be told from a whole one.
+
+`--cache-pages`
 (1,024 pages of 4 KB) and `--max-waiting` (100,000 changes) size the cache and the buffer. The exit
 code is 1 for a refused feed or shell command, 2 for a wrong command line, 3 for a store that's
 missing, in use or on a failing disk, and 4 for a damaged one. If the output can't be written, a
@@ -114,7 +118,8 @@ earlier run is in order.
 - A shell starts draining after 200 ms without input, and finishes in one quiet spell. A command that
   arrives meanwhile waits for one batch of 64 pages.
 - A feed gives the same rows however its columns are ordered, quoted or padded. One that's rewritten at
-  any file operation of its load is refused, or else one whole version is loaded.
+  any file operation of its load is refused, or else one whole version is loaded. One that's cut at any
+  byte is refused, unless that's just after a row's line break.
 - Two runs at once act as if one came after the other.
 - The reads avoided match a real run with no buffer. They can differ once a page has been emptied,
   since the two runs give it up at different times.

@@ -22,10 +22,10 @@ pub fn load(edit engine: Engine, path: Path) {
   start = engine.counts()
   file = or_refuse(() => io.open(path))
   opened = or_refuse(() => file.stat())
-  var reader = file.reader(), row_count = 0, changed_count = 0
+  var lines = Lines { reader: file.reader() }, row_count = 0, changed_count = 0
   {
-    var parser = feed.Parser.new(() => next_line(edit reader))
-    while next_line(edit reader) is some(line) {
+    var parser = feed.Parser.new(() => lines.next())
+    while lines.next() is some(line) {
       action = parser.add_line(line) else continue
       row_count += 1
       if catalog.apply(edit engine, action) { changed_count += 1 }
@@ -48,7 +48,23 @@ pub fn load(edit engine: Engine, path: Path) {
   Console.print("{path.display()}: loaded {rows}, {changed_count} changed; {work}")
 }
 
-fn next_line(edit reader: io.Reader) -> List<u8>? { or_refuse(() => reader.read_line()) }
+// A feed's lines, and how many of them have been read.
+type Lines { reader: io.Reader, count: Int = 0 }
+
+// Only returns a line that has a line break, since one without may have lost the end of a cell.
+fn Lines.next(edit self) -> List<u8>? {
+  var searched = 0
+  while @reader.buffered()[searched..].find('\n') is none {
+    searched = @reader.buffered().size
+    if or_refuse(() => @reader.fill(searched + 1)) > searched { continue }
+    if searched == 0 { return none }
+    problem = "the last line has no line break, so the feed may be cut short"
+    fail feed.BadLine { number: @count + 1, problem }
+  }
+
+  @count += 1
+  or_refuse(() => @reader.read_line())
+}
 
 // A feed that can't be read is refused. Any other io.Error is taken for a fault of the store.
 fn or_refuse<T: Owned>(call: fn() -> T fails io.Error) -> T {

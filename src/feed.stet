@@ -13,7 +13,7 @@ const max_row_bytes = 1 << 20
 pub unique type Parser { rows: csv.LineReader, positions: List<Int> }
 
 // Takes just the header's lines from `next_line`.
-pub fn Parser.new<E>(next_line: fn() -> List<u8>? fails E) -> Parser {
+pub fn Parser.new<E>(next_line: fn() -> List<u8>? fails E | BadLine) -> Parser {
   var header = List<List<u8>>(), size = 0, is_in_quotes = false
   while size <= max_row_bytes and next_line() is some(line) {
     size += line.size + 1

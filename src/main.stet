@@ -35,6 +35,7 @@ claim never uses files except [
   io.File.stat,
   io.File.reader,
   io.stdin,
+  io.Reader.fill,
   io.Reader.read_line,
 ]
 

@@ -500,8 +500,13 @@ test "a shell doesn't harm a store that has taken its folder's name" with scenar
 }
 
 test "a feed that's still being uploaded doesn't give a price that's cut short" with scenarios {
+  (so_far, message): (Str, Text) = each(
+    ("set,b,Ana,5\nset,a,Ana,9", cut_short_message("./upload", 3)),
+    ("set,b,Ana,5\n", "vitrine: ./upload: it changed while it was read\n"),
+  )
+
   with_store(() => {
-    write_file("upload", "{feed_header}set,a,Ana,9")
+    write_file("upload", feed_header + so_far)
     shell = start_command("s shell")
     wait(100ms)
 
@@ -509,13 +514,13 @@ test "a feed that's still being uploaded doesn't give a price that's cut short" 
     set_disk_fault(:stalled("s/pages"))
     shell.type_text("load upload\n")
     wait(100ms)
-    write_file("upload", "{feed_header}set,a,Ana,927.63\n")
+    write_file("upload", "{feed_header}set,b,Ana,5\nset,a,Ana,927.63\n")
     set_disk_fault(:ok)
 
     shell.close_input()
     exit_code = shell.wait_for_exit(1s)
-    expect output_of("s listing a") == result_header
-    expect exit_code == 1 and shell.stderr() == "vitrine: ./upload: it changed while it was read\n"
+    expect output_of("s seller Ana") == result_header
+    expect exit_code == 1 and shell.stderr() == message
   })
 }
 
@@ -633,6 +638,7 @@ test "wherever a feed is cut, it loads only if that's just after a whole row" wi
       expect result.exit_code == 0 and output_of("s price 0 999") == result_header + listings
     } else {
       expect result.exit_code == 1 and output_of("s price 0 999") == result_header
+      if kept < whole_line.size { expect result.stderr == cut_short_message("feed", at + 1) }
     }
   })
 }
