@@ -642,3 +642,21 @@ test "wherever a feed is cut, it loads only if that's just after a whole row" wi
     }
   })
 }
+
+test "a name that a terminal may obey is refused, and other names are kept as they are"
+    with scenarios {
+  with_store(() => {
+    write_file("control", "{feed_header}set,MLB3,Ana,1\nset,MLB4,An\u{9b}a,2\n")
+    expect run_command("s load control") == CommandResult {
+      exit_code: 1,
+      stderr: "vitrine: control: line 3: the seller must be 1 to 255 bytes, with no control characters\n",
+    }
+
+    rows = "set,MLB5,SÃO JOÃO — Ltda,19.90,{"Fone azul.".repeat(500)}\r\nset,MLB6,=1+1,5,\r\n"
+    write_file("long", "action,listing,seller,price,description\r\n{rows}")
+    expect output_of("s load long")
+      == "long: loaded 2 rows, 2 changed; deferred 4, merged 0, page reads 1, reads avoided 2\n"
+    expect output_of("s price 0 1000")
+      == "{result_header}MLB6,=1+1,5.00\nMLB5,SÃO JOÃO — Ltda,19.90\n"
+  })
+}
