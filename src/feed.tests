@@ -109,3 +109,20 @@ test "a row or a header may be as long as 1 MiB, not counting its line break" {
     expect problem_in(text) == "{long_line}: a row is too long"
   }
 }
+
+test "a listing is set with any character in its names but a control character" {
+  (column, place) = (each("listing", "seller"), each("a_b", "_b", "a_"))
+  for code in 0..0x2100 {
+    written = place.replace("_", "{Char.of(u32(code)) else panic("it isn't a surrogate")}")
+    cell = "\"{written.replace("\"", "\"\"")}\""
+    text = header + if column == "listing" { "set,{cell},x,1\n" } else { "set,x,{cell},1\n" }
+    name = written.trim()  // Spaces around a cell are dropped, and so are tabs and line breaks.
+    if (code < 0x20 or 0x7f <= code <= 0x9f) and name.size > 1 {
+      expect problem_in(text)
+        == "2: the {column} must be 1 to 255 bytes, with no control characters"
+    } else {
+      expect parse(text) is [:set(added)]
+        and name == if column == "listing" { added.id } else { added.seller }
+    }
+  }
+}
