@@ -2,7 +2,6 @@
 
 ## Open questions
 The spec is a brief, so these were decided here.
-- **Should a name have U+0080 to U+009F in it?** It's accepted and printed, and a terminal may obey it.
 - **Should a search work on a full or read-only disk?** It saves its merges and counts, so there it
   exits with 3, perhaps partway through its listings. It could instead merge in memory alone.
 
@@ -19,6 +18,8 @@ The spec is a brief, so these were decided here.
 ## Other rules
 - An id or a seller's name is 1 to 255 bytes with no ASCII control characters, so that a page holds
   several rows. Names match byte for byte. Spaces around a feed's cells are dropped.
+- A `set` row is also refused if its id or seller has a control character from U+0080 to U+009F. A listing
+  that's already stored with one is still found, and can be deleted.
 - A name is printed as it came, even one such as `=1+1` that a spreadsheet would run as a formula.
 - A price is 0 or more, with a point or a comma and at most two decimals. `1.500` is refused, since it
   may mean either 1.50 or 1500.

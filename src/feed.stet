@@ -83,7 +83,7 @@ pub fn Parser.finish(edit self) {
 
 fn Parser.action(self) -> Action {
   match @cell(:action) {
-    "set" => :set(Listing { id: @name(:listing), seller: @name(:seller), price: @price() })
+    "set" => :set(Listing { id: @new_name(:listing), seller: @new_name(:seller), price: @price() })
     "delete" => :delete(@name(:listing))
     else => fail @bad_row("the action must be set or delete")
   }
@@ -91,12 +91,22 @@ fn Parser.action(self) -> Action {
 
 fn Parser.cell(self, column: Column) -> Str { @rows.row[@positions[Int(column)]].trim() }
 
-fn Parser.name(self, column: Column) -> Name {
-  Name.of(@cell(column)) else fail @bad_row("the {column.name} {listing.name_rule}")
+fn Parser.name(self, column: Column) -> Name { Name.of(@cell(column)) else fail @bad_name(column) }
+
+// A Name may have the control characters that are past ASCII, since some stores already have such
+// listings, which can still be found and deleted. No more are let in.
+fn Parser.new_name(self, column: Column) -> Name {
+  name = @name(column)
+  if name.chars.any(char => char is '\u{80}'..='\u{9f}') { fail @bad_name(column) }
+  name
 }
 
 fn Parser.price(self) -> listing.Price {
   listing.parse_price(@cell(:price)) else fail @bad_row("the price {listing.price_rule}")
+}
+
+fn Parser.bad_name(self, column: Column) -> BadLine {
+  @bad_row("the {column.name} {listing.name_rule}")
 }
 
 fn Parser.bad_row(self, problem: Str) -> BadLine { BadLine { number: @rows.line, problem } }

@@ -89,7 +89,8 @@ test "a feed's rows don't depend on how it's laid out" (listing: Listing, seed: 
   separator = each(",", ";")
   text = write_row(edit rng, pairs.map(pair => pair.0), separator)
     + write_row(edit rng, pairs.map(pair => pair.1), separator)
-  if id.is_empty() or seller.is_empty() {
+  has_control = (id + seller).chars.any(char => 0x80 <= Int(char) <= 0x9f)
+  if id.is_empty() or seller.is_empty() or has_control {
     expect problem_in(text).contains("must be 1 to 255 bytes")
   } else {
     expect parse(text) == [Action.set(Listing { id, seller, price: listing.price })]

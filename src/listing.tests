@@ -43,7 +43,7 @@ test "a name doesn't match one that it starts with" {
   expect Query.seller(name).covers(listing) == (name == stored)
 }
 
-test "a name has no control character" {
+test "a name has no ASCII control character" {
   byte = u8(each(0..128))
   expect (Name.of("a{Char(byte)}b") is none) == (byte < 0x20 or byte == 0x7f)
 }

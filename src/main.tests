@@ -4,6 +4,8 @@ import server/scenarios {
   remove_file, run_command, set_disk_fault, start_command, wait, write_file,
 }
 import sim
+import ./catalog
+import ./listing { Listing }
 
 const feed_header = "action,listing,seller,price\n"
 const result_header = "listing,seller,price\n"
@@ -627,14 +629,14 @@ const lines_to_cut: List<(Text, Text?)> = [
 
 test "wherever a feed is cut, it loads only if that's just after a whole row" with scenarios {
   (line_break, at) = (each("\n", "\r\n"), each(0..lines_to_cut.size))
-  (line, catalog) = lines_to_cut[at]
+  (line, left) = lines_to_cut[at]
   earlier = lines_to_cut[..at].map(pair => pair.0 + line_break).join("")
   whole_line = line + line_break
   kept = each(1..=whole_line.size)
   with_store(() => {
     write_file("feed", concat([earlier, whole_line.bytes[..kept]]))
     result = run_command("s load feed")
-    if kept == whole_line.size and catalog is some(listings) {
+    if kept == whole_line.size and left is some(listings) {
       expect result.exit_code == 0 and output_of("s price 0 999") == result_header + listings
     } else {
       expect result.exit_code == 1 and output_of("s price 0 999") == result_header
@@ -658,5 +660,28 @@ test "a name that a terminal may obey is refused, and other names are kept as th
       == "long: loaded 2 rows, 2 changed; deferred 4, merged 0, page reads 1, reads avoided 2\n"
     expect output_of("s price 0 1000")
       == "{result_header}MLB6,=1+1,5.00\nMLB5,SÃO JOÃO — Ltda,19.90\n"
+  })
+}
+
+test "a listing that's already stored with such a name is found, and can be deleted"
+    with scenarios {
+  (id, seller): (Name, Name) = ("MLB\u{85}", "An\u{9b}a")
+  with_store(() => {
+    // No feed can add it now, so this does what an older build's load did.
+    folder = io.Folder.open_to_edit("s")
+    var engine = Engine.open(folder, Settings { cache_pages: 4, max_waiting: 100 })
+    expect catalog.apply(edit engine, :set(Listing { id, seller, price: 2 }))
+    engine.commit()
+    _ = take engine
+
+    searches: List<Text> = ["price 2", "seller {seller}", "listing {id}"]
+    for search in searches {
+      expect output_of("s {search}") == "{result_header}{id},{seller},2.00\n"
+      expect run_command("s shell", input: search).stdout == "{result_header}{id},{seller},2.00\n"
+    }
+
+    write_file("next", "{feed_header}delete,{id},{seller},\n")
+    expect output_of("s load next").starts_with("next: loaded 1 row, 1 changed")
+    for search in searches { expect output_of("s {search}") == result_header }
   })
 }
