@@ -50,7 +50,7 @@ pub type Buffer {
     @backlogs.get(id) is some(backlog) and size <= backlog.changes.size
   }
 
-pub spec fn Buffer.backlog(self, id: PageId) -> Backlog? { @backlogs.get(id) }
+pub fn Buffer.backlog(self, id: PageId) -> read Backlog? { @backlogs.get(id) }
 
 pub spec fn Buffer.waiting(self, id: PageId) -> [Change] {
   if @backlogs.get(id) is some(backlog) { backlog.changes } else { [] }

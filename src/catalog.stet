@@ -2,6 +2,7 @@
 import ./directory { Index }
 import ./engine { Engine }
 import ./listing { Listing, Name, Query }
+import ./snapshot { Snapshot }
 
 pub type Action = set(Listing) | delete(Name)
 
@@ -30,9 +31,17 @@ pub fn search<E>(edit engine: Engine, query: Query, visit: fn(Listing) fails E) 
   claim if succeeds { engine.is_sound() }
 
   range = query.rows()
-  engine.scan(range.index, range.from, range.until, row => {
-    visit(Listing.from_row(range.index, row) else panic("an index holds only listings"))
-  })
+  engine.scan(range.index, range.from, range.until, row => visit(listing_in(range.index, row)))
+}
+
+// Visits the same listings as `search`, in the same order.
+pub fn search_snapshot<E>(edit snapshot: Snapshot, query: Query, visit: fn(Listing) fails E) {
+  range = query.rows()
+  snapshot.scan(range.index, range.from, range.until, row => visit(listing_in(range.index, row)))
+}
+
+fn listing_in(index: Index, row: [u8]) -> Listing {
+  Listing.from_row(index, row) else panic("an index holds only listings")
 }
 
 fn find(edit engine: Engine, id: Name) -> Listing? {

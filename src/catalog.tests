@@ -20,6 +20,12 @@ fn found(edit engine: Engine, query: Query) -> List<Listing> {
   listings
 }
 
+fn found_in_snapshot(folder: io.Folder, query: Query) -> List<Listing> {
+  var snapshot = Snapshot.open(folder), listings = List<Listing>()
+  search_snapshot(edit snapshot, query, listing => listings.push(listing))
+  listings
+}
+
 fn found_in_model(model: Map<Text, Listing>, query: Query) -> List<Listing> {
   by_id = model.values().sorted_by(listing => listing.id[..])
   match query {
@@ -74,6 +80,7 @@ test "searches agree with a plain map of listings" (
       6..=9 => {
         queries: List<Query> = [:listing(id), :seller(seller), :prices(price, price + 3)]
         query = queries[rng.below(3)]
+        expect found_in_snapshot(folder, query) == found_in_model(committed, query)
         expect found(edit engine, query) == found_in_model(model, query)
       }
       10..=16 => expect apply(edit engine, :delete(id)) == (model.swap_remove(id) is not none)

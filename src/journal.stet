@@ -22,6 +22,8 @@ table Side | other: Side {
   b        | :a
 }
 
+fn Side.file_name(self) -> Text { "journal.{@name}" }
+
 data Head { side: Side, size: Size, checksum: u32 }
 Head is Bytes { is_saved = true }
 
@@ -85,9 +87,17 @@ fn read_seal(file: io.File, head: Head) -> List<u8>? {
   if without_checksum(seal) is none { none } else { seal }
 }
 
-fn open_side(folder: io.Folder, side: Side) -> io.File {
-  folder.open_to_write("journal.{side.name}")
+// Returns the head's records, and whether the file ends with its seal.
+fn read_records(file: io.File, head: Head) -> (List<u8>, Bool) {
+  if file.size() < head.size { fail Damaged.journal }
+  records = file.read_exact(0, head.size) else fail Damaged.journal
+  if crc.crc32c(0, records) != head.checksum { fail Damaged.journal }
+  seal = read_seal(file, head) else return (records, false)
+  if seal != seal_of(head) { fail Damaged.head }
+  (records, true)
 }
+
+fn open_side(folder: io.Folder, side: Side) -> io.File { folder.open_to_write(side.file_name()) }
 
 // Starts a journal with no records, unless there's one already. The head is a store's first file,
 // so a folder that has others and no head is someone else's, or a store that has lost it.
@@ -98,6 +108,17 @@ pub fn create(folder: io.Folder) {
   // A save that was killed may have left a hidden file.
   if names.any(name => not name.starts_with(".")) { fail FolderProblem.not_empty }
   save_head(folder, Head { side: :a, size: 0, checksum: 0 })
+}
+
+// Returns the committed records, end to end, and leaves any unfinished commit where it is.
+pub fn read_only(folder: io.Folder) -> List<u8> {
+  head = read_head(folder)
+  file = folder.open(head.side.file_name()) catch io.Error { reason: :missing, .. } {
+    if head.size > 0 { fail Damaged.journal }
+    return []
+  }
+
+  read_records(file, head).0
 }
 
 // Returns the journal and its committed records, end to end.
@@ -114,14 +135,9 @@ pub fn Journal.open(folder: io.Folder) -> (Journal, List<u8>) {
   folder.sync()
 
   file = open_side(folder, head.side)
-  size = file.size()
-  if size < head.size { fail Damaged.journal }
-  records = file.read_exact(0, head.size) else fail Damaged.journal
-  if crc.crc32c(0, records) != head.checksum { fail Damaged.journal }
-  if read_seal(file, head) is some(seal) {
-    if seal != seal_of(head) { fail Damaged.head }
-  } else {
-    if size > head.size { file.resize(head.size) }
+  (records, is_sealed) = read_records(file, head)
+  if not is_sealed {
+    if file.size() > head.size { file.resize(head.size) }
     retire_other_side(folder, head)
     write_seal(file, head)
   }

@@ -51,6 +51,16 @@ pub fn PageFile.open(folder: io.Folder, committed: [Slot]) -> PageFile {
   PageFile { file, slots }
 }
 
+pub fn open_to_read(folder: io.Folder) -> io.File {
+  folder.open("pages") catch io.Error { reason: :missing, .. } { fail Damaged.page }
+}
+
+pub fn read_place(file: io.File, place: Place) -> Page {
+  block = file.read_exact(Int(place.slot) * page_size, page_size) else fail Damaged.page
+  if crc.crc32c(0, block) != place.checksum { fail Damaged.page }
+  Page.decode(block) else fail Damaged.page
+}
+
 pub fn PageFile.read_page(edit self, place: Place) -> Page {
   // The page is the one in that slot's block, and the block has the checksum that was saved for it.
   claim if succeeds {
@@ -68,9 +78,7 @@ pub fn PageFile.read_page(edit self, place: Place) -> Page {
 
   claim identical(@slots, old @slots)
 
-  block = @file.read_exact(Int(place.slot) * page_size, page_size) else fail Damaged.page
-  if crc.crc32c(0, block) != place.checksum { fail Damaged.page }
-  page = Page.decode(block) else fail Damaged.page
+  page = read_place(@file, place)
   @is_faithful = proof_only(@is_faithful and is_expected(page, @seen.get(place.slot)))
   @seen = proof_only(@seen.with_entry(place.slot, page))
   page

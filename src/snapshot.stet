@@ -1,0 +1,60 @@
+// The store as of its last commit, read without writing anything. A page is merged in memory for as
+// long as it's being visited, and its changes stay waiting. The caller locks the folder.
+import io
+import ./backlog
+import ./damage { Damaged }
+import ./directory { Directory, Index, PageId }
+import ./journal
+import ./page { Page }
+import ./page_file
+
+pub type Snapshot {
+  folder: read io.Folder,
+  pub readonly directory: Directory,
+  pub readonly page_reads: Int = 0,
+}
+
+pub fn Snapshot.open(folder: io.Folder) -> Snapshot {
+  claim never uses files except [files.read]
+
+  Snapshot { folder, directory: Directory.replay(journal.read_only(folder)) }
+}
+
+// Visits the rows that are at least `from` and below `until`, in order.
+pub fn Snapshot.scan<E>(edit self, index: Index, from: [u8], until: [u8], visit: fn([u8]) fails E) {
+  claim never uses files except [files.read, visit]
+
+  if @directory.page_count(index) == 0 { return }  // The store's `init` didn't finish.
+
+  file = page_file.open_to_read(@folder)
+  var key = copy from
+  while key < until {
+    page = @merged_page(file, @directory.locate(index, key))
+    @page_reads += 1
+    for at in page.lower_bound(key)..page.lower_bound(until) { visit(page.row(at)) }
+    key = @directory.next_fence(index, key) else return
+  }
+}
+
+fn Snapshot.merged_page(self, file: io.File, id: PageId) -> Page {
+  // This is the committed page, with each of its waiting changes applied once, oldest first.
+  claim if succeeds {
+    any page_file.read_place(_, place) returned stored {
+      @directory.state(id).leaf?.place == place
+        and (not stored.is_sorted() or every row: List<u8> {
+          result.has(row)
+            == backlog.is_present_after(@directory.state(id).waiting, row, stored.has(row))
+        })
+    }
+  }
+
+  leaf = @directory.leaf(id)
+  var page = page_file.read_place(file, leaf.place else panic("a committed page has been written"))
+  if backlog.free_units_of(page) != leaf.free_units { fail Damaged.journal }
+  if @directory.buffer.backlog(id) is some(waiting)
+      and waiting.merge_into(edit page) is not :applied {
+    panic("a waiting change doesn't match what its page holds")
+  }
+
+  page
+}

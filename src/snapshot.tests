@@ -1,0 +1,54 @@
+import system { FakeDisk }
+import ./engine { Engine, Settings }
+
+with Fs, Disk, FileInfo, FileControl = FakeDisk.new()
+
+fn store() -> io.Folder { io.Folder.open_or_create("store") }
+
+fn rows_in(folder: io.Folder) -> List<Text> {
+  var snapshot = Snapshot.open(folder), rows = List<Text>()
+  snapshot.scan(:by_price, "a", "z", row => rows.push(row.utf8_lossy()))
+  rows
+}
+
+// Leaves a page that has a and b, with changes waiting that remove a and insert c.
+fn commit_backlog(folder: io.Folder) {
+  journal.create(folder)
+  sessions: List<List<page.Change>> = [
+    [:insert(['a']), :insert(['b'])],
+    [:remove(['a']), :insert(['c'])],
+  ]
+  for changes in sessions {
+    var engine = Engine.open(folder, Settings { cache_pages: 4, max_waiting: 9 })
+    for change in changes { engine.change(:by_price, change) }
+    engine.commit()
+  }
+}
+
+test "a snapshot shows the waiting changes, and leaves them waiting" {
+  folder = store()
+  commit_backlog(folder)
+  changes_before = Disk.changes_tried
+  expect rows_in(folder) == ["b", "c"] and Disk.changes_tried == changes_before
+  expect Snapshot.open(folder).directory.buffer.change_count == 2
+}
+
+test "a store that has only its first head is empty" {
+  folder = store()
+  journal.create(folder)
+  expect rows_in(folder).is_empty()
+}
+
+test "a snapshot reports a file that's missing, cut short or changed" {
+  folder = store()
+  commit_backlog(folder)
+  name = each("head", "journal.a", "pages")
+  contents = folder.read(name)
+  match each(0..3) {
+    0 => folder.remove(name)
+    1 => folder.save(name, contents[..5])
+    else => folder.save(name, contents.map(byte => byte ^ 1))
+  }
+
+  expect rows_in(folder) fails Damaged(_)
+}
