@@ -1,7 +1,7 @@
 // These tests run the real main on a simulated machine.
 import server/scenarios {
-  CommandResult, HostProcess, check_all_or_nothing, check_concurrent, power_loss, read_file_bytes,
-  remove_file, run_command, set_disk_fault, start_command, wait, write_file,
+  CommandResult, HostProcess, check_all_or_nothing, check_concurrent, main_host, power_loss,
+  read_file_bytes, remove_file, run_command, set_disk_fault, start_command, wait, write_file,
 }
 import sim
 import ./catalog
@@ -683,5 +683,84 @@ test "a listing that's already stored with such a name is found, and can be dele
     write_file("next", "{feed_header}delete,{id},{seller},\n")
     expect output_of("s load next").starts_with("next: loaded 1 row, 1 changed")
     for search in searches { expect output_of("s {search}") == result_header }
+  })
+}
+
+type Shortage = full_disk | size_limit
+
+// A disk that's filling takes half of the next write, and nothing after that.
+fn take_away_room(shortage: Shortage) {
+  main_host().edit_disk(disk => match shortage {
+    :full_disk => disk.fullness = :filling
+    :size_limit => disk.max_file_size = 0
+  })
+}
+
+fn give_back_room() {
+  main_host().edit_disk(disk => { (disk.fullness, disk.max_file_size) = (:not_full, 1 << 30) })
+}
+
+fn warning_count(stderr: Str) -> Int { stderr.lines().count(line => line.contains("no room")) }
+
+data Search { command: Text, answer: Text }
+
+// A search of each kind, and its answer after `load_backlogs`.
+fn searches_of_backlogs() -> List<Search> {
+  numbers = List.filled_by(14, number => number).filter(number => number != 3)
+  by_id = numbers.sorted_by(number => long_name("{number}"))
+  searches: List<(Text, List<Int>)> = [
+    ("price 0 999", numbers),
+    ("seller {long_name("Ana")}", by_id),
+    ("listing {long_name("5")}", [5]),
+  ]
+
+  searches.map(((command, found)) => {
+    Search { command, answer: result_header + as_results(set_rows(found, 100)) }
+  })
+}
+
+test "searches with no room to save print their whole answers, and a warning each" with scenarios {
+  (shortage, options) = (each(Shortage.all), each("", "--cache-pages 1"))
+  with_store(() => {
+    load_backlogs()
+    take_away_room(shortage)
+    for search in searches_of_backlogs() {
+      result = run_command("s {options} {search.command}")
+      expect result.exit_code == 0 and result.stdout == search.answer
+
+      // Nothing waits for the index by id, so `listing` has nothing to save.
+      expect warning_count(result.stderr)
+        == if search.command.starts_with("listing") { 0 } else { 1 }
+      expect run_command("s {options} shell", input: search.command) == result
+    }
+
+    expect output_of("s stats").contains("changes waiting: 14\n")
+    give_back_room()
+    expect_backlogs_merged_once()
+  })
+}
+
+test "a shell whose idle draining finds no room stays open, and tries again after a command"
+    with scenarios {
+  (shortage, options) = (each(Shortage.all), each("", "--cache-pages 1"))
+  with_store(() => {
+    load_backlogs()
+    pages_waiting = pages_waiting_in(output_of("s stats"))
+    take_away_room(shortage)
+    shell = start_command("s {options} shell")
+    expect shell.wait_for_exit(1s) is none
+
+    // There's room now, but neither a wait nor a blank line is a command.
+    give_back_room()
+    wait(1m)
+    shell.type_text("\n")
+    wait(1m)
+    expect [ask_pages_waiting(shell)] == pages_waiting
+
+    wait(1s)
+    expect ask_pages_waiting(shell) == 0
+    shell.close_input()
+    expect shell.wait_for_exit(1s) == 0 and shell.stderr() == ""
+    expect_backlogs_merged_once()
   })
 }

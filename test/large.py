@@ -6,7 +6,9 @@ Every answer is compared with a plain dictionary. It runs in an empty folder.
 import os
 import random
 import re
+import resource
 import shutil
+import signal
 import subprocess
 import time
 
@@ -94,6 +96,38 @@ def check_kills(catalog):
     return catalog
 
 
+def run_without_room(limit, *words, **options):
+    """Runs a command that can't write at or past `limit` in any file."""
+
+    def set_limit():
+        signal.signal(signal.SIGXFSZ, signal.SIG_IGN)
+        resource.setrlimit(resource.RLIMIT_FSIZE, (limit, limit))
+
+    options = {"stdout": subprocess.PIPE, "stderr": subprocess.PIPE, **options}
+    return subprocess.run([PROGRAM, *words], preexec_fn=set_limit, encoding="utf-8", **options)
+
+
+def check_no_room(catalog):
+    catalog = write_feed(catalog, range(0, LISTINGS, 25))
+    run("store", "load", "feed.csv")
+    stats = run("store", "stats")
+
+    # With the second limit, the room runs out partway through the pages that the search writes.
+    for limit in (0, os.path.getsize("store/pages") // 8):
+        done = run_without_room(limit, "store", "--cache-pages", "64", "price", "0", "5000")
+        assert done.returncode == 0 and done.stderr.count("no room") == 1, done.stderr
+        assert done.stdout == expected(catalog)
+
+    # It's still an error if it's the answer that has no room.
+    with open("answer", "w") as answer:
+        done = run_without_room(1000, "store", "price", "0", "5000", stdout=answer)
+    assert done.returncode == 3, done.stderr
+
+    assert run_without_room(0, "store", "drain").returncode == 3
+    assert run("store", "stats") == stats
+    return catalog
+
+
 def check_idle_drain(catalog):
     catalog = write_feed(catalog, range(0, LISTINGS, 20))
     run("store", "load", "feed.csv")
@@ -117,4 +151,4 @@ def check_idle_drain(catalog):
         assert run("store", "seller", seller) == expected(catalog, seller)
 
 
-check_idle_drain(check_kills(load_and_check_reads_avoided()))
+check_idle_drain(check_no_room(check_kills(load_and_check_reads_avoided())))
