@@ -697,7 +697,9 @@ fn take_away_room(shortage: Shortage) {
 }
 
 fn give_back_room() {
-  main_host().edit_disk(disk => { (disk.fullness, disk.max_file_size) = (:not_full, 1 << 30) })
+  main_host().edit_disk(disk => {
+    (disk.fullness, disk.free_bytes, disk.max_file_size) = (:not_full, 1 << 30, 1 << 30)
+  })
 }
 
 fn warning_count(stderr: Str) -> Int { stderr.lines().count(line => line.contains("no room")) }
@@ -762,5 +764,118 @@ test "a shell whose idle draining finds no room stays open, and tries again afte
     shell.close_input()
     expect shell.wait_for_exit(1s) == 0 and shell.stderr() == ""
     expect_backlogs_merged_once()
+  })
+}
+
+// The journal that isn't in use has only a seal.
+fn uses_journal_a() -> Bool {
+  (read_file_bytes("s/journal.a") else []).size > (read_file_bytes("s/journal.b") else []).size
+}
+
+test "whenever the room runs out, every search is whole and each change is merged once"
+    with scenarios {
+  set_time_limit(120s)
+  (shortage, options) = (each(Shortage.all), each("", "--cache-pages 1"))
+  (operation, is_checkpoint) = (each(1..=100), each(false, true))
+  searches = searches_of_backlogs()
+  with_store(() => {
+    load_backlogs()
+    if not is_checkpoint { _ = output_of("s drain 1") }  // This takes the checkpoint that is due.
+    (stats_before, used_journal_a) = (output_of("s stats"), uses_journal_a())
+    (first, ran_out) = sim.pause_at_file_operation(
+      operation,
+      1m,
+      () => run_command("s {options} {searches[0].command}"),
+      _ => take_away_room(shortage),
+    )
+
+    expect first.exit_code == 0 and first.stdout == searches[0].answer
+    is_saved = output_of("s stats") != stats_before
+    expect warning_count(first.stderr) == 1 or (is_saved and warning_count(first.stderr) == 0)
+
+    // So no operation was left out, of either kind of commit.
+    if operation == 100 {
+      expect ran_out is none and warning_count(first.stderr) == 0
+      expect is_checkpoint == (uses_journal_a() != used_journal_a)
+    }
+
+    // These start from whatever the first left unfinished.
+    for search in searches {
+      expect output_of("s {options} {search.command}") == search.answer
+    }
+
+    give_back_room()
+    expect_backlogs_merged_once()
+  })
+}
+
+type Number = Int where 0 <= it < 12
+
+type ShellStep =
+  | set(Number, price: u8)
+  | delete(Number)
+  | search
+  | idle
+  | leave_room(Shortage, bytes: u16)
+  | restart(is_power_cut: Bool)
+
+type ShellSteps = List<ShellStep> where it.size <= 20
+
+// Types a line, and returns what the shell prints before it can be idle.
+fn answer_to(shell: HostProcess, line: Str) -> Text {
+  printed = shell.stdout().size
+  shell.type_text("{line}\n")
+  wait(150ms)
+  copy shell.stdout()[printed..]
+}
+
+test "a shell agrees with a plain map as the room comes and goes" (
+  steps: ShellSteps,
+  is_cache_small: Bool,
+) with scenarios {
+  command = if is_cache_small { "s --cache-pages 1 shell" } else { "s shell" }
+  with_store(() => {
+    load_backlogs()
+    var prices = Map.of(List.filled_by(14, number => number), number => (number, 100 + number))
+    _ = prices.swap_remove(3)
+    var shell = start_command(command)
+    for step in steps + [:search] {
+      match step {
+        :set(number, price) => {
+          give_back_room()
+          write_file("next", feed_header + set_rows([number], price))
+          expect answer_to(shell, "load next").contains("loaded 1 row")
+          prices[number] = price + number
+        }
+        :delete(number) => {
+          give_back_room()
+          write_file("next", feed_header + delete_row(number))
+          expect answer_to(shell, "load next").contains("loaded 1 row")
+          _ = prices.swap_remove(number)
+        }
+        :search => {
+          rows = prices.map((number, price) => (price, set_rows([number], price - number))).sorted()
+          expect answer_to(shell, "price 0 999")
+            == result_header + as_results(rows.map(row => row.1).join(""))
+        }
+        :idle => wait(1s)
+        :leave_room(shortage, bytes) => main_host().edit_disk(disk => match shortage {
+          :full_disk => disk.free_bytes = bytes
+          :size_limit => disk.max_file_size = bytes
+        })
+        :restart(is_power_cut) => {
+          expect shell.exit_code() is none
+          if is_power_cut { power_loss() } else { shell.signal(:kill) }
+          shell = start_command(command)
+        }
+      }
+    }
+
+    shell.close_input()
+    expect shell.wait_for_exit(1s) == 0
+    give_back_room()
+    _ = output_of("s drain")
+    counts = output_of("s stats").lines().map(line => copy line.cut_last(' ').1)
+    expect counts[3] == counts[4]  // The changes deferred are those merged.
   })
 }
