@@ -1,14 +1,14 @@
 # Notes
 
 ## Open questions
-The spec is a brief, so these were decided here.
-- **Should a search work on a full or read-only disk?** It saves its merges and counts, so there it
-  exits with 3, perhaps partway through its listings. It could instead merge in memory alone.
+- **Should a search that has nothing to save warn of a full disk?** It writes nothing, so it doesn't
+  learn of one, and gives no warning. That's usual for `listing`. Finding out would cost it a write.
 
 ## Rules that must always hold
 1. A change is deferred only when it can't force its page to split.
-2. A search shows every committed change, whether it's merged or waiting.
-3. A kill during a merge never applies a change twice or revives a deleted listing.
+2. A search shows every committed change, whether it's merged or waiting, even when there's no room to save.
+3. A kill during a merge never applies a change twice or revives a deleted listing. Running out of room
+   never does either, and never loses a change.
 4. A feed is loaded whole or not at all, and one that was reported as loaded survives a power cut.
    One that stops partway through a line changes nothing.
 5. Draining takes the largest backlog first, and changes no search's answer.
@@ -40,6 +40,8 @@ The spec is a brief, so these were decided here.
   the count is an estimate: it was 16% too high for a million listings loaded after as many were deleted.
 - The counts are of index changes, and a new price is a removal and an insert in each index.
 - When a deferred change leaves the buffer over `--max-waiting`, the largest backlogs are merged at once.
+- A search that had no room to save counts only its page reads, and may have read some pages twice.
+- `stats` works with no room. A shell exits with 3 if its `load` or `drain` has none.
 - A search that meets a damaged page may already have printed the listings before it. It exits with 4.
 - A damaged page isn't repaired. If changes wait for it, `drain` and an idle shell exit with 4 when they
   reach it. The store then has to be restored, or loaded afresh.
@@ -52,5 +54,6 @@ The spec is a brief, so these were decided here.
   work when the operator asks.
 - A shell starts draining after 200 ms without input, and looks for input after every 64 pages. Its
   `load` takes one name, inside `--feeds` or else the working folder.
+- Idle draining that finds no room prints nothing. A blank line isn't a command, so it doesn't restart it.
 - An empty page is given up, but sparse pages aren't joined. Freed slots are reused, and a large commit
   can leave the page file twice the size of its pages.

@@ -50,6 +50,11 @@ code is 1 for a refused feed or shell command, 2 for a wrong command line, 3 for
 missing, in use or on a failing disk, and 4 for a damaged one. If the output can't be written, a
 search exits with 3, and the other commands with 101.
 
+When the store has no room to save (a full disk, a quota or a file-size limit), a search still prints
+its whole answer and exits with 0. It adds a warning that says `no room`, and what it couldn't save
+stays waiting. A shell whose idle draining finds no room stays open, and tries again after its next
+command. `load` and `drain` exit with 3, as a search does on any other fault or a read-only disk.
+
 Loading a million listings at random prices takes 78,771 page reads and about 5 s. With
 `--max-waiting 0`, which defers nothing, it takes 1,607,005 reads and about 12 s. Five million take
 under a minute, 100 MB of memory and 1.7 GB of disk.
@@ -64,6 +69,8 @@ under a minute, 100 MB of memory and 1.7 GB of disk.
   The journal then gets a seal that names the new head, so that an older one is noticed.
 - src/engine.stet decides when to defer, merge and drain. It also follows which pages an engine with
   no buffer would have cached, to count the reads avoided. Its rules are in src/engine_rules.stet.
+- src/store.stet drops an engine that has run out of room. A search then goes on from where it had
+  got to in a snapshot (src/snapshot.stet), which merges a page at a time in memory and writes nothing.
 
 ## What's proved
 The proofs are about one run, and about calls that return. They don't model a crash or the disk. Those
@@ -126,5 +133,5 @@ earlier run is in order.
 - The head, the journal and each page have checksums, which are checked whenever they're read. A store
   with a changed byte, or with one file that's cut short, missing or an older copy, is reported as
   damaged, or else answers correctly. An older `head` may still pass if its journal is put back with it,
-  or if it's put back after a crash and before any run has opened the store.
+  or if it's put back after a crash or a failed write, and before any run with room has opened the store.
 - A change that inserts a row that's there, or removes one that isn't, stops the program.

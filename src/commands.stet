@@ -2,23 +2,24 @@
 import csv
 import io
 import ./catalog
-import ./directory { Index }
+import ./counts { Counts }
+import ./directory { Directory, Index }
 import ./engine { Engine }
 import ./feed
 import ./listing { Query }
+import ./snapshot { Snapshot }
+import ./store { Searched, Store }
 
-// The feed couldn't be read, changed or has a mistake. Its rows are in the engine, uncommitted.
+// The feed couldn't be read, changed or has a mistake. None of its rows is kept.
 pub data FeedRefused { message: Text }
 
-pub fn load(edit engine: Engine, path: Path) {
-  proved require engine.is_sound()
-  claim if succeeds { engine.is_sound() }
-
+pub fn load(edit store: Store, path: Path) {
   // A feed is committed once, after its last row, and is only then reported as loaded.
   claim before catalog.apply(_, _) { not Engine.commit called }
   claim before Engine.commit(_) { feed.Parser.finish returned _ }
   claim before Console.print(_) { Engine.commit returned _ }
 
+  var engine = store.take_engine()
   start = engine.counts()
   file = or_refuse(() => io.open(path))
   opened = or_refuse(() => file.stat())
@@ -46,6 +47,7 @@ pub fn load(edit engine: Engine, path: Path) {
   rows = row_count.with_noun("row", "rows")
   work = engine.counts().since(start).summary()
   Console.print("{path.display()}: loaded {rows}, {changed_count} changed; {work}")
+  store.give_back(engine)
 }
 
 // A feed's lines, and how many of them have been read.
@@ -71,45 +73,51 @@ fn or_refuse<T: Owned>(call: fn() -> T fails io.Error) -> T {
   call() catch e { fail FeedRefused { message: "{e.unquoted()}" } }
 }
 
-pub fn drain(edit engine: Engine, max_pages: Size?) {
-  proved require engine.is_sound()
-  claim if succeeds { engine.is_sound() }
-
+pub fn drain(edit store: Store, max_pages: Size?) {
+  var engine = store.take_engine()
   (changes_before, pages_before) = (engine.waiting_changes(), engine.waiting_pages())
   engine.drain(max_pages else pages_before)
   engine.commit()
   changes = (changes_before - engine.waiting_changes()).with_noun("change", "changes")
   pages = (pages_before - engine.waiting_pages()).with_noun("page", "pages")
   Console.print("merged {changes} into {pages}, {engine.waiting_changes()} still waiting")
+  store.give_back(engine)
 }
 
-pub fn search(edit engine: Engine, query: Query) {
-  proved require engine.is_sound()
-  claim if succeeds { engine.is_sound() }
-
-  start = engine.counts()
+pub fn search(edit store: Store, query: Query) {
   var sheet = csv.Writer.for_programs(',', line_ending: :lf)
+  var searched = Searched { work: Counts {}, had_room: true }
   io.with_stdout(add => {
     add("listing,seller,price\n")
-    catalog.search(edit engine, query, listing => {
+    searched = store.search(query, listing => {
       sheet.write_row([listing.id, listing.seller, listing.price.text()])
       add(sheet.take_text())
     })
   })
 
-  engine.commit()  // This saves the search's merges, so that they aren't done again.
-  io.print_error(engine.counts().since(start).summary())
-}
-
-pub fn stats(engine: Engine) {
-  for index in Index.all {
-    Console.print("pages {index.name.replace("_", " ")}: {engine.page_count(index)}")
+  if not searched.had_room {
+    io.print_error("vitrine: warning: the store has no room to save, so changes may stay waiting")
   }
 
-  counts = engine.counts()
-  Console.print("changes deferred: {counts.deferred}")
-  Console.print("changes merged: {counts.merged}")
-  Console.print("changes waiting: {engine.waiting_changes()}")
-  Console.print("pages with changes waiting: {engine.waiting_pages()}")
-  Console.print("reads avoided: {counts.reads_avoided}")
+  io.print_error(searched.work.summary())
+}
+
+pub fn stats(store: Store) {
+  if store.engine is some(engine) {
+    print_stats(engine.directory)
+  } else {
+    print_stats(Snapshot.open(store.folder).directory)
+  }
+}
+
+fn print_stats(directory: Directory) {
+  for index in Index.all {
+    Console.print("pages {index.name.replace("_", " ")}: {directory.page_count(index)}")
+  }
+
+  Console.print("changes deferred: {directory.counts.deferred}")
+  Console.print("changes merged: {directory.counts.merged}")
+  Console.print("changes waiting: {directory.buffer.change_count}")
+  Console.print("pages with changes waiting: {directory.buffer.page_count()}")
+  Console.print("reads avoided: {directory.counts.reads_avoided}")
 }

@@ -25,11 +25,10 @@ pub type CachePages = Int where it >= 1
 pub data Settings { cache_pages: CachePages, max_waiting: Size }
 
 pub type Engine {
-  folder: read io.Folder,
   settings: Settings,
   journal: Journal,
   pages: PageFile,
-  directory: Directory,
+  pub readonly directory: Directory,
   cache: Lru<PageId, Page>,
   dirty: Set<PageId> = Set(),  // the cached pages that differ from their copies on disk
 
@@ -51,7 +50,7 @@ pub fn Engine.open(folder: io.Folder, settings: Settings) -> Engine {
   pages = PageFile.open(folder, directory.used_slots())
   cache = Lru<PageId, Page>.new(max_entries: settings.cache_pages, max_weight: 0)
   unbuffered_cache = Lru<PageId, ()>.new(max_entries: settings.cache_pages, max_weight: 0)
-  var engine = Engine { folder, settings, journal, pages, directory, cache, unbuffered_cache }
+  var engine = Engine { settings, journal, pages, directory, cache, unbuffered_cache }
   for index in Index.all {
     invariant engine.is_sound() and engine.journal.records == records
     invariant identical(engine.directory.history, history)
@@ -110,8 +109,6 @@ pub fn Engine.scan<E>(edit self, index: Index, from: [u8], until: [u8], visit: f
 }
 
 pub fn Engine.counts(self) -> Counts { @directory.counts }
-
-pub fn Engine.page_count(self, index: Index) -> Size { @directory.page_count(index) }
 
 pub fn Engine.waiting_changes(self) -> Size { @directory.buffer.change_count }
 
@@ -175,13 +172,6 @@ pub fn Engine.commit(edit self) {
     prove recorded(@directory.history, id) == written.directory.state(id)
     prove @directory.state(id) == written.directory.state(id)
   }
-}
-
-// Forgets everything since the last commit.
-pub fn Engine.roll_back(edit self) {
-  claim if succeeds { @is_sound() }
-
-  self = Engine.open(@folder, @settings)
 }
 
 // With no buffer, every use of a page would need it in the cache.

@@ -9,6 +9,7 @@ import ./engine { CachePages, Engine, Settings }
 import ./journal { FolderProblem }
 import ./listing { Name, Price }
 import ./shell
+import ./store { Store }
 
 // Only a commit adds to the journal, so the claims on Engine.commit cover every record.
 claim never uses journal.Journal.append except [Engine.commit]
@@ -25,6 +26,7 @@ claim never uses files except [
   io.Folder.read,
   io.Folder.save,
   io.Folder.sync,
+  io.Folder.open,
   io.Folder.open_to_write,
   io.File.size,
   io.File.read_exact,
@@ -97,18 +99,21 @@ fn run(options: Options) -> u8 {
   (folder, _lock) = lock_store(options.store.path(), options.wait)
   if options.command is :init { journal.create(folder) }
   settings = Settings { cache_pages: options.cache_pages, max_waiting: options.max_waiting }
-  var engine = Engine.open(folder, settings)
+  var store = Store.open(folder, settings)
   match options.command {
-    :init => engine.commit()
-    :load(feeds) => for feed in feeds { commands.load(edit engine, feed.path()) }
-    :price(low, high) => commands.search(edit engine, :prices(low.price, (high else low).price))
-    :seller(name) => commands.search(edit engine, :seller(name))
-    :listing(id) => commands.search(edit engine, :listing(id))
-    :drain(pages) => commands.drain(edit engine, pages)
-    :stats => commands.stats(engine)
+    :init => {
+      var engine = store.take_engine()
+      engine.commit()
+    }
+    :load(feeds) => for feed in feeds { commands.load(edit store, feed.path()) }
+    :price(low, high) => commands.search(edit store, :prices(low.price, (high else low).price))
+    :seller(name) => commands.search(edit store, :seller(name))
+    :listing(id) => commands.search(edit store, :listing(id))
+    :drain(pages) => commands.drain(edit store, pages)
+    :stats => commands.stats(store)
     :shell(session) => {
       feeds: Path = if session.feeds is some(named) { named.path() } else { "." }
-      if not shell.run(edit engine, feeds) { return 1 }
+      if not shell.run(edit store, feeds) { return 1 }
     }
   }
 

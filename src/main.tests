@@ -265,16 +265,21 @@ test "whatever fails during a merge, no change is lost or repeated" with scenari
   })
 }
 
-// Leaves a shell idle for longer than any fault lasts. It must then have drained everything, unless
-// a failing disk, SIGKILL or SIGTERM stopped it.
-fn idle_under_faults(options: Str) {
-  shell = simulate(() => {
-    started = start_command("s {options} shell")
+// Leaves a shell idle for longer than any fault lasts.
+fn idle_shell(options: Str) -> HostProcess {
+  shell = start_command("s {options} shell")
 
-    // This line isn't ended until the input is. After a failed sync the simulator runs the shell
-    // again with the same input, and expects it to write again what was lost.
-    started.type_text("drain")
-    wait(20m)
+  // This line isn't ended until the input is. After a failed sync the simulator runs the shell
+  // again with the same input, and expects it to write again what was lost.
+  shell.type_text("drain")
+  wait(20m)
+  shell
+}
+
+// The shell must drain everything, unless a failing disk, SIGKILL or SIGTERM stops it.
+fn idle_with_room(options: Str) {
+  shell = simulate(except: [:disk_full, :cut_short], () => {
+    started = idle_shell(options)
     started.close_input()
     started
   })
@@ -284,6 +289,19 @@ fn idle_under_faults(options: Str) {
   if exit_code == 0 {
     expect shell.stdout() == "merged 0 changes into 0 pages, 0 still waiting\n"
   }
+}
+
+// The shell must stay open unless it's killed, and its command must then drain the rest.
+fn idle_without_room(options: Str) {
+  shell = simulate(only: [:disk_full, :cut_short, :crash, :power_loss], () => idle_shell(options))
+  shell.close_input()
+  exit_code = shell.wait_for_exit(1m)
+  expect exit_code is some(0 | 137 | 143)
+  if exit_code == 0 { expect shell.stdout().ends_with(", 0 still waiting\n") }
+}
+
+fn idle_under_faults(options: Str) {
+  if each(true, false) { idle_with_room(options) } else { idle_without_room(options) }
 }
 
 test "no later run relies on what an idle merge failed to sync" with scenarios {

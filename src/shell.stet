@@ -5,8 +5,8 @@ import shlex
 import system
 import tasks
 import ./commands { FeedRefused }
-import ./engine { Engine }
 import ./listing { Name, Price }
+import ./store { Store, finds_room }
 
 const idle_delay = 200ms  // how long the input has to be quiet before draining starts
 
@@ -20,12 +20,10 @@ const usage =
 data BadCommand { message: Text }
 
 // Returns whether every command was carried out. Feeds are named inside the folder `feeds`.
-pub fn run(edit engine: Engine, feeds: Path) -> Bool {
-  proved require engine.is_sound()
-
+pub fn run(edit store: Store, feeds: Path) -> Bool {
   var input = io.stdin(), is_all_done = true
-  while next_line(edit engine, edit input) is some(line) {
-    problem = run_line(edit engine, feeds, line) else continue
+  while next_line(edit store, edit input) is some(line) {
+    problem = run_line(edit store, feeds, line) else continue
     Log.line("vitrine: {system.unquoted_line(problem)}")
     is_all_done = false
   }
@@ -33,34 +31,43 @@ pub fn run(edit engine: Engine, feeds: Path) -> Bool {
   is_all_done
 }
 
-fn next_line(edit engine: Engine, edit input: io.Reader) -> List<u8>? {
-  proved require engine.is_sound()
-  claim if succeeds { engine.is_sound() }
-
+fn next_line(edit store: Store, edit input: io.Reader) -> List<u8>? {
   var patience = idle_delay
-  while engine.waiting_changes() > 0 {
+  while store.engine?.waiting_changes() != 0 {
     {
       return tasks.limit_waits(patience, () => input.read_line())
     } catch io.Error { reason: :busy | :canceled, .. } {}
 
-    engine.drain(idle_batch_pages)
-    engine.commit()
+    if not finds_room(() => drain_batch(edit store)) {
+      store.reopen()
+      break
+    }
+
     patience = pause_between_batches
   }
 
-  input.read_line()
+  // There's no more idle work until after a command, and a blank line isn't one.
+  while input.read_line() is some(line) {
+    if not line.trim().is_empty() { return line }
+  }
+
+  none
+}
+
+fn drain_batch(edit store: Store) {
+  var engine = store.take_engine()
+  engine.drain(idle_batch_pages)
+  engine.commit()
+  store.give_back(engine)
 }
 
 // Returns what was wrong, if the command was refused.
-fn run_line(edit engine: Engine, feeds: Path, line: [u8]) -> Text? {
-  proved require engine.is_sound()
-  claim if succeeds { engine.is_sound() }
-
-  run_command(edit engine, feeds, line) catch e {
+fn run_line(edit store: Store, feeds: Path, line: [u8]) -> Text? {
+  run_command(edit store, feeds, line) catch e {
     match e {
       BadCommand(bad) => return bad.message
       FeedRefused(refused) => {
-        engine.roll_back()
+        store.reopen()
         return refused.message
       }
       else => fail e
@@ -70,22 +77,19 @@ fn run_line(edit engine: Engine, feeds: Path, line: [u8]) -> Text? {
   none
 }
 
-fn run_command(edit engine: Engine, feeds: Path, line: [u8]) {
-  proved require engine.is_sound()
-  claim if succeeds or fails BadCommand(_) { engine.is_sound() }
-
+fn run_command(edit store: Store, feeds: Path, line: [u8]) {
   text = line.utf8() else fail BadCommand { message: "the line isn't UTF-8" }
   words = shlex.split(text) else fail BadCommand { message: "a quote isn't closed" }
   match words {
     [] => {}
-    ["load", name] => commands.load(edit engine, feed_path(feeds, name))
-    ["price", price] => commands.search(edit engine, :prices(price_in(price), price_in(price)))
-    ["price", low, high] => commands.search(edit engine, :prices(price_in(low), price_in(high)))
-    ["seller", name] => commands.search(edit engine, :seller(name_in(name)))
-    ["listing", id] => commands.search(edit engine, :listing(name_in(id)))
-    ["drain"] => commands.drain(edit engine, none)
-    ["drain", pages] => commands.drain(edit engine, count_in(pages))
-    ["stats"] => commands.stats(engine)
+    ["load", name] => commands.load(edit store, feed_path(feeds, name))
+    ["price", price] => commands.search(edit store, :prices(price_in(price), price_in(price)))
+    ["price", low, high] => commands.search(edit store, :prices(price_in(low), price_in(high)))
+    ["seller", name] => commands.search(edit store, :seller(name_in(name)))
+    ["listing", id] => commands.search(edit store, :listing(name_in(id)))
+    ["drain"] => commands.drain(edit store, none)
+    ["drain", pages] => commands.drain(edit store, count_in(pages))
+    ["stats"] => commands.stats(store)
     else => fail BadCommand { message: usage }
   }
 }

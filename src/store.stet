@@ -1,0 +1,88 @@
+// A store that a run has open, and what becomes of a search that has no room to save.
+//
+// An engine can't be used after a failure. So work takes the engine out, and gives it back only
+// once it has committed. The caller locks the folder.
+import io
+import ./catalog
+import ./counts { Counts }
+import ./engine { Engine, Settings }
+import ./listing { Listing, Query }
+import ./snapshot { Snapshot }
+
+// Opening an engine may have to clear up an unfinished commit, so with no room there may be none.
+pub type Store {
+  pub readonly folder: read io.Folder,
+  settings: Settings,
+  pub readonly engine: Engine? = none,
+}
+  claim if @engine is some(open) { open.is_sound() }
+
+// Returns false if the work met a full disk, a quota or a limit on a file's size.
+pub inline fn finds_room<E>(work: fn() fails E | io.Error) -> Bool {
+  work() catch io.Error { reason: :full | :too_large, .. } { return false }
+  true
+}
+
+pub fn Store.open(folder: io.Folder, settings: Settings) -> Store {
+  var store = Store { folder, settings }
+  store.reopen()
+  store
+}
+
+// Opens an engine if there's none, which cuts off the pages that unfinished work added to the file.
+pub fn Store.reopen(edit self) { _ = finds_room(() => @give_back(@take_engine())) }
+
+pub fn Store.take_engine(edit self) -> Engine {
+  claim if succeeds { result.is_sound() }
+
+  @engine.take() else Engine.open(@folder, @settings)
+}
+
+pub fn Store.give_back(edit self, take engine: Engine) {
+  proved require engine.is_sound()
+
+  @engine = engine
+}
+
+// If a search had no room to save, `work` has only its page reads.
+pub data Searched { work: Counts, had_room: Bool }
+
+// Visits every listing that matches, once and in order, and saves the merges if there's room.
+pub fn Store.search<E>(edit self, query: Query, visit: fn(Listing) fails E) -> Searched {
+  var visited = 0, is_answered = false, page_reads = 0
+  @reopen()
+  if @engine.take() is some(opened) {
+    var engine = opened
+    start = engine.counts()
+    had_room = finds_room(() => {
+      catalog.search(edit engine, query, listing => {
+        visit(listing)
+        visited += 1
+      })
+
+      is_answered = true
+      engine.commit()
+    })
+
+    work = engine.counts().since(start)
+    if had_room {
+      @give_back(engine)
+      return Searched { work, had_room }
+    }
+
+    page_reads = work.page_reads
+  }
+
+  // A merge changes no answer, so the snapshot's begins with the listings that have been visited.
+  if not is_answered {
+    var snapshot = Snapshot.open(@folder)
+    catalog.search_snapshot(edit snapshot, query, listing => {
+      if visited > 0 { visited -= 1 } else { visit(listing) }
+    })
+
+    page_reads += snapshot.page_reads
+  }
+
+  @reopen()
+  Searched { work: Counts { page_reads }, had_room: false }
+}
