@@ -897,3 +897,57 @@ test "a shell agrees with a plain map as the room comes and goes" (
     expect counts[3] == counts[4]  // The changes deferred are those merged.
   })
 }
+
+test "load and drain exit with 3 when they have no room, even after a search that went on"
+    with scenarios {
+  (shortage, command) = (each(Shortage.all), each("load next", "drain"))
+  with_store(() => {
+    load_backlogs()
+    write_file("next", feed_header + delete_row(7))
+    take_away_room(shortage)
+    result = run_command("s {command}")
+    expect result.exit_code == 3 and result.stdout == ""
+
+    search = searches_of_backlogs()[0]
+    session = run_command("s shell", input: "{search.command}\n{command}\nstats\n")
+    expect session.exit_code == 3 and session.stdout == search.answer
+    give_back_room()
+    expect_backlogs_merged_once()
+  })
+}
+
+test "a search exits with 3 on a disk that's failing and not full" with scenarios {
+  with_store(() => {
+    load_sample()
+    set_disk_fault(:error)
+    result = run_command("s seller Ana")
+    expect result.exit_code == 3 and warning_count(result.stderr) == 0
+  })
+}
+
+test "a shell starts with no room to clear up a commit, and works once there is" with scenarios {
+  with_store(() => {
+    load_backlogs()
+
+    // The journal no longer ends with a seal, as after a commit that was cut off.
+    name = if uses_journal_a() { "s/journal.a" } else { "s/journal.b" }
+    write_file(name, (read_file_bytes(name) else panic("it's in use")) + [1, 2, 3])
+    take_away_room(:size_limit)
+
+    shell = start_command("s shell")
+    wait(1s)
+    for search in searches_of_backlogs() {
+      expect answer_to(shell, search.command) == search.answer
+    }
+
+    expect warning_count(shell.stderr()) == 3
+    expect answer_to(shell, "stats").contains("changes waiting: 14\n")
+
+    give_back_room()
+    wait(1s)
+    expect ask_pages_waiting(shell) == 0
+    shell.close_input()
+    expect shell.wait_for_exit(1s) == 0
+    expect_backlogs_merged_once()
+  })
+}

@@ -1,0 +1,50 @@
+import system { FakeDisk }
+import ./journal
+
+with Fs, Disk, FileInfo, FileControl = FakeDisk.new()
+
+const settings = Settings { cache_pages: 1, max_waiting: 100 }
+const ana = Listing { id: "a", seller: "Ana", price: 1 }
+
+// Returns the folder of a store in which one listing is waiting.
+fn folder_with_backlog() -> io.Folder {
+  folder = io.Folder.open_or_create("store")
+  journal.create(folder)
+  var engine = Engine.open(folder, settings)
+  expect catalog.apply(edit engine, :set(ana))
+  engine.commit()
+  expect engine.waiting_changes() == 2
+  _ = take engine
+  folder
+}
+
+test "a search goes on if a write or a sync finds no room, and fails on any other fault" {
+  folder = folder_with_backlog()
+  var store = Store.open(folder, settings), found = List<Listing>()
+  reason: system.FsError = each(:full, :too_large, :read_only, :denied, :other)
+  if each(false, true) {
+    Disk.sync_yielding.answer_next(:failed(reason))
+  } else {
+    Disk.write_at.answer_next(:failed(reason))
+  }
+
+  if reason is :full | :too_large {
+    searched = store.search(:seller("Ana"), listing => found.push(listing))
+    expect found == [ana]
+      and searched == Searched { work: Counts { page_reads: 1 }, had_room: false }
+    expect store.search(:seller("Ana"), _ => {}).work.merged == 1
+  } else {
+    expect store.search(:seller("Ana"), _ => {}) fails io.Error(_)
+  }
+}
+
+test "an answer that has no room isn't taken for a store that has none" {
+  folder = folder_with_backlog()
+  var store = Store.open(folder, settings), visits = 0
+  expect store.search(:seller("Ana"), _ => {
+    visits += 1
+    fail io.Error { path: "answer", reason: :full }
+  }) fails io.Error { path: "answer", .. }
+
+  expect visits == 1
+}
