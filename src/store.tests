@@ -6,6 +6,35 @@ with Fs, Disk, FileInfo, FileControl = FakeDisk.new()
 const settings = Settings { cache_pages: 1, max_waiting: 100 }
 const ana = Listing { id: "a", seller: "Ana", price: 1 }
 
+// A disk that takes every write, and only finds that it's full when it's synced.
+type ShortOfRoom { syncs_left: Int }
+
+ShortOfRoom is Disk {
+  forward open, open_like, open_to_change, open_above, save_target, draft, draft_in_turn, draft_like
+
+  forward create_to_replace,
+    publish,
+    copy_range,
+    read_at,
+    read_at_yielding,
+    write_at,
+    resize,
+    reserve
+
+  forward truncate_and_reopen, size, stat_file, lock, is_locked, sync_parent, unlink, keep_open
+  forward free_space, close, real_path
+
+  fn sync(edit self, file: system.OpenFile, whole: Bool) -> Disk.sync {
+    @syncs_left -= 1
+    if @syncs_left < 0 { :failed(:full) } else { Disk.sync(file, whole) }
+  }
+
+  fn sync_yielding(edit self, file: system.OpenFile, whole: Bool) -> Disk.sync_yielding {
+    @syncs_left -= 1
+    if @syncs_left < 0 { :failed(:full) } else { Disk.sync_yielding(file, whole) }
+  }
+}
+
 // Returns the folder of a store in which one listing is waiting.
 fn folder_with_backlog() -> io.Folder {
   folder = io.Folder.open_or_create("store")
@@ -36,6 +65,19 @@ test "a search goes on if a write or a sync finds no room, and fails on any othe
   } else {
     expect store.search(:seller("Ana"), _ => {}) fails io.Error(_)
   }
+}
+
+test "a search goes on if there's no room for any sync from some point on" {
+  folder = folder_with_backlog()
+  sync_count = each(0..=12)
+  var found = List<Listing>()
+  searched = with Disk = ShortOfRoom { syncs_left: sync_count } {
+    var store = Store.open(folder, settings)
+    store.search(:seller("Ana"), listing => found.push(listing))
+  }
+
+  expect found == [ana]
+  if sync_count == 12 { expect searched.had_room }  // So no sync was left out.
 }
 
 test "an answer that has no room isn't taken for a store that has none" {
