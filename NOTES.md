@@ -41,6 +41,8 @@
 - The counts are of index changes, and a new price is a removal and an insert in each index.
 - When a deferred change leaves the buffer over `--max-waiting`, the largest backlogs are merged at once.
 - A search that had no room to save counts only its page reads, and may have read some pages twice.
+- If the sync of the store's folder fails just once, the cause isn't known, so a search exits with 3 even
+  if it was a lack of room.
 - `stats` works with no room. A shell exits with 3 if its `load` or `drain` has none.
 - A search that meets a damaged page may already have printed the listings before it. It exits with 4.
 - A damaged page isn't repaired. If changes wait for it, `drain` and an idle shell exit with 4 when they

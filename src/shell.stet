@@ -38,7 +38,8 @@ fn next_line(edit store: Store, edit input: io.Reader) -> List<u8>? {
       return tasks.limit_waits(patience, () => input.read_line())
     } catch io.Error { reason: :busy | :canceled, .. } {}
 
-    if not finds_room(() => drain_batch(edit store)) {
+    folder = store.folder
+    if not finds_room(folder, () => drain_batch(edit store)) {
       store.reopen()
       break
     }

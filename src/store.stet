@@ -17,10 +17,23 @@ pub type Store {
 }
   claim if @engine is some(open) { open.is_sound() }
 
-// Returns false if the work met a full disk, a quota or a limit on a file's size.
-pub inline fn finds_room<E>(work: fn() fails E | io.Error) -> Bool {
-  work() catch io.Error { reason: :full | :too_large, .. } { return false }
+// Returns false if the work on this folder met a full disk, a quota or a limit on a file's size.
+pub inline fn finds_room<E>(folder: io.Folder, work: fn() fails E | io.Error) -> Bool {
+  work() catch io.Error(error) {
+    if is_lack_of_room(error, folder) { return false }
+    fail error
+  }
+
   true
+}
+
+fn is_lack_of_room(error: io.Error, folder: io.Folder) -> Bool {
+  // If a file's name can't be synced, std says `other` whatever the cause. Another sync gives that.
+  if error.reason is :other {
+    folder.sync() catch cause { return cause.reason is :full | :too_large }
+  }
+
+  error.reason is :full | :too_large
 }
 
 pub fn Store.open(folder: io.Folder, settings: Settings) -> Store {
@@ -30,7 +43,10 @@ pub fn Store.open(folder: io.Folder, settings: Settings) -> Store {
 }
 
 // Opens an engine if there's none, which cuts off the pages that unfinished work added to the file.
-pub fn Store.reopen(edit self) { _ = finds_room(() => @give_back(@take_engine())) }
+pub fn Store.reopen(edit self) {
+  folder = @folder
+  _ = finds_room(folder, () => @give_back(@take_engine()))
+}
 
 pub fn Store.take_engine(edit self) -> Engine {
   claim if succeeds { result.is_sound() }
@@ -54,7 +70,7 @@ pub fn Store.search<E>(edit self, query: Query, visit: fn(Listing) fails E) -> S
   if @engine.take() is some(opened) {
     var engine = opened
     start = engine.counts()
-    had_room = finds_room(() => {
+    had_room = finds_room(@folder, () => {
       catalog.search(edit engine, query, listing => {
         visit(listing)
         visited += 1
