@@ -44,11 +44,10 @@ A feed is UTF-8 CSV with the four columns above, separated by commas or semicolo
 a line break (LF or CRLF), even if it's a pipe or has only a header, or it's refused as one that may be
 cut short. A feed that's cut just after a line break can't be told from a whole one.
 
-`--cache-pages`
-(1,024 pages of 4 KB) and `--max-waiting` (100,000 changes) size the cache and the buffer. The exit
-code is 1 for a refused feed or shell command, 2 for a wrong command line, 3 for a store that's
-missing, in use or on a failing disk, and 4 for a damaged one. If the output can't be written, a
-search exits with 3, and the other commands with 101.
+`--cache-pages` (1,024 pages of 4 KB) and `--max-waiting` (100,000 changes) size the cache and the
+buffer. The exit code is 1 for a refused feed or shell command, 2 for a wrong command line, 3 for a
+store that's missing, in use or on a failing disk, and 4 for a damaged one. If the output can't be
+written, a search exits with 3, and the other commands with 101.
 
 When the store has no room to save (a full disk, a quota or a file-size limit), a search still prints
 its whole answer and exits with 0. It adds a warning that says `no room`, and what it couldn't save
@@ -85,16 +84,18 @@ earlier run is in order.
 - A page's block decodes to the same page.
 
 **Deferring**
-- A page in memory has nothing waiting, and one that differs from its copy on disk is written before
-  it leaves memory, or given up if it's empty.
+- A page in the cache has nothing waiting, and one that differs from its copy on disk is written before
+  it leaves the cache, or given up if it's empty.
 - The changes that wait for a page fit in the room that the free-space map gives that page, and the map
   has the room of the page as this run last wrote or read it. So a merge never finds its page full.
   For a page that an earlier run wrote, the map's entry is checked on every read. That a change is
   deferred whenever it could be is only tested.
 
 **Searching and draining**
-- Reading a page merges all that's waiting for it. After that, no search, drain or commit adds a row to
-  it or loses one.
+- Reading a page into the cache merges all that's waiting for it. After that, no search, drain or commit
+  adds a row to it or loses one.
+- A snapshot writes to no file, and merges each page's waiting changes in memory once, oldest first.
+  Noticing that there's no room, and going on from the right listing, are only tested.
 - The range of rows that a search asks for is exactly the listings that match.
 - A drain only ever reads the page with the largest backlog. How many it reads is only tested.
 - These stop at the page. Finding the right pages for a row or a range, handing a new change to its
@@ -113,7 +114,7 @@ earlier run is in order.
 - A commit's steps keep their order: any page writes, a sync, the journal's record, a sync, the head,
   and only then the freeing of old slots. That this survives a kill or a power cut is only tested.
 - A feed is committed only after its last applied row, and is reported as loaded only after that.
-  Reading its rows, and noticing that it changed meanwhile, are only tested.
+  Reading its rows, and noticing that it's cut short or changed meanwhile, are only tested.
 - A run opens the store's folder once, and writes files only through that open folder. That it holds
   the folder's lock is only tested.
 
@@ -122,6 +123,10 @@ earlier run is in order.
 - A kill, a power cut or a disk fault at each file operation of a load, a drain, a search or a shell's
   idle merge loses no committed change, repeats none and revives no listing. An idle drain of several
   batches gets a sample of those faults. test/large.py also kills the built program.
+- If the room runs out at any file operation of a search, it and the searches after it print their whole
+  answers, and each change is merged once when there's room. A shell agrees with a plain model as the
+  room comes and goes. That a search's memory doesn't grow with its answer was only measured: a million
+  listings took 38 MB with no room, and a thousand took 36 MB.
 - A shell starts draining after 200 ms without input, and finishes in one quiet spell. A command that
   arrives meanwhile waits for one batch of 64 pages.
 - A feed gives the same rows however its columns are ordered, quoted or padded. One that's rewritten at
