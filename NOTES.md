@@ -1,8 +1,9 @@
 # Notes
 
 ## Open questions
-- **Should a search that has nothing to save warn of a full disk?** It writes nothing, so it doesn't
-  learn of one, and gives no warning. That's usual for `listing`. Finding out would cost it a write.
+- **Should a catalog that changes one listing twice defer nothing when it's sent again?** Its rows apply
+  in order, so `set A 10` and then `set A 20` make two changes each time, and those may be deferred.
+  A catalog that names each listing once defers nothing the second time.
 
 ## Rules that must always hold
 1. A change is deferred only when it can't force its page to split.
@@ -14,6 +15,9 @@
 5. Draining takes the largest backlog first, and changes no search's answer.
 6. A damaged file is reported, and never shown as listings or taken for an older catalog. README.md
    says when an older copy can't be told from the latest.
+7. A seller's feed never adds, changes, takes or removes another seller's listing.
+8. After `replace`, every search shows for that seller exactly the listings that the feed leaves set.
+9. A `replace` that's killed or out of room leaves the whole old catalog or the whole new one.
 
 ## Other rules
 - An id or a seller's name is 1 to 255 bytes with no ASCII control characters, so that a page holds
@@ -23,10 +27,20 @@
 - A name is printed as it came, even one such as `=1+1` that a spreadsheet would run as a formula.
 - A price is 0 or more, with a point or a comma and at most two decimals. `1.500` is refused, since it
   may mean either 1.50 or 1500.
-- A feed names each of the four columns once, and its other columns are ignored. A row is at most 1 MiB,
-  not counting the line break that ends it.
+- A feed names each of the four columns once, and its other columns are ignored. A seller's feed may
+  leave out `seller`, and that of a `replace` may leave out `action` too. If `action` is there, no cell
+  of it may be empty. A row is at most 1 MiB, not counting the line break that ends it.
 - A listing's id is unique across the marketplace, and a plain `load` is trusted with every seller's
   listings. So a row that names another seller moves the listing to that seller.
+- A seller's feed is refused at its first row that sets a listing for another seller, or that sets or
+  deletes one that's now someone else's. A cell that no feed could have, such as a bad price or a
+  seller's name that's too long, is reported before either.
+- The NAME of `load --seller` and `replace` is UTF-8 that a `set` row could store, with no spaces around
+  it. Any other is a wrong command line, or in a shell a refused command.
+- `replace` removes the seller's listings that no row names, up to half of those that the seller had,
+  rounded up, or `--max-removed`. Those that `delete` rows remove don't count toward that limit. Its
+  refusal has plain digits, and says `listings` even of one.
+- A saved answer of `seller NAME` is refused by `replace` if it has an id with a control character.
 - A feed's rows apply in order. Deleting a listing that isn't there changes nothing, so it's safe to
   load a feed again. Do that after exit code 3 or 101, when it may or may not have been committed.
 - A feed whose size or time changes while it's read is refused.
@@ -40,10 +54,12 @@
   the count is an estimate: it was 16% too high for a million listings loaded after as many were deleted.
 - The counts are of index changes, and a new price is a removal and an insert in each index.
 - When a deferred change leaves the buffer over `--max-waiting`, the largest backlogs are merged at once.
+- A search that has nothing to save writes nothing, so it doesn't warn of a full disk. That's usual for
+  `listing`.
 - A search that had no room to save counts only its page reads, and may have read some pages twice.
 - If the sync of the store's folder fails just once, the cause isn't known, so a search exits with 3 even
   if it was a lack of room.
-- `stats` works with no room. A shell exits with 3 if its `load` or `drain` has none.
+- `stats` works with no room. A shell exits with 3 if its `load`, `replace` or `drain` has none.
 - A search that meets a damaged page may already have printed the listings before it. It exits with 4.
 - A damaged page isn't repaired. If changes wait for it, `drain` and an idle shell exit with 4 when they
   reach it. The store then has to be restored, or loaded afresh.
@@ -55,7 +71,8 @@
 - Idle time is when a `shell` is open and no input is arriving. Without a shell, `drain` does the same
   work when the operator asks.
 - A shell starts draining after 200 ms without input, and looks for input after every 64 pages. Its
-  `load` takes one name, inside `--feeds` or else the working folder.
+  `load` and `replace` take one feed, inside `--feeds` or else the working folder. Their options come
+  first, so `replace --max-removed 3` is a wrong command, and not one for a seller of that name.
 - Idle draining that finds no room prints nothing. A blank line isn't a command, so it doesn't restart it.
 - An empty page is given up, but sparse pages aren't joined. Freed slots are reused, and a large commit
   can leave the page file twice the size of its pages.
