@@ -300,8 +300,27 @@ fn idle_without_room(options: Str) {
   if exit_code == 0 { expect shell.stdout().ends_with(", 0 still waiting\n") }
 }
 
+// Ends a shell that may have met both a lack of room and another fault. Only that other fault can
+// have stopped it, and if it's still open then its command must drain the rest.
+fn finish_after_faults(shell: HostProcess) {
+  give_back_room()
+  shell.close_input()
+  exit_code = shell.wait_for_exit(1m)
+  expect exit_code is some(0 | 3 | 137 | 143)
+  if exit_code == 0 { expect shell.stdout().ends_with(", 0 still waiting\n") }
+  if exit_code == 3 {
+    expect shell.stderr().contains("the system reported an error")
+  }
+}
+
+type IdleFaults = with_room | without_room | any_together
+
 fn idle_under_faults(options: Str) {
-  if each(true, false) { idle_with_room(options) } else { idle_without_room(options) }
+  match each(IdleFaults.all) {
+    :with_room => idle_with_room(options)
+    :without_room => idle_without_room(options)
+    :any_together => finish_after_faults(simulate(() => idle_shell(options)))
+  }
 }
 
 test "no later run relies on what an idle merge failed to sync" with scenarios {
@@ -323,6 +342,7 @@ test "no later run relies on what an idle merge failed to sync" with scenarios {
 }
 
 test "whatever fails during a shell's idle merges, no change is lost or repeated" with scenarios {
+  set_time_limit(120s)
   options = each("", "--cache-pages 1")
   with_store(() => {
     load_backlogs()
@@ -781,6 +801,54 @@ test "a shell whose idle draining finds no room stays open, and tries again afte
     expect ask_pages_waiting(shell) == 0
     shell.close_input()
     expect shell.wait_for_exit(1s) == 0 and shell.stderr() == ""
+    expect_backlogs_merged_once()
+  })
+}
+
+test "whatever else fails in an idle shell that's short of room, each change is merged once"
+    with scenarios {
+  set_time_limit(120s)
+  (free_bytes, options) = (each(0, 6000), each("", "--cache-pages 1"))
+  with_store(() => {
+    load_backlogs()
+    main_host().edit_disk(disk => disk.free_bytes = free_bytes)
+    finish_after_faults(simulate(() => idle_shell(options)))
+    expect_backlogs_merged_once()
+  })
+}
+
+// A simulation only tries some pairs of faults, and this tries each.
+test "whenever an idle merge runs out of room, any later file call may fail too" with scenarios {
+  set_time_limit(120s)
+  (operation, calls_between) = (each(1..=40), each(0..=30))
+  with_store(() => {
+    load_backlogs()
+    shell = start_command("s shell")
+    shell.type_text("drain")
+    wait(100ms)
+    (_, ran_out) = sim.pause_at_file_operation(
+      operation,
+      1m,
+      () => wait(1s),
+      _ => {
+        take_away_room(:full_disk)
+        main_host().edit_disk(disk => disk.failing_calls = [calls_between])
+      },
+    )
+
+    var has_failed = false
+    main_host().edit_disk(disk => {
+      has_failed = ran_out is not none and disk.failing_calls.is_empty()
+      disk.failing_calls = []
+    })
+
+    // So no pair was left out.
+    if operation == 40 { expect ran_out is none }
+    if calls_between == 30 { expect not has_failed }
+    if calls_between == 0 and operation <= 10 { expect has_failed }
+
+    if not has_failed { expect shell.exit_code() is none }
+    finish_after_faults(shell)
     expect_backlogs_merged_once()
   })
 }
