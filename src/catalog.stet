@@ -6,8 +6,15 @@ import ./snapshot { Snapshot }
 
 pub type Action = set(Listing) | delete(Name)
 
-// Returns false if the catalog was already as the action asks.
-pub fn apply(edit engine: Engine, action: Action) -> Bool {
+// Why an action can't be taken on a seller's behalf.
+pub table Trespass   | message: Str {
+  names_another      | "the row names another seller"
+  belongs_to_another | "the listing belongs to another seller"
+}
+
+// Returns false if the catalog was already as the action asks. An action that's taken for a seller
+// is kept to their own listings, and any other is trusted with them all.
+pub fn apply(edit engine: Engine, action: Action, for_seller: Name? = none) -> Bool {
   proved require engine.is_sound()
   claim if succeeds { engine.is_sound() }
 
@@ -16,6 +23,7 @@ pub fn apply(edit engine: Engine, action: Action) -> Bool {
     :delete(id) => (find(edit engine, id), none)
   }
 
+  if for_seller is some(seller) and trespass(seller, before, after) is some(reason) { fail reason }
   if before == after { return false }
   for index in Index.all {
     if before is some(listing) { engine.change(index, :remove(listing.row(index))) }
@@ -23,6 +31,12 @@ pub fn apply(edit engine: Engine, action: Action) -> Bool {
   }
 
   true
+}
+
+fn trespass(seller: Name, before: Listing?, after: Listing?) -> Trespass? {
+  if after is some(listing) and listing.seller != seller { return :names_another }
+  if before is some(listing) and listing.seller != seller { return :belongs_to_another }
+  none
 }
 
 // Visits the listings that match, by price and then id for a range of prices, and otherwise by id.

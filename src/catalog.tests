@@ -95,3 +95,29 @@ test "searches agree with a plain map of listings" (
 
   expect_all_searches_agree(edit engine, model)
 }
+
+test "an action for a seller is kept to their own listings, and one that's refused changes nothing" {
+  (owner, named): (Name?, Name?) = (each(none, "Ana", "Ana B", "ana"), each(none, "Ana", "Ana B"))
+  price: Price = each(1, 2)
+  folder = io.Folder.open_or_create("store")
+  journal.create(folder)
+  var engine = Engine.open(folder, Settings { cache_pages: 1, max_waiting: 100 })
+  before = owner.map(seller => Listing { id: "a", seller, price: 1 })
+  if before is some(listing) { expect apply(edit engine, :set(listing)) }
+  after = named.map(seller => Listing { id: "a", seller, price })
+  action: Action = if after is some(listing) { :set(listing) } else { :delete("a") }
+
+  var left = before
+  if named == "Ana B" {
+    expect apply(edit engine, action, for_seller: "Ana") fails Trespass.names_another
+  } else if owner is some(seller) and seller != "Ana" {
+    expect apply(edit engine, action, for_seller: "Ana") fails Trespass.belongs_to_another
+  } else {
+    expect apply(edit engine, action, for_seller: "Ana") == (before != after)
+    left = after
+  }
+
+  expected: List<Listing> = if left is some(listing) { [listing] } else { [] }
+  queries: List<Query> = [:listing("a"), :prices(0, 99), :seller(left?.seller else "Ana")]
+  for query in queries { expect found(edit engine, query) == expected }
+}

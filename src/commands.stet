@@ -1,21 +1,22 @@
 // What each command does to an open store, and what it prints.
 import csv
 import io
-import ./catalog
+import ./catalog { Trespass }
 import ./counts { Counts }
 import ./directory { Directory, Index }
 import ./engine { Engine }
 import ./feed
-import ./listing { Query }
+import ./listing { Name, Query }
 import ./snapshot { Snapshot }
 import ./store { Searched, Store }
 
 // The feed couldn't be read, changed or has a mistake. None of its rows is kept.
 pub data FeedRefused { message: Text }
 
-pub fn load(edit store: Store, path: Path) {
+// A feed that's loaded for a seller is kept to their own listings.
+pub fn load(edit store: Store, path: Path, seller: Name? = none) {
   // A feed is committed once, after its last row, and is only then reported as loaded.
-  claim before catalog.apply(_, _) { not Engine.commit called }
+  claim before catalog.apply(_, _, _) { not Engine.commit called }
   claim before Engine.commit(_) { feed.Parser.finish returned _ }
   claim before Console.print(_) { Engine.commit returned _ }
 
@@ -29,7 +30,11 @@ pub fn load(edit store: Store, path: Path) {
     while lines.next() is some(line) {
       action = parser.add_line(line) else continue
       row_count += 1
-      if catalog.apply(edit engine, action) { changed_count += 1 }
+      is_changed = catalog.apply(edit engine, action, seller) catch Trespass(trespass) {
+        fail parser.bad_row(trespass.message)
+      }
+
+      if is_changed { changed_count += 1 }
     }
 
     parser.finish()

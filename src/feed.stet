@@ -109,7 +109,8 @@ fn Parser.bad_name(self, column: Column) -> BadLine {
   @bad_row("the {column.name} {listing.name_rule}")
 }
 
-fn Parser.bad_row(self, problem: Str) -> BadLine { BadLine { number: @rows.line, problem } }
+// A mistake in the row that was read last.
+pub fn Parser.bad_row(self, problem: Str) -> BadLine { BadLine { number: @rows.line, problem } }
 
 fn Parser.bad_syntax(self, kind: csv.ErrorKind) -> BadLine {
   BadLine { number: @rows.error_line(), problem: "{kind.message()}" }
