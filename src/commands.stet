@@ -14,19 +14,20 @@ import ./store { Searched, Store }
 pub data FeedRefused { message: Text }
 
 // A feed that's loaded for a seller is kept to their own listings.
-pub fn load(edit store: Store, path: Path, seller: Name? = none) {
+pub fn load(edit store: Store, path: Path, seller: Name?) {
   // A feed is committed once, after its last row, and is only then reported as loaded.
   claim before catalog.apply(_, _, _) { not Engine.commit called }
   claim before Engine.commit(_) { feed.Parser.finish returned _ }
   claim before Console.print(_) { Engine.commit returned _ }
 
+  kind: feed.Kind = if seller is some(name) { :updates(name) } else { :trusted }
   var engine = store.take_engine()
   start = engine.counts()
   file = or_refuse(() => io.open(path))
   opened = or_refuse(() => file.stat())
   var lines = Lines { reader: file.reader() }, row_count = 0, changed_count = 0
   {
-    var parser = feed.Parser.new(() => lines.next())
+    var parser = feed.Parser.new(kind, () => lines.next())
     while lines.next() is some(line) {
       action = parser.add_line(line) else continue
       row_count += 1

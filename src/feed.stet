@@ -5,15 +5,30 @@ import ./listing { Listing, Name }
 
 pub data BadLine { number: Int, problem: Text }
 
+// A feed for a seller needn't name them.
+pub type Kind = trusted | updates(seller: Name)
+
+pub fn Kind.seller(self) -> Name? {
+  match self {
+    :trusted => none
+    :updates(seller) => seller
+  }
+}
+
 type Column = action | listing | seller | price
+
+table is_required(column: Column, kind: Kind) -> Bool {
+  :seller | :updates(_) => false
+  _       | _           => true
+}
 
 const max_row_bytes = 1 << 20
 
-// `positions` says where each Column is in a row.
-pub unique type Parser { rows: csv.LineReader, positions: List<Int> }
+// `positions` says where each Column is in a row, unless the feed leaves it out.
+pub unique type Parser { kind: Kind, rows: csv.LineReader, positions: List<Int?> }
 
 // Takes just the header's lines from `next_line`.
-pub fn Parser.new<E>(next_line: fn() -> List<u8>? fails E | BadLine) -> Parser {
+pub fn Parser.new<E>(kind: Kind, next_line: fn() -> List<u8>? fails E | BadLine) -> Parser {
   var header = List<List<u8>>(), size = 0, is_in_quotes = false
   while size <= max_row_bytes and next_line() is some(line) {
     size += line.size + 1
@@ -31,8 +46,8 @@ pub fn Parser.new<E>(next_line: fn() -> List<u8>? fails E | BadLine) -> Parser {
     (',', ';')
   }
 
-  Parser.separated_by(likelier, header) catch mistake {
-    Parser.separated_by(other, header) catch _ { fail mistake }
+  Parser.separated_by(likelier, kind, header) catch mistake {
+    Parser.separated_by(other, kind, header) catch _ { fail mistake }
   }
 }
 
@@ -40,7 +55,7 @@ fn count_of(wanted: u8, lines: [List<u8>]) -> Int {
   lines.sum(line => line.count(byte => byte == wanted))
 }
 
-fn Parser.separated_by(separator: csv.Separator, header: [List<u8>]) -> Parser {
+fn Parser.separated_by(separator: csv.Separator, kind: Kind, header: [List<u8>]) -> Parser {
   var rows = csv.named_line_reader_with(csv.Options {
     separator,
     leniency: csv.Leniency { trim_around_quotes: true },
@@ -49,21 +64,25 @@ fn Parser.separated_by(separator: csv.Separator, header: [List<u8>]) -> Parser {
   })
 
   for line in header {
-    if rows.add_line(line) is :invalid(kind) { fail bad_header("{kind.message()}") }
+    if rows.add_line(line) is :invalid(error) { fail bad_header("{error.message()}") }
   }
 
-  if rows.is_mid_row() and rows.end() is :invalid(kind) { fail bad_header("{kind.message()}") }
-  positions = Column.all.map(column => position_of(column, rows.names))
-  Parser { rows, positions }
+  if rows.is_mid_row() and rows.end() is :invalid(error) { fail bad_header("{error.message()}") }
+  positions = Column.all.map(column => position_of(column, kind, rows.names))
+  Parser { kind, rows, positions }
 }
 
-fn position_of(column: Column, names: [Text]) -> Int {
+fn position_of(column: Column, kind: Kind, names: [Text]) -> Int? {
   if names.count(name => name.trim() == column.name) > 1 {
     fail bad_header("the header has two columns named {column.name}")
   }
 
-  names.find_where(name => name.trim() == column.name)
-    else fail bad_header("the header has no column named {column.name}")
+  position = names.find_where(name => name.trim() == column.name)
+  if position is none and is_required(column, kind) {
+    fail bad_header("the header has no column named {column.name}")
+  }
+
+  position
 }
 
 fn bad_header(problem: Str) -> BadLine { BadLine { number: 1, problem } }
@@ -83,21 +102,27 @@ pub fn Parser.finish(edit self) {
 
 fn Parser.action(self) -> Action {
   match @cell(:action) {
-    "set" => :set(Listing { id: @new_name(:listing), seller: @new_name(:seller), price: @price() })
+    "set" => :set(Listing { id: @new_name(:listing), seller: @seller(), price: @price() })
     "delete" => :delete(@name(:listing))
     else => fail @bad_row("the action must be set or delete")
   }
 }
 
-fn Parser.cell(self, column: Column) -> Str { @rows.row[@positions[Int(column)]].trim() }
+// A column that's left out has empty cells.
+fn Parser.cell(self, column: Column) -> Str {
+  if @positions[Int(column)] is some(position) { @rows.row[position].trim() } else { "" }
+}
+
+fn Parser.seller(self) -> Name {
+  if @cell(:seller).is_empty() and @kind.seller() is some(seller) { return seller }
+  @new_name(:seller)
+}
 
 fn Parser.name(self, column: Column) -> Name { Name.of(@cell(column)) else fail @bad_name(column) }
 
-// A Name may have the control characters that are past ASCII, since some stores already have such
-// listings, which can still be found and deleted. No more are let in.
 fn Parser.new_name(self, column: Column) -> Name {
   name = @name(column)
-  if name.chars.any(char => char is '\u{80}'..='\u{9f}') { fail @bad_name(column) }
+  if not listing.can_be_set(name) { fail @bad_name(column) }
   name
 }
 

@@ -1,15 +1,17 @@
 import random
 
-fn parse(text: Str) -> List<Action> {
+fn parse(text: Str, kind: Kind = :trusted) -> List<Action> {
   var unread = text.lines().map(line => copy line.bytes).reversed()
-  var parser = Parser.new(() => unread.pop())
+  var parser = Parser.new(kind, () => unread.pop())
   actions = unread.reversed().filter_map(line => parser.add_line(line))
   parser.finish()
   actions
 }
 
-fn problem_in(text: Str) -> Text {
-  _ = parse(text) catch e { return "{e.number}: {e.problem}" }
+fn problem_in(text: Str) -> Text { problem_as(:trusted, text) }
+
+fn problem_as(kind: Kind, text: Str) -> Text {
+  _ = parse(text, kind) catch e { return "{e.number}: {e.problem}" }
   "none"
 }
 
@@ -126,4 +128,27 @@ test "a listing is set with any character in its names but a control character" 
         and name == if column == "listing" { added.id } else { added.seller }
     }
   }
+}
+
+test "a seller's feed may leave out the seller, whose name a delete row may get wrong" {
+  text = each(
+    "action,listing,price\nset,a,1\ndelete,b,\n",
+    "price;listing;action;a,b,c,d\n1,00;a;set;\n;b;delete;\n",
+    "{header}set,a,,1\ndelete,b,Bia,\n",
+    "{header}set,a,\" \",1\ndelete,b,\u{1},\n",
+    "{header}set,a, Ana ,1\ndelete,b,,\n",
+  )
+
+  expect parse(text, :updates("Ana"))
+    == [Action.set(Listing { id: "a", seller: "Ana", price: 1 }), :delete("b")]
+}
+
+fn problem_in_updates(text: Str) -> Text { problem_as(:updates("Ana"), text) }
+
+test problem_in_updates {
+  "listing,seller,price"   => "1: the header has no column named action"
+  "action,seller,price"    => "1: the header has no column named listing"
+  "action,listing,seller"  => "1: the header has no column named price"
+  "seller,{header}"        => "1: the header has two columns named seller"
+  "{header}set,a,\u{9b},1" => "2: the seller must be 1 to 255 bytes, with no control characters"
 }

@@ -5,12 +5,29 @@ import ./page { Row }
 const max_name_size = 255  // so that a page always holds several rows
 
 pub const name_rule = "must be 1 to 255 bytes, with no control characters"
+
+pub const seller_rule =
+  "must be 1 to 255 bytes of UTF-8, with no control characters and no spaces around it"
+
 pub const price_rule = "must be an amount such as 19.90 or 19,90"
 
 // A listing's id or a seller's name. It has no zero byte, so one can end it in a row.
 pub type Name = Text
   where 1 <= it.size <= max_name_size and it.bytes.all(byte => byte >= ' ' and byte != 0x7f),
     "must be 1 to 255 bytes, with no control characters"
+
+// A Name may have the control characters that are past ASCII, since some stores already have such
+// listings, which can still be found and deleted. A feed lets no more in, and drops the spaces
+// around a name.
+pub fn can_be_set(name: Str) -> Bool {
+  name == name.trim() and not name.chars.any(char => char is '\u{80}'..='\u{9f}')
+}
+
+// Reads the name of a seller whose feed is to be loaded.
+pub fn parse_seller(written: [u8]) -> Name? {
+  name = try Name.of(try written.utf8())
+  if can_be_set(name) { name } else { none }
+}
 
 pub type Reais = Decimal(2)
 pub type Price = Reais where it >= 0

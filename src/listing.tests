@@ -47,3 +47,11 @@ test "a name has no ASCII control character" {
   byte = u8(each(0..128))
   expect (Name.of("a{Char(byte)}b") is none) == (byte < 0x20 or byte == 0x7f)
 }
+
+test "a seller's feed is only for a name that a set row could store, with no spaces around it" {
+  good: Name = each("Ana", "Ana B", "São João", "=1+1", "\u{a0}Ana", "x".repeat(255))
+  expect parse_seller(good) == good
+
+  bad: Text = each("", " ", " Ana", "Ana ", "Ana\t", "A\nna", "An\u{9b}a", "x".repeat(256))
+  expect parse_seller(bad) is none and parse_seller(['J', 'o', 0xe3, 'o']) is none
+}

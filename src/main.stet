@@ -54,7 +54,7 @@ Options is cli.Cli { store as "STORE", command as "COMMAND" }
 
 type Command =
   | init  // make an empty store, unless there's one already
-  | load(feeds: Feeds)  // load each CSV feed, whole or not at all
+  | load(feeds: Feeds, Load)  // load each CSV feed, whole or not at all
   | price(low: Amount, high: Amount?)  // list the listings at a price, or from LOW to HIGH
   | seller(name: Name)  // list a seller's listings
   | listing(id: Name)  // show one listing
@@ -63,6 +63,12 @@ type Command =
   | shell(Shell)  // run commands from standard input, and drain while there are none
 
 type Feeds = List<cli.File> where it.size > 0
+
+data Load {
+  seller: Seller?,  // keep the feeds to this seller's own listings
+}
+
+Load is cli.Cli { seller as "--seller NAME" }
 
 data Shell {
   feeds: cli.File?,  // the folder that load reads from, if not this one
@@ -76,6 +82,19 @@ Amount is Shown, FromText {
   fn text(self) -> Text { @price.text() }
 
   fn read(text: Str) -> Amount? { Amount { price: try listing.parse_price(text) } }
+}
+
+data Seller { name: Name }
+
+Seller is Shown, FromText {
+  misfit = listing.seller_rule
+
+  fn text(self) -> Text { @name }
+
+  // An argument's bytes that aren't UTF-8 come escaped, and would otherwise be stored that way.
+  fn read(text: Str) -> Seller? {
+    Seller { name: try listing.parse_seller(system.raw_name_bytes(text)) }
+  }
 }
 
 fn lock_store(path: Path, wait: Duration) -> (io.Folder, io.Lock) {
@@ -105,7 +124,9 @@ fn run(options: Options) -> u8 {
       var engine = store.take_engine()
       engine.commit()
     }
-    :load(feeds) => for feed in feeds { commands.load(edit store, feed.path()) }
+    :load(feeds, load) => for feed in feeds {
+      commands.load(edit store, feed.path(), load.seller?.name)
+    }
     :price(low, high) => commands.search(edit store, :prices(low.price, (high else low).price))
     :seller(name) => commands.search(edit store, :seller(name))
     :listing(id) => commands.search(edit store, :listing(id))

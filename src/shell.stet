@@ -14,8 +14,7 @@ const idle_delay = 200ms  // how long the input has to be quiet before draining 
 const idle_batch_pages = 64
 const pause_between_batches = 1ms
 
-const usage =
-  "expected load FEED, price LOW [HIGH], seller NAME, listing ID, drain [PAGES] or stats"
+const usage = "expected load [--seller NAME] FEED, price LOW [HIGH], seller NAME, listing ID, drain [PAGES] or stats"
 
 data BadCommand { message: Text }
 
@@ -83,7 +82,10 @@ fn run_command(edit store: Store, feeds: Path, line: [u8]) {
   words = shlex.split(text) else fail BadCommand { message: "a quote isn't closed" }
   match words {
     [] => {}
-    ["load", name] => commands.load(edit store, feed_path(feeds, name))
+    ["load", name] => commands.load(edit store, feed_path(feeds, name), none)
+    ["load", "--seller", seller, name] => {
+      commands.load(edit store, feed_path(feeds, name), seller_in(seller))
+    }
     ["price", price] => commands.search(edit store, :prices(price_in(price), price_in(price)))
     ["price", low, high] => commands.search(edit store, :prices(price_in(low), price_in(high)))
     ["seller", name] => commands.search(edit store, :seller(name_in(name)))
@@ -105,6 +107,11 @@ fn price_in(word: Str) -> Price {
 
 fn name_in(word: Str) -> Name {
   Name.of(word) else fail BadCommand { message: "a name {listing.name_rule}" }
+}
+
+fn seller_in(word: Str) -> Name {
+  listing.parse_seller(word)
+    else fail BadCommand { message: "a seller's name {listing.seller_rule}" }
 }
 
 fn count_in(word: Str) -> Size {

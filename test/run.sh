@@ -24,3 +24,9 @@ status=0
 test "$status" = 1
 echo 'vitrine: pipe: line 3: the last line has no line break, so the feed may be cut short' | diff - error
 "$PROGRAM" store seller Bia | diff expected -
+
+# A seller's name that isn't UTF-8 is a wrong command line.
+printf 'action,listing,price\nset,MLB5,1\n' > feed.csv
+status=0
+"$PROGRAM" store load --seller "$(printf 'Jo\343o')" feed.csv || status=$?
+test "$status" = 2
