@@ -1,7 +1,7 @@
 // What each command does to an open store, and what it prints.
 import csv
 import io
-import ./catalog { Trespass }
+import ./catalog { Action, Trespass }
 import ./counts { Counts }
 import ./directory { Directory, Index }
 import ./engine { Engine }
@@ -23,6 +23,22 @@ pub fn load(edit store: Store, path: Path, seller: Name?) {
   kind: feed.Kind = if seller is some(name) { :updates(name) } else { :trusted }
   var engine = store.take_engine()
   start = engine.counts()
+  applied = apply_feed(edit engine, path, kind, _ => {})
+  engine.commit()
+  rows = applied.row_count.with_noun("row", "rows")
+  work = engine.counts().since(start).summary()
+  Console.print("{path.display()}: loaded {rows}, {applied.changed_count} changed; {work}")
+  store.give_back(engine)
+}
+
+data Applied { row_count: Int, changed_count: Int }
+
+// Applies a feed's rows in order, and shows each to `visit`. It commits nothing.
+fn apply_feed(edit engine: Engine, path: Path, kind: feed.Kind, visit: fn(Action)) -> Applied {
+  proved require engine.is_sound()
+  claim if succeeds { engine.is_sound() }
+
+  seller = kind.seller()
   file = or_refuse(() => io.open(path))
   opened = or_refuse(() => file.stat())
   var lines = Lines { reader: file.reader() }, row_count = 0, changed_count = 0
@@ -36,6 +52,7 @@ pub fn load(edit store: Store, path: Path, seller: Name?) {
       }
 
       if is_changed { changed_count += 1 }
+      visit(action)
     }
 
     parser.finish()
@@ -49,11 +66,7 @@ pub fn load(edit store: Store, path: Path, seller: Name?) {
     fail FeedRefused { message: "{path.display()}: it changed while it was read" }
   }
 
-  engine.commit()
-  rows = row_count.with_noun("row", "rows")
-  work = engine.counts().since(start).summary()
-  Console.print("{path.display()}: loaded {rows}, {changed_count} changed; {work}")
-  store.give_back(engine)
+  Applied { row_count, changed_count }
 }
 
 // A feed's lines, and how many of them have been read.
