@@ -7,6 +7,7 @@ import ./directory { Directory, Index }
 import ./engine { Engine }
 import ./feed
 import ./listing { Name, Query }
+import ./replacement { Limit, Replacement, TooManyRemoved }
 import ./snapshot { Snapshot }
 import ./store { Searched, Store }
 
@@ -28,6 +29,37 @@ pub fn load(edit store: Store, path: Path, seller: Name?) {
   rows = applied.row_count.with_noun("row", "rows")
   work = engine.counts().since(start).summary()
   Console.print("{path.display()}: loaded {rows}, {applied.changed_count} changed; {work}")
+  store.give_back(engine)
+}
+
+// Takes a feed as the seller's whole catalog.
+pub fn replace_catalog(edit store: Store, path: Path, seller: Name, max_removed: Limit?) {
+  // The rows and the removals are one commit, which is only then reported.
+  claim before catalog.apply(_, _, _) { not Engine.commit called }
+  claim before Engine.commit(_) {
+    feed.Parser.finish returned _ and Replacement.finish returned _
+  }
+
+  claim before Console.print(_) { Engine.commit returned _ }
+
+  var engine = store.take_engine()
+  start = engine.counts()
+  var replacement = Replacement.start(edit engine, seller)
+  applied = apply_feed(edit engine, path, :whole_catalog(seller), row => replacement.note_row(row))
+  removed_count = replacement.finish(edit engine, max_removed) catch TooManyRemoved(excess) {
+    share = "{excess.unnamed_count} of the seller's {excess.old_count} listings"
+    fail FeedRefused {
+      message: "{path.display()}: it would remove {share}, and the limit is {excess.limit}",
+    }
+  }
+
+  engine.commit()
+
+  // These are plain digits, where with_noun would write 1,000.
+  rows = if applied.row_count == 1 { "1 row" } else { "{applied.row_count} rows" }
+  changes = "{applied.changed_count} changed, {removed_count} removed"
+  Console.print("{path.display()}: loaded {rows}, {changes}")
+  io.print_error(engine.counts().since(start).summary())
   store.give_back(engine)
 }
 

@@ -5,21 +5,22 @@ import ./listing { Listing, Name }
 
 pub data BadLine { number: Int, problem: Text }
 
-// A feed for a seller needn't name them.
-pub type Kind = trusted | updates(seller: Name)
+// A feed for a seller needn't name them, and their whole catalog needn't say that a row is a set.
+pub type Kind = trusted | updates(seller: Name) | whole_catalog(seller: Name)
 
 pub fn Kind.seller(self) -> Name? {
   match self {
     :trusted => none
-    :updates(seller) => seller
+    :updates(seller) | :whole_catalog(seller) => seller
   }
 }
 
 type Column = action | listing | seller | price
 
 table is_required(column: Column, kind: Kind) -> Bool {
-  :seller | :updates(_) => false
-  _       | _           => true
+  :action | :whole_catalog(_)                => false
+  :seller | :updates(_) or :whole_catalog(_) => false
+  _       | _                                => true
 }
 
 const max_row_bytes = 1 << 20
@@ -101,7 +102,8 @@ pub fn Parser.finish(edit self) {
 }
 
 fn Parser.action(self) -> Action {
-  match @cell(:action) {
+  word = if @positions[Int(Column.action)] is none { "set" } else { @cell(:action) }
+  match word {
     "set" => :set(Listing { id: @new_name(:listing), seller: @seller(), price: @price() })
     "delete" => :delete(@name(:listing))
     else => fail @bad_row("the action must be set or delete")

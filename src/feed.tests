@@ -152,3 +152,20 @@ test problem_in_updates {
   "seller,{header}"        => "1: the header has two columns named seller"
   "{header}set,a,\u{9b},1" => "2: the seller must be 1 to 255 bytes, with no control characters"
 }
+
+test "a whole catalog may leave out the action too, and every row is then a set" {
+  text = each("listing,price\na,1\n", "listing;price\r\na;1,00\r\n", "{header}set,a,,1\n")
+  expect parse(text, :whole_catalog("Ana"))
+    == [Action.set(Listing { id: "a", seller: "Ana", price: 1 })]
+}
+
+fn problem_in_catalog(text: Str) -> Text { problem_as(:whole_catalog("Ana"), text) }
+
+test problem_in_catalog {
+  "listing,price"     => "none"
+  ""                  => "1: the header has no column named listing"
+  "listing,seller"    => "1: the header has no column named price"
+  "action,{header}"   => "1: the header has two columns named action"
+  "{header},a,Ana,1"  => "2: the action must be set or delete"
+  "listing,price\na," => "2: the price must be an amount such as 19.90 or 19,90"
+}

@@ -8,6 +8,7 @@ import ./directory
 import ./engine { CachePages, Engine, Settings }
 import ./journal { FolderProblem }
 import ./listing { Name, Price }
+import ./replacement { Limit }
 import ./shell
 import ./store { Store }
 
@@ -55,6 +56,7 @@ Options is cli.Cli { store as "STORE", command as "COMMAND" }
 type Command =
   | init  // make an empty store, unless there's one already
   | load(feeds: Feeds, Load)  // load each CSV feed, whole or not at all
+  | replace(name: Seller, feed: cli.File, Replace)  // take a feed as a seller's whole catalog
   | price(low: Amount, high: Amount?)  // list the listings at a price, or from LOW to HIGH
   | seller(name: Name)  // list a seller's listings
   | listing(id: Name)  // show one listing
@@ -69,6 +71,10 @@ data Load {
 }
 
 Load is cli.Cli { seller as "--seller NAME" }
+
+data Replace {
+  max_removed: Limit?,  // how many listings that no row names may be removed, if not half of them
+}
 
 data Shell {
   feeds: cli.File?,  // the folder that load reads from, if not this one
@@ -126,6 +132,9 @@ fn run(options: Options) -> u8 {
     }
     :load(feeds, load) => for feed in feeds {
       commands.load(edit store, feed.path(), load.seller?.name)
+    }
+    :replace(seller, feed, limits) => {
+      commands.replace_catalog(edit store, feed.path(), seller.name, limits.max_removed)
     }
     :price(low, high) => commands.search(edit store, :prices(low.price, (high else low).price))
     :seller(name) => commands.search(edit store, :seller(name))

@@ -1057,7 +1057,7 @@ test "a row that isn't the seller's own refuses the feed, and a shell goes on" w
     ("set,B1,Caio,x", "the price must be an amount such as 19.90 or 19,90"),
   )
 
-  command = "load --seller Ana feed"
+  command = each("load --seller Ana feed", "replace --max-removed 0 Ana feed")
   with_store(() => {
     load_two_shops()
     stats = output_of("s stats")
@@ -1090,12 +1090,126 @@ test "a seller's feed that passes prints what a plain load would, counts include
 
 test "a seller's name that no set row could store is a wrong command" with scenarios {
   name: Text = each("", "Ana ", " Ana", "An\u{9b}a", "A\tna", "x".repeat(256))
-  command = "load --seller '{name}' feed"
+  command = "{each("load --seller", "replace", "replace --max-removed 0")} '{name}' feed"
   with_store(() => {
     write_file("feed", "action,listing,price\nset,a,1\n")
     expect run_command("s {command}").exit_code == 2
     session = run_command("s shell", input: "{command}\nprice 0 9\n")
     expect session.exit_code == 1 and session.stdout == result_header
     expect session.stderr.starts_with("vitrine: a seller's name must be 1 to 255 bytes")
+  })
+}
+
+test "replace applies a catalog's rows and removes the rest, unless that's over half"
+    with scenarios {
+  with_store(() => {
+    load_two_shops()
+    write_file("new.csv", "action,listing,price\nset,A5,50\n")
+    _ = output_of("s load --seller Ana new.csv")
+    write_file("short.csv", "{feed_header}set,A1,Ana,11\n")
+    expect run_command("s replace Ana short.csv") == CommandResult {
+      exit_code: 1,
+      stderr: "vitrine: short.csv: it would remove 4 of the seller's 5 listings, and the limit is 3\n",
+    }
+
+    // The seller's page is read and merged, so it's only the index by price whose changes wait.
+    write_file("full.csv", "listing;price\r\nA1;10,00\r\nA2;19,90\r\nA6;60\r\n")
+    expect run_command("s replace Ana full.csv") == CommandResult {
+      stdout: "full.csv: loaded 3 rows, 2 changed, 3 removed\n",
+      stderr: "deferred 6, merged 6, page reads 2, reads avoided 1\n",
+    }
+
+    expect output_of("s stats").contains("changes deferred: 18\nchanges merged: 6\n")
+    expect output_of("s stats").ends_with("reads avoided: 5\n")
+    expect run_command("s replace Ana full.csv") == CommandResult {
+      stdout: "full.csv: loaded 3 rows, 0 changed, 0 removed\n",
+      stderr: "deferred 0, merged 0, page reads 2, reads avoided 0\n",
+    }
+
+    write_file("drop.csv", "{feed_header}delete,A1,,\ndelete,B1,Ana,\n")
+    write_file("other.csv", "{feed_header}set,C1,Caio,5\n")
+    refused = "load --seller Ana drop.csv\nload --seller Ana other.csv\nreplace 'Ana B' full.csv\n"
+    input = "{refused}load full.csv\nreplace Ana full.csv\nprice 0 100\nlisting A5\n"
+    session = run_command("s shell", input: input)
+    expect session.exit_code == 1
+    expect session.stdout
+      == "./full.csv: loaded 3 rows, 0 changed, 0 removed\n"
+        + "{result_header}A1,Ana,10.00\nB1,Ana B,15.00\nA2,Ana,19.90\nA6,Ana,60.00\n{result_header}"
+    expect session.stderr.lines()[..4] == [
+      "vitrine: ./drop.csv: line 3: the listing belongs to another seller",
+      "vitrine: ./other.csv: line 2: the row names another seller",
+      "vitrine: ./full.csv: line 2: the listing belongs to another seller",
+      "vitrine: ./full.csv: line 1: the header has no column named action",
+    ]
+  })
+}
+
+test "a catalog can be emptied and put back, and delete rows aren't counted as removed"
+    with scenarios {
+  with_store(() => {
+    load_two_shops()
+    write_file("empty.csv", "listing,price\n")
+    write_file("saved.csv", "{result_header}A1,Ana,10.00\nA2,Ana,19.90\nA6,Ana,60.00\n")
+    rows = "set,A7,,70\ndelete,A7,,\ndelete,A1,Caio,\ndelete,A2,,\nset,A2,Ana,21\n"
+    write_file("mixed.csv", feed_header + rows)
+    _ = output_of("s replace Ana saved.csv")
+    input = "replace --max-removed 3 Ana empty.csv\nseller Ana\nreplace Ana saved.csv\n"
+      + "replace --max-removed 1 Ana mixed.csv\nprice 0 100\n"
+    session = run_command("s shell", input: input)
+    expect session.exit_code == 0
+    expect session.stdout
+      == "./empty.csv: loaded 0 rows, 0 changed, 3 removed\n{result_header}"
+        + "./saved.csv: loaded 3 rows, 3 changed, 0 removed\n"
+        + "./mixed.csv: loaded 5 rows, 5 changed, 1 removed\n"
+        + "{result_header}B1,Ana B,15.00\nA2,Ana,21.00\n"
+  })
+}
+
+test "a saved answer of seller puts that catalog back, whatever is in its names" (listing: Listing)
+    with scenarios {
+  id = "a{listing.id.first_bytes(200)};\",z".replace("\"", "\"\"")
+  seller = "Zé; \"Ltda\", SP"
+  with_store(() => {
+    write_file("feed", "listing,price\n\"{id}\",{listing.price.text()}\n")
+    write_file("empty", "listing,price\n")
+    has_control = id.chars.any(char => 0x80 <= Int(char) <= 0x9f)
+    expect run_command("s replace '{seller}' feed").exit_code == if has_control { 1 } else { 0 }
+    if has_control { return }
+
+    saved = output_of("s seller '{seller}'")
+    write_file("saved", saved)
+    expect output_of("s replace '{seller}' empty") == "empty: loaded 0 rows, 0 changed, 1 removed\n"
+    expect output_of("s replace '{seller}' saved") == "saved: loaded 1 row, 1 changed, 0 removed\n"
+    expect output_of("s seller '{seller}'") == saved
+  })
+}
+
+test "replace prints plain digits, and reads no page that has only other sellers' listings"
+    with scenarios {
+  with_store(() => {
+    write_file("big", "listing,price\n" + List.filled_by(2002, number => "Z{number},1\n").join(""))
+    write_file("empty", "listing,price\n")
+    expect output_of("s replace Zé big") == "big: loaded 2002 rows, 2002 changed, 0 removed\n"
+
+    write_file("small", "listing,price\nA1,1\n")
+    expect run_command("s replace Ana small").stderr.contains("page reads 2,")
+
+    expect run_command("s replace Zé empty").stderr
+      == "vitrine: empty: it would remove 2002 of the seller's 2002 listings, and the limit is 1001\n"
+    expect output_of("s replace --max-removed 9223372036854775807 Zé empty")
+      == "empty: loaded 0 rows, 0 changed, 2002 removed\n"
+    expect output_of("s price 1") == "{result_header}A1,Ana,1.00\n"
+  })
+}
+
+test "a replace with a wrong limit, or with its words missing, changes nothing" with scenarios {
+  words =
+    each("--max-removed -1 Ana 3", "--max-removed x Ana 3", "--max-removed 3", "Ana", "Ana 3 3")
+  with_store(() => {
+    write_file("3", "listing,price\na,1\n")
+    expect run_command("s replace {words}").exit_code == 2
+    session = run_command("s shell", input: "replace {words}\nprice 0 9\n")
+    expect session.exit_code == 1 and session.stdout == result_header
+    expect session.stderr.starts_with("vitrine: expected load [--seller NAME] FEED, replace [")
   })
 }

@@ -6,6 +6,7 @@ import system
 import tasks
 import ./commands { FeedRefused }
 import ./listing { Name, Price }
+import ./replacement { Limit }
 import ./store { Store, finds_room }
 
 const idle_delay = 200ms  // how long the input has to be quiet before draining starts
@@ -14,7 +15,8 @@ const idle_delay = 200ms  // how long the input has to be quiet before draining 
 const idle_batch_pages = 64
 const pause_between_batches = 1ms
 
-const usage = "expected load [--seller NAME] FEED, price LOW [HIGH], seller NAME, listing ID, drain [PAGES] or stats"
+const usage = "expected load [--seller NAME] FEED, replace [--max-removed N] NAME FEED, "
+  + "price LOW [HIGH], seller NAME, listing ID, drain [PAGES] or stats"
 
 data BadCommand { message: Text }
 
@@ -86,6 +88,17 @@ fn run_command(edit store: Store, feeds: Path, line: [u8]) {
     ["load", "--seller", seller, name] => {
       commands.load(edit store, feed_path(feeds, name), seller_in(seller))
     }
+    ["replace", seller, name] if seller != "--max-removed" => {
+      commands.replace_catalog(edit store, feed_path(feeds, name), seller_in(seller), none)
+    }
+    ["replace", "--max-removed", limit, seller, name] => {
+      commands.replace_catalog(
+        edit store,
+        feed_path(feeds, name),
+        seller_in(seller),
+        limit_in(limit),
+      )
+    }
     ["price", price] => commands.search(edit store, :prices(price_in(price), price_in(price)))
     ["price", low, high] => commands.search(edit store, :prices(price_in(low), price_in(high)))
     ["seller", name] => commands.search(edit store, :seller(name_in(name)))
@@ -116,4 +129,8 @@ fn seller_in(word: Str) -> Name {
 
 fn count_in(word: Str) -> Size {
   word.parse_digits_max(10, 1 << 56) else fail BadCommand { message: usage }
+}
+
+fn limit_in(word: Str) -> Limit {
+  word.parse_digits(10) else fail BadCommand { message: usage }
 }
