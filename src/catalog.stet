@@ -6,6 +6,13 @@ import ./snapshot { Snapshot }
 
 pub type Action = set(Listing) | delete(Name)
 
+pub fn Action.id(self) -> read Name {
+  match self {
+    :set(listing) => listing.id
+    :delete(id) => id
+  }
+}
+
 // Why an action can't be taken on a seller's behalf.
 pub table Trespass   | message: Str {
   names_another      | "the row names another seller"

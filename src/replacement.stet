@@ -7,24 +7,22 @@ pub type Limit = Int where it >= 0
 
 pub data TooManyRemoved { unnamed_count: Size, old_count: Size, limit: Limit }
 
-// `unnamed` has the ids that the seller had before the feed, and that no row has named so far.
-pub type Replacement { seller: Name, old_count: Size, unnamed: Set<Name> }
+// `is_named` has each id that the seller had before the feed, and whether a row has named it. They
+// stay in order, so that removing them reads each page of the index by id once.
+pub type Replacement { seller: Name, is_named: Map<Name, Bool> }
 
 // This comes before the feed's first row is applied.
 pub fn Replacement.start(edit engine: Engine, seller: Name) -> Replacement {
   proved require engine.is_sound()
   claim if succeeds { engine.is_sound() }
 
-  var unnamed = Set<Name>()
-  catalog.search(edit engine, :seller(seller), listing => { _ = unnamed.add(listing.id) })
-  Replacement { seller, old_count: unnamed.size, unnamed }
+  var is_named = Map<Name, Bool>()
+  catalog.search(edit engine, :seller(seller), listing => { is_named[listing.id] = false })
+  Replacement { seller, is_named }
 }
 
 pub fn Replacement.note_row(edit self, action: Action) {
-  match action {
-    :set(listing) => _ = @unnamed.swap_remove(listing.id)
-    :delete(id) => _ = @unnamed.swap_remove(id)
-  }
+  if edit @is_named.get(action.id()) is some(is_named) { is_named = true }
 }
 
 // Removes the listings that no row named, and returns how many there were. There's a limit, since
@@ -33,17 +31,15 @@ pub fn Replacement.finish(self, edit engine: Engine, max_removed: Limit?) -> Siz
   proved require engine.is_sound()
   claim if succeeds { engine.is_sound() }
 
-  limit = max_removed else @old_count.ceil_div(2)
-  if @unnamed.size > limit {
-    fail TooManyRemoved { unnamed_count: @unnamed.size, old_count: @old_count, limit }
-  }
-
-  // In order, so that each page of the index by id is read once.
-  for id in @unnamed.keys().sorted() {
+  (old_count, unnamed_count) = (@is_named.size, @is_named.count((_, is_named) => not is_named))
+  limit = max_removed else old_count.ceil_div(2)
+  if unnamed_count > limit { fail TooManyRemoved { unnamed_count, old_count, limit } }
+  for id, is_named in @is_named {
+    if is_named { continue }
     _ = catalog.apply(edit engine, :delete(id), @seller) catch Trespass(_) {
       panic("the indexes agree on whose a listing is")
     }
   }
 
-  @unnamed.size
+  unnamed_count
 }
