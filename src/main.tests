@@ -503,6 +503,8 @@ table Concurrent | arguments: Str {
   load_other     | "s load other"
   drain          | "s drain"
   search         | "s price 0 999"
+  load_for_bia   | "s load --seller Bia claim"
+  replace_ana    | "s replace --max-removed 2 Ana claim"
 }
 
 test "two commands at once act as if one ran after the other" (
@@ -513,6 +515,7 @@ test "two commands at once act as if one ran after the other" (
     load_sample()
     write_file("one", "{feed_header}set,MLB1,Ana,1\ndelete,MLB2,,\n")
     write_file("other", "{feed_header}set,MLB2,Ana,2\n")
+    write_file("claim", "action,listing,price\nset,MLB7,7\n")  // Only one seller can have this id.
     check_concurrent(
       first.arguments,
       second.arguments,
@@ -573,6 +576,7 @@ table Rewrite | listing_count: Int {
 
 test "a feed that's rewritten during its load is refused, or one version is loaded" with scenarios {
   (rewrite, operation) = (each(Rewrite.all), each(1..=60))
+  command = each("load", "replace {long_name("Ana")}")
   first = set_rows(List.filled_by(20, number => 10 + number), 100)
   second = set_rows(List.filled_by(rewrite.listing_count, number => 10 + number), 200)
   with_store(() => {
@@ -581,7 +585,7 @@ test "a feed that's rewritten during its load is refused, or one version is load
     (result, rewritten) = sim.pause_at_file_operation(
       operation,
       1m,
-      () => run_command("s load feed"),
+      () => run_command("s {command} feed"),
       _ => write_file("feed", feed_header + second),
     )
 
@@ -967,9 +971,11 @@ test "a shell agrees with a plain map as the room comes and goes" (
   })
 }
 
-test "load and drain exit with 3 when they have no room, even after a search that went on"
+test "a feed and a drain exit with 3 when they have no room, even after a search that went on"
     with scenarios {
-  (shortage, command) = (each(Shortage.all), each("load next", "drain"))
+  (shortage, ana) = (each(Shortage.all), long_name("Ana"))
+  command =
+    each("load next", "load --seller {ana} next", "replace --max-removed 12 {ana} next", "drain")
   with_store(() => {
     load_backlogs()
     write_file("next", feed_header + delete_row(7))
@@ -1212,6 +1218,73 @@ test "a replace with a wrong limit, or with its words missing, changes nothing" 
     session = run_command("s shell", input: "replace {words}\nprice 0 9\n")
     expect session.exit_code == 1 and session.stdout == result_header
     expect session.stderr.starts_with("vitrine: expected load [--seller NAME] FEED, replace [")
+  })
+}
+
+test "a catalog that's cut within a line is refused for that, and not for what it would remove"
+    with scenarios {
+  with_store(() => {
+    load_two_shops()
+    write_file("cut", "listing,price\nA1,1")
+    expect run_command("s replace Ana cut")
+      == CommandResult { exit_code: 1, stderr: cut_short_message("cut", 2) }
+    expect run_command("s replace Ana gone")
+      == CommandResult { exit_code: 1, stderr: "vitrine: gone: no such file or folder\n" }
+    expect output_of("s price 0 100") == result_header + two_shops
+  })
+}
+
+// After `load_backlogs`, this keeps six listings, changes one, adds one and so removes six.
+fn write_next_catalog() -> Text {
+  rows = set_rows([0, 2, 4, 8, 10, 12], 100) + set_rows([1, 21], 200)
+  write_file("next", feed_header + rows)
+  result_header + as_results(rows)
+}
+
+test "whatever fails, a replace leaves the whole old catalog or the whole new one" with scenarios {
+  set_time_limit(120s)
+  options = each("", "--cache-pages 1 --max-waiting 2")
+  with_store(() => {
+    load_backlogs()
+    _ = write_next_catalog()
+    journals: List<Text> = ["s/journal.a", "s/journal.b"]
+    check_all_or_nothing(
+      "s {options} replace {long_name("Ana")} next",
+      reads: whole_catalog() + ["s listing {long_name("5")}"],
+      ignored_files: journals,
+    )
+  })
+}
+
+test "whenever a replace runs out of room, it leaves the whole old catalog or the whole new one"
+    with scenarios {
+  set_time_limit(120s)
+  (shortage, options) = (each(Shortage.all), each("", "--cache-pages 1"))
+  operation = each(1..=100)
+  command = "s {options} replace {long_name("Ana")} next"
+  with_store(() => {
+    load_backlogs()
+    (old_catalog, new_catalog) = (searches_of_backlogs()[0].answer, write_next_catalog())
+    (result, ran_out) = sim.pause_at_file_operation(
+      operation,
+      1m,
+      () => run_command(command),
+      _ => take_away_room(shortage),
+    )
+
+    if operation == 100 { expect ran_out is none }  // So no operation was left out.
+    answers = whole_catalog().map(search => output_of(search))
+    expect answers[0].lines().sorted() == answers[1].lines().sorted()
+    if result.exit_code == 0 {
+      expect answers[0] == new_catalog
+    } else {
+      expect result.exit_code == 3 and result.stdout == "" and ran_out is not none
+      expect answers[0] == old_catalog or answers[0] == new_catalog
+    }
+
+    give_back_room()
+    _ = output_of(command)
+    expect output_of("s price 0 999") == new_catalog
   })
 }
 

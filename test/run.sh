@@ -25,6 +25,12 @@ test "$status" = 1
 echo 'vitrine: pipe: line 3: the last line has no line break, so the feed may be cut short' | diff - error
 "$PROGRAM" store seller Bia | diff expected -
 
+# A seller's catalog may come from a pipe too.
+printf 'listing,price\nMLB6,8\n' > pipe &
+test "$("$PROGRAM" store replace Bia pipe)" = 'pipe: loaded 1 row, 1 changed, 1 removed'
+printf 'listing,seller,price\nMLB6,Bia,8.00\n' > expected
+"$PROGRAM" store seller Bia | diff expected -
+
 # A seller's name that isn't UTF-8 is a wrong command line.
 printf 'action,listing,price\nset,MLB5,1\n' > feed.csv
 status=0
