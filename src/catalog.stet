@@ -25,6 +25,22 @@ pub fn apply(edit engine: Engine, action: Action, for_seller: Name? = none) -> B
   proved require engine.is_sound()
   claim if succeeds { engine.is_sound() }
 
+  // A seller only changes an id that the lookup found to be free or theirs.
+  claim before Engine.change(_, _, _) {
+    if for_seller is some(seller) {
+      last find(_, id) returned found
+        and id == action.id()
+        and (found?.seller else seller) == seller
+    }
+  }
+
+  // No row that a seller inserts or removes, in any index, is that of another seller's listing.
+  claim before Engine.change(_, index, change) {
+    if for_seller is some(seller) {
+      every other: Listing { other.seller == seller or change.row() != other.row(index) }
+    }
+  }
+
   (before, after): (Listing?, Listing?) = match action {
     :set(listing) => (find(edit engine, listing.id), listing)
     :delete(id) => (find(edit engine, id), none)
@@ -41,6 +57,8 @@ pub fn apply(edit engine: Engine, action: Action, for_seller: Name? = none) -> B
 }
 
 fn trespass(seller: Name, before: Listing?, after: Listing?) -> Trespass? {
+  claim (result is none) == ((before?.seller else seller) == seller == (after?.seller else seller))
+
   if after is some(listing) and listing.seller != seller { return :names_another }
   if before is some(listing) and listing.seller != seller { return :belongs_to_another }
   none

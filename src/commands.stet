@@ -21,6 +21,8 @@ pub fn load(edit store: Store, path: Path, seller: Name?) {
   claim before Engine.commit(_) { feed.Parser.finish returned _ }
   claim before Console.print(_) { Engine.commit returned _ }
 
+  claim before catalog.apply(_, _, for_seller) { for_seller == seller }
+
   kind: feed.Kind = if seller is some(name) { :updates(name) } else { :trusted }
   var engine = store.take_engine()
   start = engine.counts()
@@ -41,6 +43,9 @@ pub fn replace_catalog(edit store: Store, path: Path, seller: Name, max_removed:
   }
 
   claim before Console.print(_) { Engine.commit returned _ }
+
+  claim before catalog.apply(_, _, for_seller) { for_seller == seller }
+  claim before Replacement.finish(_, _, limit) { limit == max_removed }
 
   var engine = store.take_engine()
   start = engine.counts()

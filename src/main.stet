@@ -2,6 +2,7 @@
 import cli
 import io
 import system
+import ./catalog
 import ./commands { FeedRefused }
 import ./damage { Damaged }
 import ./directory
@@ -16,6 +17,9 @@ import ./store { Store }
 claim never uses journal.Journal.append except [Engine.commit]
 claim never uses journal.Journal.replace except [Engine.commit]
 claim never uses directory.Directory.take_commit except [Engine.commit]
+
+// Only catalog.apply changes a row, so its claims on sellers cover every change.
+claim never uses Engine.change except [catalog.apply]
 
 // The store's folder is opened once, and its files are reached only through that. Its path may lead
 // to another store by the time of a commit.

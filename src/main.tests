@@ -5,7 +5,6 @@ import server/scenarios {
 }
 import random
 import sim
-import ./catalog
 import ./listing { Listing }
 
 const feed_header = "action,listing,seller,price\n"
