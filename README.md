@@ -35,6 +35,8 @@ deferred 0, merged 0, page reads 1, reads avoided 0
 |-|-|
 | `init` | Makes an empty store, unless there's one already |
 | `load FEED...` | Loads each feed, whole or not at all |
+| `load --seller NAME FEED...` | Does that on one seller's behalf, and keeps each feed to their own listings |
+| `replace [--max-removed N] NAME FEED` | Takes a feed as the seller's whole catalog, and removes their listings that it doesn't name |
 | `price LOW [HIGH]`, `seller NAME`, `listing ID` | Prints the matches as CSV, and its counts on standard error |
 | `drain [PAGES]` | Merges every backlog, or just the largest few |
 | `stats` | Shows what's waiting, and the reads avoided over the store's life |
@@ -44,6 +46,25 @@ A feed is UTF-8 CSV with the four columns above, separated by commas or semicolo
 a line break (LF or CRLF), even if it's a pipe or has only a header, or it's refused as one that may be
 cut short. A feed that's cut just after a line break can't be told from a whole one.
 
+In a seller's feed, the `seller` column may be left out or a cell of it empty, and both mean NAME. The
+feed is refused if a `set` row names another seller, or if any row's listing is now someone else's. An
+id that nobody has is free to take. A plain `load` is trusted with every listing.
+
+For `replace`, the `action` column may be left out too, and every row is then a `set`. So a saved answer
+of `seller NAME` can put that catalog back. Its counts of changes and reads go to standard error.
+
+```console
+$ printf 'listing,price\nMLB4,30\n' > ana.csv
+$ vitrine store replace 'Loja da Ana' ana.csv
+ana.csv: loaded 1 row, 1 changed, 1 removed
+deferred 2, merged 0, page reads 2, reads avoided 1
+```
+
+So that a cut feed can't wipe out a shop, `replace` is refused if it would remove more than half of the
+listings that the seller had, rounded up, or more than `--max-removed N`. Only the listings that no row
+names count. **A cut just after a line break goes unnoticed if it's within that limit,** and the
+listings whose rows were lost are removed.
+
 `--cache-pages` (1,024 pages of 4 KB) and `--max-waiting` (100,000 changes) size the cache and the
 buffer. The exit code is 1 for a refused feed or shell command, 2 for a wrong command line, 3 for a
 store that's missing, in use or on a failing disk, and 4 for a damaged one. If the output can't be
@@ -52,11 +73,14 @@ written, a search exits with 3, and the other commands with 101.
 When the store has no room to save (a full disk, a quota or a file-size limit), a search still prints
 its whole answer and exits with 0. It adds a warning that says `no room`, and what it couldn't save
 stays waiting. A shell whose idle draining finds no room stays open, and tries again after its next
-command. `load` and `drain` exit with 3, as a search does on any other fault or a read-only disk.
+command. `load`, `replace` and `drain` exit with 3, as a search does on any other fault or a read-only
+disk.
 
 Loading a million listings at random prices takes 78,771 page reads and about 5 s. With
 `--max-waiting 0`, which defers nothing, it takes 1,607,005 reads and about 12 s. Five million take
-under a minute, 100 MB of memory and 1.7 GB of disk.
+under a minute, 100 MB of memory and 1.7 GB of disk. `replace` also keeps the seller's old ids in memory.
+For a seller with a million listings it takes 2 to 12 s and about 100 MB, or 415 MB if each id is
+255 bytes.
 
 ## How it works
 - `pages` holds every index's pages (src/page_file.stet). A changed page goes to a free slot, and
@@ -70,6 +94,8 @@ under a minute, 100 MB of memory and 1.7 GB of disk.
   no buffer would have cached, to count the reads avoided. Its rules are in src/engine_rules.stet.
 - src/store.stet drops an engine that has run out of room. A search then goes on from where it had
   got to in a snapshot (src/snapshot.stet), which merges a page at a time in memory and writes nothing.
+- src/catalog.stet checks a listing's owner in the lookup that each row makes anyway. src/replacement.stet
+  reads the seller's ids from the index by seller before the feed, and deletes those that no row named.
 
 ## What's proved
 The proofs are about one run, and about calls that return. They don't model a crash or the disk. Those
@@ -102,6 +128,15 @@ earlier run is in order.
   page, keeping the three indexes in step, and turning rows back into listings are only tested. So
   it's tests, and not a proof, that show that a whole search is right.
 
+**Sellers' feeds**
+- No row that `load --seller` or `replace` inserts or removes, in any index, is that of another seller's
+  listing. They change an id only if its lookup found it free or the seller's own. That the lookup finds
+  the listing, that NAME is read correctly, and that a fair feed is accepted are only tested.
+- After its rows, `replace` deletes each of the seller's old ids that isn't marked as named, and no
+  other. It deletes at most `--max-removed`, or else half of those ids, rounded up. Collecting the ids
+  and marking every row's are only tested, and so is what searches then show.
+- `replace` commits only after its last row and its last removal, and reports only after that.
+
 **Committing**
 - After a commit, the journal's records give every page's place, room and waiting changes, and the
   totals that `stats` shows, just as they are in memory. Every merged page has been written. So no record
@@ -120,9 +155,15 @@ earlier run is in order.
 
 ## What's tested, or checked as it runs
 - Searches agree with a plain model through random changes, drains, commits and restarts.
+- Sellers' feeds agree with a plain model in what they refuse, what they report and what every search
+  then shows. `load --seller` gives the counts of a plain `load`.
 - A kill, a power cut or a disk fault at each file operation of a load, a drain, a search or a shell's
   idle merge loses no committed change, repeats none and revives no listing. An idle drain of several
   batches gets a sample of those faults. test/large.py also kills the built program.
+- Those faults, or a lack of room, at each file operation of a `replace` leave the whole old catalog or
+  the whole new one. test/large_seller.py replaces a million listings, and kills that too.
+- An idle merge that finds the disk full at any file operation, and then has any later file call fail,
+  loses and repeats no change. Only that second fault may end the shell.
 - If the room runs out at any file operation of a search, it and the searches after it print their whole
   answers, and each change is merged once when there's room. A shell agrees with a plain model as the
   room comes and goes. That a search's memory doesn't grow with its answer was only measured: a million
