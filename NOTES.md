@@ -1,9 +1,7 @@
 # Notes
 
 ## Open questions
-- **Should a catalog that changes one listing twice defer nothing when it's sent again?** Its rows apply
-  in order, so `set A 10` and then `set A 20` make two changes each time, and those may be deferred.
-  A catalog that names each listing once defers nothing the second time.
+None.
 
 ## Rules that must always hold
 1. A change is deferred only when it can't force its page to split.
@@ -18,6 +16,8 @@
 7. A seller's feed never adds, changes, takes or removes another seller's listing.
 8. After `replace`, every search shows for that seller exactly the listings that the feed leaves set.
 9. A `replace` that's killed or out of room leaves the whole old catalog or the whole new one.
+10. A quiet `shell --share` that has finished draining keeps no other run waiting.
+11. A command that's refused because the store is in use changes nothing.
 
 ## Other rules
 - An id or a seller's name is 1 to 255 bytes with no ASCII control characters, so that a page holds
@@ -43,6 +43,8 @@
 - A saved answer of `seller NAME` is refused by `replace` if it has an id with a control character.
 - A feed's rows apply in order. Deleting a listing that isn't there changes nothing, so it's safe to
   load a feed again. Do that after exit code 3 or 101, when it may or may not have been committed.
+- A catalog that changes one listing twice, as `set A 10` and then `set A 20` do, makes those changes
+  each time it's sent, and may defer them. One that names each listing once defers nothing the second time.
 - A feed whose size or time changes while it's read is refused.
 - `load` stops at the first feed that it refuses, and keeps the ones before it. A shell goes on.
 - A range of prices includes both ends, and is listed by price and then id. A seller's listings are
@@ -63,11 +65,18 @@
 - A search that meets a damaged page may already have printed the listings before it. It exits with 4.
 - A damaged page isn't repaired. If changes wait for it, `drain` and an idle shell exit with 4 when they
   reach it. The store then has to be restored, or loaded afresh.
-- One run has the store at a time, and a shell has it until it ends. Others wait for `--wait`, 30 s.
-  So a search can't be piped into a load of the same store: save its output first.
+- One run has the store at a time, and a shell without `--share` has it until it ends. Others wait for
+  `--wait`, 30 s. So a search can't be piped into a load of the same store: save its output first.
+- `shell --share` lets go of the store once its input has been quiet for 200 ms and its draining has
+  finished or found no room. It takes the store again for its next command, even a mistyped one, and
+  refuses that command if the store is still in use after `--wait`.
+- A shell that has let go drains nothing. What other runs defer meanwhile waits until one of its
+  commands gets the store.
+- `shell --share` keeps its cache unless another run has saved something meanwhile, as a load, a drain
+  or a search that merges does. It then starts with an empty one.
 - A run stays with the folder that it opened, even if that's moved or another store takes its name.
   The files in that folder can't be symbolic links. Back up or restore the whole folder, and only while
-  no run has it.
+  no run has it. A `shell --share` that has let go goes on from the files that it finds there.
 - Idle time is when a `shell` is open and no input is arriving. Without a shell, `drain` does the same
   work when the operator asks.
 - A shell starts draining after 200 ms without input, and looks for input after every 64 pages. Its
