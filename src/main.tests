@@ -1208,6 +1208,35 @@ test "replace prints plain digits, and reads no page that has only other sellers
   })
 }
 
+test "a shell's replace may remove half of the listings, rounded up, and no more" with scenarios {
+  (had, limit) = each((5, 3), (2002, 1001))
+  rows = List.filled_by(had, number => "A{number},1\n")
+  with_store(() => {
+    write_file("all", "listing,price\n" + rows.join(""))
+    write_file("short", "listing,price\n" + rows[limit + 1..].join(""))
+    write_file("half", "listing,price\n" + rows[limit..].join(""))
+    _ = output_of("s replace Ana all")
+    session = run_command("s shell", input: "replace Ana short\nreplace Ana half\n")
+    expect session.exit_code == 1
+    expect session.stdout == "./half: loaded {had - limit} rows, 0 changed, {limit} removed\n"
+
+    share = "{limit + 1} of the seller's {had} listings"
+    expect session.stderr.lines()[0]
+      == "vitrine: ./short: it would remove {share}, and the limit is {limit}"
+  })
+}
+
+test "a catalog that changes a listing twice does so each time it's sent" with scenarios {
+  with_store(() => {
+    write_file("twice", "listing,price\nA1,10\nA1,20\n")
+    _ = output_of("s replace Ana twice")
+    again = run_command("s replace Ana twice")
+    expect again.stdout == "twice: loaded 2 rows, 2 changed, 0 removed\n"
+    expect again.stderr.starts_with("deferred 4,")
+    expect output_of("s price 0 99") == "{result_header}A1,Ana,20.00\n"
+  })
+}
+
 test "a replace with a wrong limit, or with its words missing, changes nothing" with scenarios {
   words =
     each("--max-removed -1 Ana 3", "--max-removed x Ana 3", "--max-removed 3", "Ana", "Ana 3 3")
