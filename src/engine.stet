@@ -61,6 +61,22 @@ pub fn Engine.open(folder: io.Folder, settings: Settings) -> Engine {
   engine
 }
 
+// Goes on with the same cache after other runs may have had the store. Returns false if it can't,
+// as when one of them has committed, and the engine then has to be dropped.
+//
+// A run that made no commit may still have left an unfinished one, and a restore may have replaced
+// the files. So they're opened again, which clears that up.
+pub fn Engine.resume(edit self, folder: io.Folder) -> Bool {
+  proved require @is_sound()
+  claim if succeeds { @is_sound() and @has_rows_of(old self) }
+
+  // Another run takes a page that was never committed for a free slot. An engine has such pages
+  // from the start if the store's `init` didn't finish.
+  if @directory.has_unsaved() or not @journal.resume() { return false }
+  @pages.resume(folder, @directory.used_slots())
+  true
+}
+
 // The caller knows what the index holds: an inserted row has to be new, and a removed one present.
 pub fn Engine.change(edit self, index: Index, change: Change) {
   proved require @is_sound()

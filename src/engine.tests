@@ -202,3 +202,57 @@ test "a page whose entry in the free-space map is wrong is reported" {
   engine.directory.set_written(id, place, leaf.free_units + 1)
   expect engine.keys_between(0, 9) fails Damaged.journal
 }
+
+test "an engine resumes just when no other has committed, and agrees with a plain set" (
+  seed: u32,
+  cache_pages: SmallCache,
+  max_waiting: u8,
+) {
+  settings = Settings { cache_pages, max_waiting }
+  folder = store()
+  var engine = new_engine(folder, settings), rng = random.new(seed), model = Set<u8>()
+  for _ in 0..12 {
+    for _ in 0..rng.below(20) { engine.toggle(edit model, u8(rng.below(100))) }
+    engine.commit()
+
+    // With so small a cache, the other engine writes to free slots even if it never commits.
+    var other = Engine.open(folder, settings), others_model = model
+    for _ in 0..=rng.below(20) { other.toggle(edit others_model, u8(rng.below(100))) }
+    is_committed = rng.below(2) == 0
+    if is_committed {
+      other.commit()
+      model = others_model
+    }
+
+    expect engine.resume(folder) == not is_committed
+    if is_committed { engine = Engine.open(folder, settings) }
+    expect engine.keys_between(0, 255) == model.keys().sorted()
+  }
+}
+
+test "an engine that resumes keeps its cache, and writes to the files that are there now" {
+  settings = Settings { cache_pages: 4, max_waiting: 1000 }
+  folder = store()
+  var engine = cold_engine_with(folder, [1, 2], settings)
+  expect engine.keys_between(0, 9) == [1, 2]
+
+  // A restore puts new files under the old names.
+  for name in folder.list_names() { folder.save(name, folder.read(name)) }
+  expect engine.resume(folder)
+  engine.change(:by_price, :insert(row_of(3)))
+  engine.commit()
+  expect engine.counts().page_reads == 1
+
+  engine = Engine.open(folder, settings)
+  expect engine.keys_between(0, 9) == [1, 2, 3]
+}
+
+test "an engine doesn't resume with pages that it wrote and never committed" {
+  settings = Settings { cache_pages: 1, max_waiting: 1000 }
+  folder = store()
+  var engine = new_engine(folder, settings)
+  expect io.read("store/pages").size > 0
+
+  _ = Engine.open(folder, Settings { ..settings, cache_pages: 4 })
+  expect io.read("store/pages").is_empty() and not engine.resume(folder)
+}

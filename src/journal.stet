@@ -145,6 +145,14 @@ pub fn Journal.open(folder: io.Folder) -> (Journal, List<u8>) {
   (Journal { folder, file, head, records: proof_only(records) }, records)
 }
 
+// Opens the file again as `open` does, after other runs may have had the store. Returns false if
+// the head has changed, and this journal is then out of date.
+pub fn Journal.resume(edit self) -> Bool {
+  if read_head(@folder) != @head { return false }
+  @file = Journal.open(@folder).0.file
+  true
+}
+
 // Commits one more record.
 pub fn Journal.append(edit self, record: [u8]) {
   claim before io.File.write_at(_, _, _) { not io.File.sync called or save_head returned _ }

@@ -51,6 +51,11 @@ pub fn PageFile.open(folder: io.Folder, committed: [Slot]) -> PageFile {
   PageFile { file, slots }
 }
 
+// Opens the file again as `open` does, after other runs may have had the store but made no commit.
+pub fn PageFile.resume(edit self, folder: io.Folder, committed: [Slot]) {
+  @file = PageFile.open(folder, committed).file
+}
+
 pub fn open_to_read(folder: io.Folder) -> io.File {
   folder.open("pages") catch io.Error { reason: :missing, .. } { fail Damaged.page }
 }
