@@ -11,7 +11,7 @@ import ./journal { FolderProblem }
 import ./listing { Name, Price }
 import ./replacement { Limit }
 import ./shell
-import ./store { Store }
+import ./store { Store, lock_folder }
 
 // Only a commit adds to the journal, so the claims on Engine.commit cover every record.
 claim never uses journal.Journal.append except [Engine.commit]
@@ -107,28 +107,18 @@ Seller is Shown, FromText {
   }
 }
 
-fn lock_store(path: Path, wait: Duration) -> (io.Folder, io.Lock) {
-  {
-    folder = io.Folder.open_to_edit(path)
-    lock = folder.lock(wait)
-    (folder, lock)
-  } catch e {
-    match e.reason {
-      :missing => fail FolderProblem.no_store
-      :busy => fail FolderProblem.in_use
-      else => fail e
-    }
-  }
-}
-
 fn run(options: Options) -> u8 {
   claim io.Folder.open_to_edit.calls.size <= 1
 
   if options.command is :init { io.make_folders(options.store.path()) }
-  (folder, _lock) = lock_store(options.store.path(), options.wait)
+  folder = io.Folder.open_to_edit(options.store.path()) catch io.Error { reason: :missing, .. } {
+    fail FolderProblem.no_store
+  }
+
+  lock = lock_folder(folder, options.wait)
   if options.command is :init { journal.create(folder) }
   settings = Settings { cache_pages: options.cache_pages, max_waiting: options.max_waiting }
-  var store = Store.open(folder, settings)
+  var store = Store.open(folder, lock, settings, options.wait)
   match options.command {
     :init => {
       var engine = store.take_engine()

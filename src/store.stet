@@ -1,11 +1,13 @@
 // A store that a run has open, and what becomes of a search that has no room to save.
 //
 // An engine can't be used after a failure. So work takes the engine out, and gives it back only
-// once it has committed. The caller locks the folder.
+// once it has committed. A store may let go of its folder's lock, and then does no work until it
+// has taken that back.
 import io
 import ./catalog
 import ./counts { Counts }
 import ./engine { Engine, Settings }
+import ./journal { FolderProblem }
 import ./listing { Listing, Query }
 import ./snapshot { Snapshot }
 
@@ -13,6 +15,8 @@ import ./snapshot { Snapshot }
 pub type Store {
   pub readonly folder: read io.Folder,
   settings: Settings,
+  wait: Duration,  // how long to wait for the lock
+  lock: io.Lock? = none,
   pub readonly engine: Engine? = none,
 }
   claim if @engine is some(open) { open.is_sound() }
@@ -36,10 +40,44 @@ fn is_lack_of_room(error: io.Error, folder: io.Folder) -> Bool {
   error.reason is :full | :too_large
 }
 
-pub fn Store.open(folder: io.Folder, settings: Settings) -> Store {
-  var store = Store { folder, settings }
+pub fn lock_folder(folder: io.Folder, wait: Duration) -> io.Lock {
+  folder.lock(wait) catch e {
+    match e.reason {
+      :missing => fail FolderProblem.no_store
+      :busy => fail FolderProblem.in_use
+      else => fail e
+    }
+  }
+}
+
+// `lock` is the folder's.
+pub fn Store.open(
+  folder: io.Folder,
+  take lock: io.Lock,
+  settings: Settings,
+  wait: Duration,
+) -> Store {
+  var store = Store { folder, settings, wait, lock }
   store.reopen()
   store
+}
+
+pub fn Store.is_held(self) -> Bool { @lock is not none }
+
+// Lets other runs have the store. The engine is kept for its cache.
+pub fn Store.let_go(edit self) { @lock = none }
+
+// Waits for the store if it was let go, and catches up with what other runs have done to it.
+pub fn Store.take_back(edit self) {
+  if @is_held() { return }
+  @lock = lock_folder(@folder, @wait)
+  if @engine.take() is some(kept) {
+    var engine = kept, is_current = false
+    _ = finds_room(@folder, () => { is_current = engine.resume(@folder) })
+    if is_current { @give_back(engine) }
+  }
+
+  @reopen()
 }
 
 // Opens an engine if there's none, which cuts off the pages that unfinished work added to the file.

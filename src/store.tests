@@ -47,9 +47,11 @@ fn folder_with_backlog() -> io.Folder {
   folder
 }
 
+fn open_store(folder: io.Folder) -> Store { Store.open(folder, folder.lock(), settings, 1s) }
+
 test "a search goes on if a write or a sync finds no room, and fails on any other fault" {
   folder = folder_with_backlog()
-  var store = Store.open(folder, settings), found = List<Listing>()
+  var store = open_store(folder), found = List<Listing>()
   reason: system.FsError = each(:full, :too_large, :read_only, :denied, :other)
   if each(false, true) {
     Disk.sync_yielding.answer_next(:failed(reason))
@@ -72,7 +74,7 @@ test "a search goes on if there's no room for any sync from some point on" {
   sync_count = each(0..=12)
   var found = List<Listing>()
   searched = with Disk = ShortOfRoom { syncs_left: sync_count } {
-    var store = Store.open(folder, settings)
+    var store = open_store(folder)
     store.search(:seller("Ana"), listing => found.push(listing))
   }
 
@@ -82,11 +84,33 @@ test "a search goes on if there's no room for any sync from some point on" {
 
 test "an answer that has no room isn't taken for a store that has none" {
   folder = folder_with_backlog()
-  var store = Store.open(folder, settings), visits = 0
+  var store = open_store(folder), visits = 0
   expect store.search(:seller("Ana"), _ => {
     visits += 1
     fail io.Error { path: "answer", reason: :full }
   }) fails io.Error { path: "answer", .. }
 
   expect visits == 1
+}
+
+test "a store that's let go can be locked by another, and then shows what that one saved" {
+  folder = folder_with_backlog()
+  var store = open_store(folder), found = List<Listing>()
+  _ = store.search(:seller("Ana"), _ => {})
+  expect lock_folder(folder, 0s) fails FolderProblem.in_use
+
+  store.let_go()
+  var other = open_store(folder)
+  expect store.take_back() fails FolderProblem.in_use
+  expect not store.is_held()
+
+  var engine = other.take_engine()
+  expect catalog.apply(edit engine, :set(Listing { ..ana, price: 2 }))
+  engine.commit()
+  other.let_go()
+
+  store.take_back()
+  expect lock_folder(folder, 0s) fails FolderProblem.in_use
+  _ = store.search(:seller("Ana"), listing => found.push(listing))
+  expect found == [Listing { ..ana, price: 2 }]
 }
