@@ -82,6 +82,7 @@ data Replace {
 
 data Shell {
   feeds: cli.File?,  // the folder that load reads from, if not this one
+  share: Bool,       // let other runs use the store while the shell is quiet
 }
 
 data Amount { price: Price }
@@ -137,7 +138,7 @@ fn run(options: Options) -> u8 {
     :stats => commands.stats(store)
     :shell(session) => {
       feeds: Path = if session.feeds is some(named) { named.path() } else { "." }
-      if not shell.run(edit store, feeds) { return 1 }
+      if not shell.run(edit store, feeds, session.share) { return 1 }
     }
   }
 

@@ -1444,3 +1444,187 @@ fn expect_offers(offers: Map<Text, Offer>, sellers: [Text]) {
 
   expect run_command("s shell", input: input).stdout == expected
 }
+
+const in_use = "vitrine: another run is using the store\n"
+
+fn is_store_free() -> Bool {
+  result = run_command("s --wait 0s stats")
+  if result.exit_code != 0 {
+    expect result == CommandResult { exit_code: 3, stderr: in_use }
+  }
+
+  result.exit_code == 0
+}
+
+fn store_files() -> List<List<u8>?> { StoreFile.all.map(file => read_file_bytes(file.path)) }
+
+test "a shared shell starts as any shell does, and prints what any would" with scenarios {
+  scenarios.run(main, autostart: false, () => {
+    expect run_command("s shell --share", input: "stats\n")
+      == CommandResult { exit_code: 3, stderr: "vitrine: there's no store in that folder\n" }
+    expect run_command("s init") == CommandResult {}
+
+    write_file("ana.csv", "listing,price\nA1,10\nA2,20\nA3,30\nA4,40\nA5,50\n")
+    ana = "{result_header}A1,Ana,10.00\nA2,Ana,20.00\nA3,Ana,30.00\nA4,Ana,40.00\nA5,Ana,50.00\n"
+    first = run_command("s shell --share", input: "replace Ana ana.csv\n\nseller Ana\nseller Ana\n")
+    expect first.exit_code == 0 and first.stderr.contains("page reads 0")
+    expect first.stdout == "./ana.csv: loaded 5 rows, 5 changed, 0 removed\n{ana}{ana}"
+
+    write_file("short.csv", "listing,price\nA1,11\n")
+    second = run_command("s shell --share", input: "replace Ana short.csv\nseller Ana\n")
+    expect second.exit_code == 1 and second.stdout == ana
+    expect second.stderr.contains(
+      "short.csv: it would remove 4 of the seller's 5 listings, and the limit is 3"
+    )
+
+    write_file("in/bia.csv", "listing;price\nB1;15\nB1;25,50\n")
+    input = "replace Bia bia.csv\nreplace Bia bia.csv\nprice 15 30\n"
+    third = run_command("--wait 1s s shell --feeds in --share", input: input)
+    expect third.exit_code == 0
+    expect third.stdout
+      == "in/bia.csv: loaded 2 rows, 2 changed, 0 removed\n".repeat(2)
+        + "{result_header}A2,Ana,20.00\nB1,Bia,25.50\nA3,Ana,30.00\n"
+    expect run_command("s shell --share", input: each("\n", " \u{c}\n")) == CommandResult {}
+
+    _ = start_command("s shell")
+    wait(1s)
+    expect run_command("s --wait 1s shell --share")
+      == CommandResult { exit_code: 3, stderr: in_use }
+  })
+}
+
+test "only a shell takes --share" with scenarios {
+  command =
+    each("init", "load a", "replace Ana a", "price 1", "seller a", "listing a", "drain", "stats")
+  with_store(() => {
+    result = run_command("s {command} --share")
+    expect result.exit_code == 2 and result.stdout == ""
+  })
+}
+
+test "a shared shell lets go once it has had 200 ms without input" with scenarios {
+  sim.set_max_delay(0ms)
+  with_store(() => {
+    shell = start_command("s shell --share")
+    for line in ["stats\n", "\n", "sta"] {
+      wait(180ms)
+      expect not is_store_free()
+      shell.type_text(line)
+    }
+
+    // Half a line isn't a command yet.
+    wait(220ms)
+    expect is_store_free()
+    shell.type_text("ts\n")
+    wait(180ms)
+    expect pages_waiting_in(shell.stdout()) == [0, 0] and not is_store_free()
+
+    wait(60ms)
+    expect is_store_free()
+  })
+}
+
+test "a shared shell lets go as soon as it has drained every batch, and not before" with scenarios {
+  with_store(() => {
+    load_many_backlogs()
+    _ = start_command("s shell --share")
+    wait(100ms)
+    other = start_command("s stats")
+    expect other.wait_for_exit(350ms) == 0 and pages_waiting_in(other.stdout()) == [0]
+  })
+}
+
+test "a shared shell sees what other runs saved, and drains that only after a command"
+    with scenarios {
+  with_store(() => {
+    load_sample()
+    shell = start_command("s shell --share")
+    expect answer_to(shell, "seller Ana") == "{result_header}MLB1,Ana,250.00\nMLB2,Ana,19.90\n"
+
+    write_file("next", "{feed_header}delete,MLB1,,\nset,MLB2,Bia,7\n")
+    _ = output_of("s load next")
+    shell.type_text("\n")
+    wait(1m)
+    expect pages_waiting_in(output_of("s --wait 0s stats")) == [2]
+
+    write_file("mine", "listing,price\nMLB2,8\n")
+    expect answer_to(shell, "seller Ana") == result_header
+    expect answer_to(shell, "replace Ana mine") == ""
+    expect shell.stderr().ends_with("line 2: the listing belongs to another seller\n")
+    wait(1s)
+    expect pages_waiting_in(output_of("s --wait 0s stats")) == [0]
+  })
+}
+
+test "a shared shell keeps its cache while no other run saves anything" with scenarios {
+  others: List<Text> =
+    each([], ["stats", "seller Ana", "drain", "init", "--cache-pages 1 load bad"])
+  with_store(() => {
+    load_sample()
+    write_file("bad", feed_header + set_rows(List.filled_by(40, number => number), 0) + "set\n")
+    _ = output_of("s drain")
+    shell = start_command("s shell --share")
+    answer = answer_to(shell, "seller Ana")
+    wait(1s)
+    for command in others {
+      expect run_command("s --wait 0s {command}").exit_code
+        == if command.contains("bad") { 1 } else { 0 }
+    }
+
+    expect answer_to(shell, "seller Ana") == answer
+    expect shell.stderr().lines() == [
+      "deferred 0, merged 0, page reads 1, reads avoided 0",
+      "deferred 0, merged 0, page reads 0, reads avoided 0",
+    ]
+  })
+}
+
+test "a command that can't get the store is refused and changes nothing, and the shell goes on"
+    with scenarios {
+  command = each("load next", "replace Ana next", "seller Ana", "drain", "stats", "help")
+  with_store(() => {
+    shell = start_command("s --wait 2s shell --share")
+    wait(1s)
+    load_sample()
+    write_file("next", "{feed_header}delete,MLB1,,\n")
+    files = store_files()
+    folder = io.Folder.open_to_edit("s")
+    lock = folder.lock()
+    shell.type_text("{command}\n")
+    wait(1900ms)
+    expect shell.stderr() == ""
+    wait(200ms)
+    expect shell.stderr() == in_use and shell.stdout() == ""
+
+    // That command didn't get the store, so it doesn't start the draining either.
+    _ = take lock
+    wait(1m)
+    expect store_files() == files
+
+    expect answer_to(shell, "listing MLB1") == "{result_header}MLB1,Ana,250.00\n"
+    shell.close_input()
+    expect shell.wait_for_exit(1s) == 1
+  })
+}
+
+test "a shared shell waits for the store, but not for a blank line or the end of its input"
+    with scenarios {
+  with_store(() => {
+    shell = start_command("s shell --share")
+    wait(1s)
+    first = start_command("s shell")
+    wait(1s)
+    shell.type_text("listing a\n")
+    wait(29s)
+    expect shell.stdout() == ""
+    first.close_input()
+    wait(1s)
+    expect shell.stdout() == result_header
+
+    _ = start_command("s shell")
+    wait(1s)
+    shell.type_text("\n \t\r\n")
+    shell.close_input()
+    expect shell.wait_for_exit(100ms) == 0 and not is_store_free()
+  })
+}

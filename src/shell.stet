@@ -1,15 +1,17 @@
 // A session that keeps the store open. It runs a command for each line of standard input, and
-// drains the buffer while none is arriving.
+// drains the buffer while none is arriving. A shared one then lets go of the store until its next
+// command.
 import io
 import shlex
 import system
 import tasks
 import ./commands { FeedRefused }
+import ./journal { FolderProblem }
 import ./listing { Name, Price }
 import ./replacement { Limit }
 import ./store { Store, finds_room }
 
-const idle_delay = 200ms  // how long the input has to be quiet before draining starts
+const idle_delay = 200ms  // how long the input has to be quiet to drain, or to let go
 
 // Each batch is one commit, and a command that arrives meanwhile waits only for that batch.
 const idle_batch_pages = 64
@@ -21,9 +23,10 @@ const usage = "expected load [--seller NAME] FEED, replace [--max-removed N] NAM
 data BadCommand { message: Text }
 
 // Returns whether every command was carried out. Feeds are named inside the folder `feeds`.
-pub fn run(edit store: Store, feeds: Path) -> Bool {
+pub fn run(edit store: Store, feeds: Path, is_shared: Bool) -> Bool {
   var input = io.stdin(), is_all_done = true
-  while next_line(edit store, edit input) is some(line) {
+  while next_line(edit store, edit input, is_shared) is some(line) {
+    if is_blank(line) { continue }
     problem = run_line(edit store, feeds, line) else continue
     Log.line("vitrine: {system.unquoted_line(problem)}")
     is_all_done = false
@@ -32,13 +35,14 @@ pub fn run(edit store: Store, feeds: Path) -> Bool {
   is_all_done
 }
 
-fn next_line(edit store: Store, edit input: io.Reader) -> List<u8>? {
+fn next_line(edit store: Store, edit input: io.Reader, is_shared: Bool) -> List<u8>? {
   var patience = idle_delay
-  while store.engine?.waiting_changes() != 0 {
+  while store.is_held() and (is_shared or may_have_backlog(store)) {
     {
       return tasks.limit_waits(patience, () => input.read_line())
     } catch io.Error { reason: :busy | :canceled, .. } {}
 
+    if not may_have_backlog(store) { break }
     folder = store.folder
     if not finds_room(folder, () => drain_batch(edit store)) {
       store.reopen()
@@ -48,13 +52,19 @@ fn next_line(edit store: Store, edit input: io.Reader) -> List<u8>? {
     patience = pause_between_batches
   }
 
+  if is_shared { store.let_go() }
+
   // There's no more idle work until after a command, and a blank line isn't one.
   while input.read_line() is some(line) {
-    if not line.trim().is_empty() { return line }
+    if not is_blank(line) { return line }
   }
 
   none
 }
+
+fn is_blank(line: [u8]) -> Bool { line.trim().is_empty() }
+
+fn may_have_backlog(store: Store) -> Bool { store.engine?.waiting_changes() != 0 }
 
 fn drain_batch(edit store: Store) {
   var engine = store.take_engine()
@@ -65,6 +75,7 @@ fn drain_batch(edit store: Store) {
 
 // Returns what was wrong, if the command was refused.
 fn run_line(edit store: Store, feeds: Path, line: [u8]) -> Text? {
+  store.take_back() catch FolderProblem.in_use { return "{FolderProblem.in_use.message}" }
   run_command(edit store, feeds, line) catch e {
     match e {
       BadCommand(bad) => return bad.message
@@ -83,7 +94,6 @@ fn run_command(edit store: Store, feeds: Path, line: [u8]) {
   text = line.utf8() else fail BadCommand { message: "the line isn't UTF-8" }
   words = shlex.split(text) else fail BadCommand { message: "a quote isn't closed" }
   match words {
-    [] => {}
     ["load", name] => commands.load(edit store, feed_path(feeds, name), none)
     ["load", "--seller", seller, name] => {
       commands.load(edit store, feed_path(feeds, name), seller_in(seller))
