@@ -1628,3 +1628,148 @@ test "a shared shell waits for the store, but not for a blank line or the end of
     expect shell.wait_for_exit(100ms) == 0 and not is_store_free()
   })
 }
+
+// Starts a shared shell that has searched each index, and waits until it has let go.
+fn warm_shared_shell() -> HostProcess {
+  shell = start_command("s shell --share")
+  wait(1s)
+  for search in searches_of_backlogs() { expect answer_to(shell, search.command) == search.answer }
+  wait(1s)
+  shell
+}
+
+test "a shared shell goes on from whatever a run has left that was killed or out of room"
+    with scenarios {
+  set_time_limit(120s)
+  (options, operation) = (each("", "--cache-pages 1"), each(1..=100))
+  with_store(() => {
+    load_backlogs()
+    shell = warm_shared_shell()
+    (old_catalog, new_catalog) = (searches_of_backlogs()[0].answer, write_next_catalog())
+    (result, stopped) = sim.pause_at_file_operation(
+      operation,
+      1m,
+      () => run_command("s {options} replace {long_name("Ana")} next"),
+      caller => if each(true, false) { sim.kill(caller) } else { take_away_room(:full_disk) },
+    )
+
+    if operation == 100 { expect stopped is none }  // So no operation was left out.
+
+    // The shell's own commit goes where the other's unfinished one was.
+    give_back_room()
+    write_file("mine", feed_header + set_rows([50], 900))
+    shell.type_text("load mine\n")
+    wait(1s)
+    found = answer_to(shell, "price 0 999")
+    added = as_results(set_rows([50], 900))
+    expect found == new_catalog + added or (result.exit_code != 0 and found == old_catalog + added)
+
+    power_loss()
+    for search in whole_catalog() {
+      expect output_of(search).lines().sorted() == found.lines().sorted()
+    }
+  })
+}
+
+test "whatever fails as a shared shell takes the store back, no change is lost or repeated"
+    with scenarios {
+  set_time_limit(120s)
+  has_other_saved = each(false, true)
+  with_store(() => {
+    load_backlogs()
+    write_file("delete", feed_header + delete_row(7))
+    write_file("set", feed_header + set_rows([7], 100))
+    shell = warm_shared_shell()
+    if has_other_saved { _ = output_of("s load delete set") }
+    simulate(() => {
+      shell.type_text("drain\n")
+      wait(20m)
+    })
+
+    give_back_room()
+    if shell.exit_code() is none {
+      expect shell.stdout().ends_with(", 0 still waiting\n") and is_store_free()
+    }
+
+    shell.close_input()
+    expect shell.wait_for_exit(1m) is some(0 | 3 | 137 | 143)
+    numbers = List.filled_by(14, number => number).filter(number => number != 3)
+    expect_merged_once(numbers, 100, change_count: if has_other_saved { 36 } else { 32 })
+  })
+}
+
+test "a shared shell that has no room lets go all the same, and still answers searches"
+    with scenarios {
+  (shortage, is_commit_cut_off) = (each(Shortage.all), each(false, true))
+  with_store(() => {
+    load_backlogs()
+    take_away_room(shortage)
+    shell = start_command("s shell --share")
+    wait(1s)
+    expect output_of("s --wait 0s stats").contains("changes waiting: 14\n")
+    if is_commit_cut_off {
+      give_back_room()
+      name = if uses_journal_a() { "s/journal.a" } else { "s/journal.b" }
+      write_file(name, (read_file_bytes(name) else panic("it's in use")) + [1, 2, 3])
+      take_away_room(shortage)
+    }
+
+    for search in searches_of_backlogs() {
+      expect answer_to(shell, search.command) == search.answer
+      wait(1s)
+      expect is_store_free()
+    }
+
+    give_back_room()
+    _ = ask_pages_waiting(shell)
+    wait(1s)
+    expect pages_waiting_in(output_of("s --wait 0s stats")) == [0]
+    expect_backlogs_merged_once()
+  })
+}
+
+test "a shared shell takes back the folder that it opened, and not one that has its name"
+    with scenarios {
+  with_store(() => {
+    write_file("next", "{feed_header}set,MLB9,Bia,9\n")
+    shell = start_command("s --wait 1s shell --share")
+    wait(1s)
+    io.rename("s", "moved")
+    expect run_command("s init") == CommandResult {}
+    holder = start_command("moved shell")
+    wait(1s)
+    shell.type_text("load next\n")
+    wait(2s)
+    expect shell.stderr() == in_use
+
+    holder.close_input()
+    expect answer_to(shell, "load next").contains("loaded 1 row")
+    expect output_of("s price 0 999") == result_header
+    expect output_of("moved seller Bia") == "{result_header}MLB9,Bia,9.00\n"
+  })
+}
+
+test "a shared shell follows a restore of the whole store, and reports an older head alone"
+    with scenarios {
+  is_whole = each(true, false)
+  with_store(() => {
+    load_sample()
+    backup = store_files()
+    write_file("next", "{feed_header}delete,MLB1,,\n")
+    shell = start_command("s shell --share")
+    _ = answer_to(shell, "load next")
+    expect answer_to(shell, "listing MLB1") == result_header
+    wait(1s)
+    for at, file in StoreFile.all {
+      if is_whole or file is :head { write_file(file.path, backup[at] else []) }
+    }
+
+    answer = answer_to(shell, "listing MLB1")
+    shell.close_input()
+    if is_whole {
+      expect shell.wait_for_exit(1s) == 0 and answer == "{result_header}MLB1,Ana,250.00\n"
+    } else {
+      expect shell.wait_for_exit(1s) == 4 and answer == ""
+    }
+  })
+}
