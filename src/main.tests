@@ -1773,3 +1773,124 @@ test "a shared shell follows a restore of the whole store, and reports an older 
     }
   })
 }
+
+// Changes a few of 30 listings in `prices`, and returns the feed that does the same.
+fn draw_feed(edit rng: random.Rng, edit prices: Map<Int, Int>) -> Text {
+  var feed: Text = feed_header
+  for _ in 0..rng.below(10) {
+    (number, price) = (rng.below(30), rng.below(100))
+    if rng.below(4) == 0 {
+      feed.add(delete_row(number))
+      _ = prices.swap_remove(number)
+    } else {
+      feed.add(set_rows([number], price * 30))
+      prices[number] = price * 30
+    }
+  }
+
+  feed
+}
+
+fn answer_for(prices: Map<Int, Int>) -> Text {
+  rows = prices.map((number, price) => (price + number, set_rows([number], price))).sorted()
+  result_header + as_results(rows.map(row => row.1).join(""))
+}
+
+test "a shared shell prints just what another shell does, counts included" (seed: u32)
+    with scenarios {
+  set_time_limit(120s)
+  var rng = random.new(seed), prices = Map<Int, Int>()
+  options = "--cache-pages {1 + rng.below(20)} --max-waiting {rng.below(80)}"
+  commands: List<Text> = [
+    "load next",
+    "load next",
+    "load next",
+    "load bad",
+    "replace {long_name("Ana")} next",
+    "price 0 999",
+    "seller {long_name("Ana")}",
+    "listing {long_name("5")}",
+    "stats",
+    "drain",
+    "help",
+    "",
+  ]
+
+  with_store(() => {
+    expect run_command("t init") == CommandResult {}
+    shells = [start_command("s {options} shell --share"), start_command("t {options} shell")]
+    for _ in 0..20 {
+      feed = draw_feed(edit rng, edit prices)
+      write_file("next", feed)
+      write_file("bad", "{feed}set\n")
+      command = commands[rng.below(commands.size)]
+      for shell in shells { shell.type_text("{command}\nstats\n") }
+      wait(2s)
+      expect is_store_free()
+      expect shells[0].stdout() == shells[1].stdout() and shells[0].stderr() == shells[1].stderr()
+    }
+  })
+}
+
+test "two shared shells and other runs agree with a plain map" (seed: u32) with scenarios {
+  set_time_limit(120s)
+  var rng = random.new(seed), prices = Map<Int, Int>()
+  options = "--cache-pages {1 + rng.below(20)} --max-waiting {rng.below(80)}"
+  with_store(() => {
+    shells = [start_command("s {options} shell --share"), start_command("s shell --share")]
+    wait(1s)  // Each has the store until its first quiet spell.
+    for _ in 0..30 {
+      (command, expected): (Str, Text?) = match rng.below(5) {
+        0 | 1 => {
+          write_file("next", draw_feed(edit rng, edit prices))
+          ("load next", none)
+        }
+        2 => ("drain 1", none)
+        else => ("price 0 9999", answer_for(prices))
+      }
+
+      output = if shells.get(rng.below(3)) is some(shell) {
+        printed = shell.stdout().size
+        shell.type_text("{command}\n")
+        wait(2s)
+        copy shell.stdout()[printed..]
+      } else {
+        output_of("s --wait 0s {options} {command}")
+      }
+
+      if expected is some(answer) { expect output == answer }
+    }
+
+    for shell in shells { shell.close_input() }
+    for shell in shells { expect shell.wait_for_exit(1s) == 0 }
+    power_loss()
+    expect output_of("s price 0 9999") == answer_for(prices)
+    _ = output_of("s drain")
+    counts = output_of("s stats").lines().map(line => copy line.cut_last(' ').1)
+    expect counts[3] == counts[4]  // The changes deferred are those merged.
+  })
+}
+
+test "if shared shells and another run all want one free id at once, just one gets it"
+    with scenarios {
+  delays = [each(0ms, 10ms), each(0ms, 10ms, 225ms)]
+  with_store(() => {
+    write_file("claim", "action,listing,price\nset,MLB7,7\n")
+    shells = [start_command("s shell --share"), start_command("s shell --share")]
+    for shell in shells { shell.type_text("listing MLB7\n") }  // Each now has that page cached.
+    wait(2s)
+
+    shells[0].type_text("load --seller Seller0 claim\n")
+    wait(delays[0])
+    shells[1].type_text("load --seller Seller1 claim\n")
+    wait(delays[1])
+    other = start_command("s load --seller Seller2 claim")
+    wait(2s)
+    for shell in shells { shell.close_input() }
+    exit_codes = [shells[0], shells[1], other].map(process => process.wait_for_exit(1s))
+    expect exit_codes.count(code => code == 1) == 2
+
+    winner = exit_codes.find(0) else panic("one load is accepted")
+    expect output_of("s price 7") == "{result_header}MLB7,Seller{winner},7.00\n"
+  })
+}

@@ -149,6 +149,44 @@ def check_idle_drain(catalog):
     assert number_after("changes waiting", run("store", "stats")) == 0
     for seller in SELLERS:
         assert run("store", "seller", seller) == expected(catalog, seller)
+    return catalog
 
 
-check_idle_drain(check_no_room(check_kills(load_and_check_reads_avoided())))
+def check_shared_shell(catalog):
+    pipes = {"stdin": subprocess.PIPE, "stdout": subprocess.PIPE, "stderr": subprocess.PIPE}
+    words = [PROGRAM, "store", "--wait", "1s", "shell", "--share"]
+    with subprocess.Popen(words, encoding="utf-8", **pipes) as shell:
+
+        def search():
+            """Checks the shell's answer, and returns how many pages it read."""
+            answer = expected(catalog, SELLERS[0])
+            print(f"seller '{SELLERS[0]}'", file=shell.stdin, flush=True)
+            assert "".join(shell.stdout.readline() for _ in answer.splitlines()) == answer
+            return number_after("page reads", shell.stderr.readline())
+
+        assert search() > 0
+        run("store", "stats")  # This waits until the shell has let go.
+        assert search() == 0
+
+        for _ in range(3):
+            catalog = write_feed(catalog, sorted(rng.choices(range(LISTINGS), k=15_000)))
+            run("store", "load", "feed.csv")
+            kill_after(rng.uniform(0, 0.08), "store", "--cache-pages", "8", "drain")
+            search()
+            assert number_after("changes waiting", run("store", "stats")) == 0
+
+        search()  # The draining has pushed the seller's pages out of the cache.
+        with subprocess.Popen([PROGRAM, "store", "shell"], encoding="utf-8", **pipes) as holder:
+            print("stats", file=holder.stdin, flush=True)
+            holder.stdout.readline()
+            print("drain", file=shell.stdin, flush=True)
+            assert shell.stderr.readline() == "vitrine: another run is using the store\n"
+            holder.communicate()
+
+        assert search() == 0
+        assert shell.communicate() == ("", "") and shell.returncode == 1
+
+    assert run("store", "price", "0", "5000") == expected(catalog)
+
+
+check_shared_shell(check_idle_drain(check_no_room(check_kills(load_and_check_reads_avoided()))))
