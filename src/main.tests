@@ -1728,6 +1728,22 @@ test "a shared shell that has no room lets go all the same, and still answers se
   })
 }
 
+test "a shared shell with a backlog left doesn't drain it while another run has the store"
+    with scenarios {
+  with_store(() => {
+    load_backlogs()
+    take_away_room(:full_disk)
+    shell = start_command("s --wait 0s shell --share")
+    wait(1s)
+    give_back_room()
+    _lock = io.Folder.open_to_edit("s").lock()
+    files = store_files()
+    shell.type_text("stats\n")
+    wait(1m)
+    expect shell.stderr() == in_use and store_files() == files
+  })
+}
+
 test "a shared shell takes back the folder that it opened, and not one that has its name"
     with scenarios {
   with_store(() => {
