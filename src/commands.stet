@@ -16,6 +16,8 @@ pub data FeedRefused { message: Text }
 
 // A feed that's loaded for a seller is kept to their own listings.
 pub fn load(edit store: Store, path: Path, seller: Name?) {
+  proved require store.is_held()
+
   // A feed is committed once, after its last row, and is only then reported as loaded.
   claim before catalog.apply(_, _, _) { not Engine.commit called }
   claim before Engine.commit(_) { feed.Parser.finish returned _ }
@@ -36,6 +38,8 @@ pub fn load(edit store: Store, path: Path, seller: Name?) {
 
 // Takes a feed as the seller's whole catalog.
 pub fn replace_catalog(edit store: Store, path: Path, seller: Name, max_removed: Limit?) {
+  proved require store.is_held()
+
   // The rows and the removals are one commit, which is only then reported.
   claim before catalog.apply(_, _, _) { not Engine.commit called }
   claim before Engine.commit(_) {
@@ -130,6 +134,8 @@ fn or_refuse<T: Owned>(call: fn() -> T fails io.Error) -> T {
 }
 
 pub fn drain(edit store: Store, max_pages: Size?) {
+  proved require store.is_held()
+
   var engine = store.take_engine()
   (changes_before, pages_before) = (engine.waiting_changes(), engine.waiting_pages())
   engine.drain(max_pages else pages_before)
@@ -141,6 +147,8 @@ pub fn drain(edit store: Store, max_pages: Size?) {
 }
 
 pub fn search(edit store: Store, query: Query) {
+  proved require store.is_held()
+
   var sheet = csv.Writer.for_programs(',', line_ending: :lf)
   var searched = Searched { work: Counts {}, had_room: true }
   io.with_stdout(add => {
@@ -159,6 +167,8 @@ pub fn search(edit store: Store, query: Query) {
 }
 
 pub fn stats(store: Store) {
+  proved require store.is_held()
+
   if store.engine is some(engine) {
     print_stats(engine.directory)
   } else {

@@ -69,6 +69,8 @@ pub fn Engine.open(folder: io.Folder, settings: Settings) -> Engine {
 pub fn Engine.resume(edit self, folder: io.Folder) -> Bool {
   proved require @is_sound()
   claim if succeeds { @is_sound() and @has_rows_of(old self) }
+  claim if succeeds and result { Journal.resume returned true and PageFile.resume returned _ }
+  claim identical(@cache, old @cache) and @has_journal_of(old self)
 
   // Another run takes a page that was never committed for a free slot. An engine has such pages
   // from the start if the store's `init` didn't finish.

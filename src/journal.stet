@@ -148,6 +148,13 @@ pub fn Journal.open(folder: io.Folder) -> (Journal, List<u8>) {
 // Opens the file again as `open` does, after other runs may have had the store. Returns false if
 // the head has changed, and this journal is then out of date.
 pub fn Journal.resume(edit self) -> Bool {
+  claim if succeeds {
+    any read_head returned head { result == (head == @head) }
+  }
+
+  claim if succeeds and result { Journal.open returned _ }
+  claim @head == old @head and @records == old @records
+
   if read_head(@folder) != @head { return false }
   @file = Journal.open(@folder).0.file
   true

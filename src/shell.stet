@@ -36,6 +36,10 @@ pub fn run(edit store: Store, feeds: Path, is_shared: Bool) -> Bool {
 }
 
 fn next_line(edit store: Store, edit input: io.Reader, is_shared: Bool) -> List<u8>? {
+  // A shared shell lets go before it waits for input with no time limit, and no other shell does.
+  claim before wait_for_command(_) { not is_shared or Store.let_go called }
+  claim store.is_held() == ((old store).is_held() and not (is_shared and wait_for_command called))
+
   var patience = idle_delay
   while store.is_held() and (is_shared or may_have_backlog(store)) {
     {
@@ -54,7 +58,11 @@ fn next_line(edit store: Store, edit input: io.Reader, is_shared: Bool) -> List<
 
   if is_shared { store.let_go() }
 
-  // There's no more idle work until after a command, and a blank line isn't one.
+  wait_for_command(edit input)
+}
+
+// There's no more idle work until after a command, and a blank line isn't one.
+fn wait_for_command(edit input: io.Reader) -> List<u8>? {
   while input.read_line() is some(line) {
     if not is_blank(line) { return line }
   }
@@ -67,6 +75,8 @@ fn is_blank(line: [u8]) -> Bool { line.trim().is_empty() }
 fn may_have_backlog(store: Store) -> Bool { store.engine?.waiting_changes() != 0 }
 
 fn drain_batch(edit store: Store) {
+  proved require store.is_held()
+
   var engine = store.take_engine()
   engine.drain(idle_batch_pages)
   engine.commit()
@@ -91,6 +101,8 @@ fn run_line(edit store: Store, feeds: Path, line: [u8]) -> Text? {
 }
 
 fn run_command(edit store: Store, feeds: Path, line: [u8]) {
+  proved require store.is_held()
+
   text = line.utf8() else fail BadCommand { message: "the line isn't UTF-8" }
   words = shlex.split(text) else fail BadCommand { message: "a quote isn't closed" }
   match words {

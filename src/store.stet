@@ -57,6 +57,8 @@ pub fn Store.open(
   settings: Settings,
   wait: Duration,
 ) -> Store {
+  claim if succeeds { result.is_held() }
+
   var store = Store { folder, settings, wait, lock }
   store.reopen()
   store
@@ -65,10 +67,26 @@ pub fn Store.open(
 pub fn Store.is_held(self) -> Bool { @lock is not none }
 
 // Lets other runs have the store. The engine is kept for its cache.
-pub fn Store.let_go(edit self) { @lock = none }
+pub fn Store.let_go(edit self) {
+  claim not @is_held()
+
+  @lock = none
+}
 
 // Waits for the store if it was let go, and catches up with what other runs have done to it.
 pub fn Store.take_back(edit self) {
+  claim if succeeds { @is_held() }
+
+  // No file is touched without the lock, so a run that finds the store in use changes nothing.
+  claim before Engine.resume(_, _) { io.Folder.lock returned _ }
+  claim before Engine.open(_, _) { io.Folder.lock returned _ }
+  claim never uses files except [io.Folder.lock, Engine.resume, Engine.open, is_lack_of_room]
+
+  // The old engine is only kept if it was found to be up to date.
+  claim if succeeds and not (old self).is_held() and @engine is not none {
+    Engine.resume returned true or Engine.open returned _
+  }
+
   if @is_held() { return }
   @lock = lock_folder(@folder, @wait)
   if @engine.take() is some(kept) {
@@ -82,11 +100,14 @@ pub fn Store.take_back(edit self) {
 
 // Opens an engine if there's none, which cuts off the pages that unfinished work added to the file.
 pub fn Store.reopen(edit self) {
+  proved require @is_held()
+
   folder = @folder
   _ = finds_room(folder, () => @give_back(@take_engine()))
 }
 
 pub fn Store.take_engine(edit self) -> Engine {
+  proved require @is_held()
   claim if succeeds { result.is_sound() }
 
   @engine.take() else Engine.open(@folder, @settings)
@@ -103,6 +124,8 @@ pub data Searched { work: Counts, had_room: Bool }
 
 // Visits every listing that matches, once and in order, and saves the merges if there's room.
 pub fn Store.search<E>(edit self, query: Query, visit: fn(Listing) fails E) -> Searched {
+  proved require @is_held()
+
   var visited = 0, is_answered = false, page_reads = 0
   @reopen()
   if @engine.take() is some(opened) {
