@@ -70,6 +70,7 @@ None.
 - `shell --share` lets go of the store once its input has been quiet for 200 ms and its draining has
   finished or found no room. It takes the store again for its next command, even a mistyped one, and
   refuses that command if the store is still in use after `--wait`.
+- A shell that's still printing an answer isn't quiet, so one whose output nobody reads keeps the store.
 - A shell that has let go drains nothing. What other runs defer meanwhile waits until one of its
   commands gets the store.
 - `shell --share` keeps its cache unless another run has saved something meanwhile, as a load, a drain

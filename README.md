@@ -40,7 +40,7 @@ deferred 0, merged 0, page reads 1, reads avoided 0
 | `price LOW [HIGH]`, `seller NAME`, `listing ID` | Prints the matches as CSV, and its counts on standard error |
 | `drain [PAGES]` | Merges every backlog, or just the largest few |
 | `stats` | Shows what's waiting, and the reads avoided over the store's life |
-| `shell [--feeds DIR]` | Runs those commands, apart from `init`, from standard input, and drains while it's quiet |
+| `shell [--feeds DIR] [--share]` | Runs those commands, apart from `init`, from standard input, and drains while it's quiet |
 
 A feed is UTF-8 CSV with the four columns above, separated by commas or semicolons. It has to end with
 a line break (LF or CRLF), even if it's a pipe or has only a header, or it's refused as one that may be
@@ -65,6 +65,12 @@ listings that the seller had, rounded up, or more than `--max-removed N`. Only t
 names count. **A cut just after a line break goes unnoticed if it's within that limit,** and the
 listings whose rows were lost are removed.
 
+One run has the store at a time, and the others wait for up to `--wait` (30 s). A shell has it until it
+ends. `shell --share` lets go once its input has been quiet for 200 ms and its draining has finished or
+stopped, so scheduled commands can run beside it. It takes the store again for its next command. If the
+store is still in use after `--wait`, that command is refused and the shell goes on. It keeps its cache
+unless another run has saved something. What other runs defer is drained after its next command.
+
 `--cache-pages` (1,024 pages of 4 KB) and `--max-waiting` (100,000 changes) size the cache and the
 buffer. The exit code is 1 for a refused feed or shell command, 2 for a wrong command line, 3 for a
 store that's missing, in use or on a failing disk, and 4 for a damaged one. If the output can't be
@@ -80,7 +86,8 @@ Loading a million listings at random prices takes 78,771 page reads and about 5 
 `--max-waiting 0`, which defers nothing, it takes 1,607,005 reads and about 12 s. Five million take
 under a minute, 100 MB of memory and 1.7 GB of disk. `replace` also keeps the seller's old ids in memory.
 For a seller with a million listings it takes 2 to 12 s and about 100 MB, or 415 MB if each id is
-255 bytes.
+255 bytes. With five million listings, a shared shell takes the store back in about 20 ms, or 250 ms if
+another run has saved something.
 
 ## How it works
 - `pages` holds every index's pages (src/page_file.stet). A changed page goes to a free slot, and
@@ -94,6 +101,9 @@ For a seller with a million listings it takes 2 to 12 s and about 100 MB, or 415
   no buffer would have cached, to count the reads avoided. Its rules are in src/engine_rules.stet.
 - src/store.stet drops an engine that has run out of room. A search then goes on from where it had
   got to in a snapshot (src/snapshot.stet), which merges a page at a time in memory and writes nothing.
+- src/store.stet also holds the folder's lock. When it takes that back, it keeps its engine and opens
+  the files again if the head is the same, and otherwise starts a new engine. The head has the journal's
+  size and checksum, so it changes with every commit.
 - src/catalog.stet checks a listing's owner in the lookup that each row makes anyway. src/replacement.stet
   reads the seller's ids from the index by seller before the feed, and deletes those that no row named.
 
@@ -137,6 +147,15 @@ earlier run is in order.
   and marking every row's are only tested, and so is what searches then show.
 - `replace` commits only after its last row and its last removal, and reports only after that.
 
+**Sharing**
+- No command or idle drain works on the store while the shell has let go of it, and taking it back opens
+  its files only after getting the lock. So a command that's refused as in use changes none of them.
+- `shell --share` drops its lock before it waits for a command with no time limit, and no other shell
+  does that. When it gets there, and that other runs then go ahead, are only tested.
+- A shell that takes the store back keeps its old pages and backlogs only if it read the head and found
+  it the same. That the same head means the same catalog rests on a checksum, and is only tested. So is
+  that a quiet spell doesn't cost it the cache.
+
 **Committing**
 - After a commit, the journal's records give every page's place, room and waiting changes, and the
   totals that `stats` shows, just as they are in memory. Every merged page has been written. So no record
@@ -150,8 +169,8 @@ earlier run is in order.
   and only then the freeing of old slots. That this survives a kill or a power cut is only tested.
 - A feed is committed only after its last applied row, and is reported as loaded only after that.
   Reading its rows, and noticing that it's cut short or changed meanwhile, are only tested.
-- A run opens the store's folder once, and writes files only through that open folder. That it holds
-  the folder's lock is only tested.
+- A run opens the store's folder once, and writes files only through that open folder. That the lock
+  it holds is that folder's, and keeps other runs out, is only tested.
 
 ## What's tested, or checked as it runs
 - Searches agree with a plain model through random changes, drains, commits and restarts.
@@ -174,6 +193,9 @@ earlier run is in order.
   any file operation of its load is refused, or else one whole version is loaded. One that's cut at any
   byte is refused, unless that's just after a row's line break.
 - Two runs at once act as if one came after the other.
+- A shared shell prints what another shell does, counts included. Two of them and other runs, taking
+  turns, agree with a plain model. One goes on correctly after another run is killed or finds the disk
+  full at any file operation of a `replace`, and a fault as it takes the store back loses no change.
 - The reads avoided match a real run with no buffer. They can differ once a page has been emptied,
   since the two runs give it up at different times.
 - The head, the journal and each page have checksums, which are checked whenever they're read. A store
