@@ -108,67 +108,71 @@ another run has saved something.
   reads the seller's ids from the index by seller before the feed, and deletes those that no row named.
 
 ## What's proved
-The proofs are about one run, and about calls that return. They don't model a crash or the disk. Those
-about the engine's rows assume that a block reads back as it was written, and that a page from an
-earlier run is in order.
+The proofs are about one run, and about calls that return. They don't cover a crash or the disk. Those
+about a page's rows assume that it reads back as it was written, and that an earlier run left it in order.
+
+Two gaps apply to every rule below:
+- **That a whole load or search is right is only tested.** The proofs about rows stop at the page. They
+  don't cover finding the right page, giving it a new change, keeping both halves after a split, keeping
+  the three indexes in step, or picking out a search's rows and printing them as listings.
+- **Reading a command or a feed is only tested.** That includes names, prices and options such as
+  `--seller`, `--max-removed` and `--share`. The rules hold for the values that were read.
 
 **Pages**
 - A change to a sorted page adds or removes exactly its row, and the rows stay in order. An insert of a
   row that's there, or a removal of one that isn't, is refused and changes nothing.
 - Splitting a sorted page keeps every row, in order, on the correct side of the new boundary.
-- Merging into one gives the rows that applying each waiting change once, oldest first, would give.
-- A page's block decodes to the same page.
+- Merging into a sorted page applies each waiting change once, oldest first.
+- The bytes that a page is saved as decode to the same page.
 
 **Deferring**
-- A page in the cache has nothing waiting, and one that differs from its copy on disk is written before
-  it leaves the cache, or given up if it's empty.
-- The changes that wait for a page fit in the room that the free-space map gives that page, and the map
-  has the room of the page as this run last wrote or read it. So a merge never finds its page full.
-  For a page that an earlier run wrote, the map's entry is checked on every read. That a change is
-  deferred whenever it could be is only tested.
+- A page in the cache has nothing waiting. If it has changed, it's written before it leaves the cache, or
+  given up if it's empty.
+- The changes that wait for a page fit in the room that the free-space map gives it, so a merge never
+  finds its page full. The map is proved right for the pages that this run wrote, and is checked against
+  the others each time they're read. That a change is deferred whenever it could be is only tested.
 
 **Searching and draining**
 - Reading a page into the cache merges all that's waiting for it. After that, no search, drain or commit
   adds a row to it or loses one.
-- A snapshot writes to no file, and merges each page's waiting changes in memory once, oldest first.
-  Noticing that there's no room, and going on from the right listing, are only tested.
+- The snapshot that a search uses when there's no room writes to no file. It merges a page's waiting
+  changes in memory once, oldest first. Noticing that there's no room, and going on from the right
+  listing, are only tested.
 - The range of rows that a search asks for is exactly the listings that match.
 - A drain only ever reads the page with the largest backlog. How many it reads is only tested.
-- These stop at the page. Finding the right pages for a row or a range, handing a new change to its
-  page, keeping the three indexes in step, and turning rows back into listings are only tested. So
-  it's tests, and not a proof, that show that a whole search is right.
 
 **Sellers' feeds**
-- No row that `load --seller` or `replace` inserts or removes, in any index, is that of another seller's
-  listing. They change an id only if its lookup found it free or the seller's own. That the lookup finds
-  the listing, that NAME is read correctly, and that a fair feed is accepted are only tested.
-- After its rows, `replace` deletes each of the seller's old ids that isn't marked as named, and no
-  other. It deletes at most `--max-removed`, or else half of those ids, rounded up. Collecting the ids
-  and marking every row's are only tested, and so is what searches then show.
+- `load --seller` and `replace` never insert or remove another seller's listing, in any index. They change
+  an id only if looking it up showed it to be free or the seller's own. That the lookup finds a listing
+  that's there, and that a valid feed is accepted, are only tested.
+- After the feed's rows, `replace` deletes each of the seller's old ids that it hasn't seen in a row, and
+  no other. Those are at most `--max-removed`, or else half of the old ids, rounded up. That it collects
+  every old id, and notes the id of every row, is only tested.
 - `replace` commits only after its last row and its last removal, and reports only after that.
 
 **Sharing**
-- No command or idle drain works on the store while the shell has let go of it, and taking it back opens
-  its files only after getting the lock. So a command that's refused as in use changes none of them.
-- `shell --share` drops its lock before it waits for a command with no time limit, and no other shell
-  does that. When it gets there, and that other runs then go ahead, are only tested.
-- A shell that takes the store back keeps its old pages and backlogs only if it read the head and found
-  it the same. That the same head means the same catalog rests on a checksum, and is only tested. So is
-  that a quiet spell doesn't cost it the cache.
+- A shell that has let go of the store runs no command and drains nothing, and it opens the files again
+  only after it gets the lock. So a shell's command that's refused as in use changes no file. That other
+  runs wait for the lock before they write is only tested.
+- A quiet `shell --share` keeps no other run waiting, but **that's only tested.** What's proved is that it
+  lets go before the one place where it's meant to wait with no time limit, and that no other shell does.
+- A shell that takes the store back keeps its cache and its list of waiting changes only if `head` is
+  unchanged. That the same `head` means the same catalog rests on a checksum, and is only tested. So is
+  that a quiet spell doesn't empty the cache.
 
 **Committing**
-- After a commit, the journal's records give every page's place, room and waiting changes, and the
-  totals that `stats` shows, just as they are in memory. Every merged page has been written. So no record
-  keeps a backlog that's already in its page, or drops one that isn't. If replaying those bytes succeeds,
-  it gives that same state. That it does succeed is only tested.
-- No page is written over its own or another's latest copy, or over one that the journal points to.
-- A record goes after the committed bytes, or in the other journal file, and the new head has the size
-  and checksum of just the committed records. Saving and reading the head, keeping open the file that
-  it names, the seal, and cutting off an unfinished commit are only tested.
-- A commit's steps keep their order: any page writes, a sync, the journal's record, a sync, the head,
+- After a commit, every merged page has been written, and the journal agrees with memory on each page's
+  place, room and waiting changes, and on the totals in `stats`. So it never keeps a change that's been
+  merged, or drops one that hasn't. If reading the journal back succeeds, it gives that same state. That
+  it does succeed is only tested.
+- No page is written over a copy that the last commit needs, or over another page's latest copy.
+- A new journal record is never written over a committed one, and the new `head` has the size and checksum
+  of just the committed records. Saving and reading `head`, using the journal file that it names, noticing
+  an older `head`, and clearing up an unfinished commit are only tested.
+- A commit's steps keep their order: any page writes, a sync, the journal's record, a sync, `head`,
   and only then the freeing of old slots. That this survives a kill or a power cut is only tested.
 - A feed is committed only after its last applied row, and is reported as loaded only after that.
-  Reading its rows, and noticing that it's cut short or changed meanwhile, are only tested.
+  Noticing that it's cut short, or that it changed meanwhile, is only tested.
 - A run opens the store's folder once, and writes files only through that open folder. That the lock
   it holds is that folder's, and keeps other runs out, is only tested.
 
