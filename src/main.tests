@@ -1910,3 +1910,30 @@ test "if shared shells and another run all want one free id at once, just one ge
     expect output_of("s price 7") == "{result_header}MLB7,Seller{winner},7.00\n"
   })
 }
+
+fn load_bia() {
+  write_file("b.csv", "{feed_header}set,B1,Bia,7\n")
+  _ = output_of("s load b.csv")
+}
+
+const bia = "{result_header}B1,Bia,7.00\n"
+
+test "a load that's stopped leaves a whole catalog, even if its price completes a checksum"
+    with scenarios {
+  operation = each(1..=100)
+  with_store(() => {
+    load_bia()
+    write_file("a.csv", "action,listing,price\nset,A1,19723087.55\n")
+    (result, stopped) = sim.pause_at_file_operation(
+      operation,
+      1m,
+      () => run_command("s load --seller Ana a.csv"),
+      caller => if each(true, false) { sim.kill(caller) } else { take_away_room(:full_disk) },
+    )
+
+    if operation == 100 { expect stopped is none }  // So no operation was left out.
+    give_back_room()
+    found = output_of("s price 0 99999999")
+    expect found == "{bia}A1,Ana,19723087.55\n" or (result.exit_code != 0 and found == bia)
+  })
+}

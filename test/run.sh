@@ -36,3 +36,15 @@ printf 'action,listing,price\nset,MLB5,1\n' > feed.csv
 status=0
 "$PROGRAM" store load --seller "$(printf 'Jo\343o')" feed.csv || status=$?
 test "$status" = 2
+
+# A file-size limit cuts a commit just after an id's checksum: OH49 is the CRC-32C of MLB0000000135.
+printf 'action,listing,seller,price\nset,B1,Bia,7\n' > feed.csv
+"$PROGRAM" s init
+"$PROGRAM" s load feed.csv
+id=$(printf 'MLB0000000135OH49%.0s' $(seq 14))
+(echo action,listing,price; seq -f "set,$id%02g,5" 0 13) > feed.csv
+status=0
+prlimit --fsize=6144 "$PROGRAM" s load --seller Ana feed.csv || status=$?
+test "$status" = 3
+printf 'listing,seller,price\nB1,Bia,7.00\n' > expected
+"$PROGRAM" s price 0 100 | diff expected -
