@@ -1,10 +1,14 @@
 import system { FakeDisk }
+import ./buffer { Deferred }
+import ./counts { SavedCounts }
+import ./directory { Record }
+import ./page { Change, Row }
 
 with Fs, Disk, FileInfo, FileControl = FakeDisk.new()
 
 fn store() -> io.Folder { io.Folder.open_or_create("store") }
 
-fn journal_with(folder: io.Folder, record: Str) -> Journal {
+fn journal_with(folder: io.Folder, record: [u8]) -> Journal {
   create(folder)
   var journal = Journal.open(folder).0
   journal.append(record)
@@ -95,4 +99,97 @@ test "only the latest head opens, and trying another loses nothing" (replaces: L
 
   io.save("store/head", latest_head)
   expect committed() == records
+}
+
+// What a commit saves when these rows are deferred. A feed chooses nearly every byte of a row.
+fn record_of(rows: [Row]) -> List<u8> {
+  changes = rows.map(row => Change.insert(row))
+  deferred: List<Deferred> = [Deferred { id: 0, changes }]
+  bytes.encode(Record { updates: [], deferred, counts: SavedCounts {} })
+}
+
+// The things that a store's files hold, which a seller who knew all of the store could copy.
+type Lookalike = checksummed(u64) | latest_seal | retired_seal | seal_for_here | whole_record
+
+type Lookalikes = List<Lookalike> where 1 <= it.size <= 4
+
+// A record to follow `earlier`. Its rows are `padding` bytes, and then the lookalikes end to end.
+fn forged_record(earlier: [u8], padding: Int, lookalikes: Lookalikes, row_count: Int) -> List<u8> {
+  row: Row = List.filled(200, u8('-'))
+  var record = record_of(List.filled(row_count, row)), at = 0, count = 0
+  while record[at..].find_bytes(row) is some(start) {
+    end = at + start + row.size
+    at += start + padding
+    loop {
+      forged = match lookalikes[count % lookalikes.size] {
+        :checksummed(number) => with_checksum(concat(["MLB00", number.le_bytes()]))
+        :latest_seal => seal_after(earlier)
+        :retired_seal => seal_of(Head { side: :b, size: 0, checksum: 0 })
+        :seal_for_here => seal_after(concat([earlier, record[..at]]))
+        :whole_record => record_of(["a".bytes])
+      }
+
+      if at + forged.size > end { break }
+      for offset, byte in forged { record[at + offset] = byte }
+      (at, count) = (at + forged.size, count + 1)
+    }
+  }
+
+  record
+}
+
+fn seal_after(records: [u8]) -> List<u8> {
+  seal_of(Head { side: :a, size: records.size, checksum: crc.crc32c(0, records) })
+}
+
+// The records that a run finds, which are the same whether or not it has room to clear up.
+fn records_found(folder: io.Folder) -> List<u8> {
+  records = read_only(folder)
+  expect Journal.open(folder).1 == records
+  records
+}
+
+test "whatever a record holds and wherever it's cut, the journal opens without it and goes on" (
+  lookalikes: Lookalikes,
+  padding: u8,
+) {
+  folder = store()
+  (first, next) = (record_of(["first".bytes]), record_of(["next".bytes]))
+  forged = forged_record(first, Int(padding) % 64, lookalikes, row_count: 1)
+  _ = journal_with(folder, first)
+  head = io.read("store/head")
+  for written in 0..=forged.size {
+    io.save("store/head", head)
+    io.save("store/journal.a", first + seal_after(first))
+    folder.open_to_write("journal.a").write_at(first.size, forged[..written])
+    expect records_found(folder) == first
+
+    var journal = Journal.open(folder).0
+    journal.append(next)
+    expect records_found(folder) == first + next
+  }
+}
+
+test "whatever records hold, a power cut leaves a commit whole or absent, even after a failed one" (
+  lookalikes: Lookalikes,
+  padding: u8,
+  is_after_failure: Bool,
+  seed: u16,
+) {
+  folder = store()
+  first = record_of(["first".bytes])
+  _ = journal_with(folder, first)
+  if is_after_failure {
+    failed = forged_record(first, 0, lookalikes, row_count: 9)
+    io.save("store/journal.a", first + failed[..failed.size - 40 - Int(padding) % seal_size])
+  }
+
+  forged = forged_record(first, Int(padding) % seal_size, lookalikes, row_count: 6)
+  var journal = Journal.open(folder).0
+  Disk.power_loss_after = each(0..=3)
+  journal.append(forged) catch io.Error(_) {}
+  _ = take journal
+  Disk.restart(seed)
+  found = records_found(store())
+  expect found == first or found == first + forged
 }
