@@ -18,6 +18,8 @@ None.
 9. A `replace` that's killed or out of room leaves the whole old catalog or the whole new one.
 10. A quiet `shell --share` that has finished draining keeps no other run waiting.
 11. A command that's refused because the store is in use changes nothing.
+12. Whatever a feed holds, a load that's killed or out of room leaves a store that opens, with the whole
+    old catalog or the whole new one.
 
 ## Other rules
 - An id or a seller's name is 1 to 255 bytes with no ASCII control characters, so that a page holds

@@ -96,7 +96,8 @@ another run has saved something.
   (src/directory.stet). All of that is read into memory when the store is opened. One entry both
   moves a merged page and ends its backlog, so a kill leaves both or neither.
 - `head` says how much of the journal is committed (src/journal.stet). Replacing it is the commit.
-  The journal then gets a seal that names the new head, so that an older one is noticed.
+  The journal then gets a seal that names the new head, so that an older one is noticed. A seal only
+  counts after a whole record, so no id or price in an unfinished commit can pass for one.
 - src/engine.stet decides when to defer, merge and drain. It also follows which pages an engine with
   no buffer would have cached, to count the reads avoided. Its rules are in src/engine_rules.stet.
 - src/store.stet drops an engine that has run out of room. A search then goes on from where it had
@@ -185,6 +186,8 @@ Two gaps apply to every rule below:
   batches gets a sample of those faults. test/large.py also kills the built program.
 - Those faults, or a lack of room, at each file operation of a `replace` leave the whole old catalog or
   the whole new one. test/large_seller.py replaces a million listings, and kills that too.
+- A commit that's cut at any byte, or by a power cut, leaves a journal that opens, even if its rows
+  imitate the store's own seals and records.
 - An idle merge that finds the disk full at any file operation, and then has any later file call fail,
   loses and repeats no change. Only that second fault may end the shell.
 - If the room runs out at any file operation of a search, it and the searches after it print their whole
@@ -204,6 +207,7 @@ Two gaps apply to every rule below:
   since the two runs give it up at different times.
 - The head, the journal and each page have checksums, which are checked whenever they're read. A store
   with a changed byte, or with one file that's cut short, missing or an older copy, is reported as
-  damaged, or else answers correctly. An older `head` may still pass if its journal is put back with it,
-  or if it's put back after a crash or a failed write, and before any run with room has opened the store.
+  damaged, or else answers correctly. An older `head` may still pass if its journal is put back with it
+  or is damaged too, or if it's put back after a crash or a failed write, and before any run with room has
+  opened the store.
 - A change that inserts a row that's there, or removes one that isn't, stops the program.

@@ -26,6 +26,13 @@ pub type Update = written(PageId, Leaf) | dropped(PageId)
 pub data Record { updates: List<Update>, deferred: List<Deferred>, counts: SavedCounts }
 Record is Bytes { is_saved = true }
 
+// A record gives the size of each of its parts, so one that's cut short is never taken for a whole
+// one, whatever its rows hold.
+pub fn starts_with_record(journal: [u8]) -> Bool {
+  var at = 0
+  bytes.try_decode_at<Record>(journal, edit at) is not none
+}
+
 // All that's known about one page. It has no leaf if there's no such page.
 pub spec data PageState { leaf: Leaf? = none, waiting: List<Change> = [] }
 

@@ -6,10 +6,13 @@
 //
 // An older copy of the head would make the later records look unfinished. So once a head is saved,
 // a seal that names it goes at the end of the journal, where the next record will write over it.
+// A feed chooses most of a record's bytes, so an unfinished one may end like any seal. But a commit
+// writes just one record, so only a seal that comes after a whole record shows a later commit.
 import bytes { Bytes }
 import crc
 import io
 import ./damage { Damaged }
+import ./directory
 
 pub table FolderProblem | message: LogLine {
   no_store              | "there's no store in that folder"
@@ -70,16 +73,19 @@ fn seal_of(head: Head) -> List<u8> {
 // A seal isn't synced, since no commit depends on it. If it's lost, the next run writes it again.
 fn write_seal(file: io.File, head: Head) { file.write_at(head.size, seal_of(head)) }
 
+// All that's in the other file while this side is in use.
+fn retired_seal(in_use: Side) -> List<u8> { seal_of(Head { side: in_use, size: 0, checksum: 0 }) }
+
 // Leaves nothing in the file that isn't in use but a seal of the other side, so no older head opens
 // there. Do this before sealing the file that is in use, since that says that it's been done.
 fn retire_other_side(folder: io.Folder, head: Head) {
   other = open_side(folder, head.side.other)
   other.resize(0)
-  write_seal(other, Head { side: head.side, size: 0, checksum: 0 })
+  other.write_at(0, retired_seal(head.side))
   other.sync()
 }
 
-// The seal that the file ends with, if there's one after the head's records.
+// What looks like a seal at the end of the file, if it's after the head's records.
 fn read_seal(file: io.File, head: Head) -> List<u8>? {
   at = file.size() - seal_size
   if at < head.size { return none }
@@ -87,14 +93,17 @@ fn read_seal(file: io.File, head: Head) -> List<u8>? {
   if without_checksum(seal) is none { none } else { seal }
 }
 
-// Returns the head's records, and whether the file ends with its seal.
+// Returns the head's records, and whether just its seal follows them.
 fn read_records(file: io.File, head: Head) -> (List<u8>, Bool) {
-  if file.size() < head.size { fail Damaged.journal }
+  size = file.size()
+  if size < head.size { fail Damaged.journal }
   records = file.read_exact(0, head.size) else fail Damaged.journal
   if crc.crc32c(0, records) != head.checksum { fail Damaged.journal }
   seal = read_seal(file, head) else return (records, false)
-  if seal != seal_of(head) { fail Damaged.head }
-  (records, true)
+  between = file.read_exact(head.size, size - seal_size - head.size) else fail Damaged.journal
+  is_retired = between.is_empty() and seal == retired_seal(head.side.other)
+  if is_retired or directory.starts_with_record(between) { fail Damaged.head }
+  (records, between.is_empty() and seal == seal_of(head))
 }
 
 fn open_side(folder: io.Folder, side: Side) -> io.File { folder.open_to_write(side.file_name()) }
@@ -138,6 +147,7 @@ pub fn Journal.open(folder: io.Folder) -> (Journal, List<u8>) {
   (records, is_sealed) = read_records(file, head)
   if not is_sealed {
     if file.size() > head.size { file.resize(head.size) }
+    file.sync()  // Or a power cut could bring back what was cut off, after the next record.
     retire_other_side(folder, head)
     write_seal(file, head)
   }

@@ -15,31 +15,39 @@ fn journal_with(folder: io.Folder, record: [u8]) -> Journal {
   journal
 }
 
-fn committed() -> Text { Journal.open(store()).1.utf8_lossy() }
+fn committed() -> List<u8> { Journal.open(store()).1 }
+
+// What a commit saves when these rows are deferred. A feed chooses nearly every byte of a row.
+fn record_of(rows: [Row]) -> List<u8> {
+  changes = rows.map(row => Change.insert(row))
+  deferred: List<Deferred> = [Deferred { id: 0, changes }]
+  bytes.encode(Record { updates: [], deferred, counts: SavedCounts {} })
+}
 
 test "records are read back until they're replaced" {
   folder = store()
   var journal = journal_with(folder, "one ")
   journal.append("two")
-  expect committed() == "one two"
+  expect committed() == "one two".bytes
 
   journal.replace("three ")
   journal.append("four")
-  expect committed() == "three four"
+  expect committed() == "three four".bytes
 
   journal.replace("5")
-  expect committed() == "5"
+  expect committed() == "5".bytes
 }
 
 test "a power cut leaves the old records or the new ones" {
   folder = store()
-  var journal = journal_with(folder, "old")
+  (before, record) = (record_of(["old".bytes]), record_of(["new".bytes]))
+  var journal = journal_with(folder, before)
   old_head = io.read("store/head")
   is_replacing = each(false, true)
   changes_allowed = each(0..=24)
   Disk.power_loss_after = changes_allowed
   is_done = {
-    if is_replacing { journal.replace("new") } else { journal.append("new") }
+    if is_replacing { journal.replace(record) } else { journal.append(record) }
     true
   } catch _ {
     false
@@ -47,8 +55,8 @@ test "a power cut leaves the old records or the new ones" {
 
   _ = take journal
   Disk.restart(each(0..10))
-  after = if is_replacing { "new" } else { "oldnew" }
-  expect committed() == after or (committed() == "old" and not is_done)
+  after = if is_replacing { record } else { before + record }
+  expect committed() == after or (committed() == before and not is_done)
   if changes_allowed == 24 { expect is_done }  // So no step was left out.
 
   // Opening the journal has finished any sealing that was cut short.
@@ -88,7 +96,8 @@ test "only the latest head opens, and trying another loses nothing" (replaces: L
   var journal = Journal.open(folder).0, older_heads = List<List<u8>>()
   for number, is_replacing in replaces.first_items(8) {
     older_heads.push(io.read("store/head"))
-    if is_replacing { journal.replace("{number}") } else { journal.append("{number}") }
+    record = record_of(["{number}".bytes])
+    if is_replacing { journal.replace(record) } else { journal.append(record) }
   }
 
   (latest_head, records) = (io.read("store/head"), committed())
@@ -99,13 +108,6 @@ test "only the latest head opens, and trying another loses nothing" (replaces: L
 
   io.save("store/head", latest_head)
   expect committed() == records
-}
-
-// What a commit saves when these rows are deferred. A feed chooses nearly every byte of a row.
-fn record_of(rows: [Row]) -> List<u8> {
-  changes = rows.map(row => Change.insert(row))
-  deferred: List<Deferred> = [Deferred { id: 0, changes }]
-  bytes.encode(Record { updates: [], deferred, counts: SavedCounts {} })
 }
 
 // The things that a store's files hold, which a seller who knew all of the store could copy.
@@ -192,4 +194,20 @@ test "whatever records hold, a power cut leaves a commit whole or absent, even a
   Disk.restart(seed)
   found = records_found(store())
   expect found == first or found == first + forged
+}
+
+test "an unfinished commit that was cut off doesn't come back after the next record" {
+  folder = store()
+  (first, next) = (record_of(["first".bytes]), record_of(["next".bytes]))
+  _ = journal_with(folder, first)
+  failed = record_of([List.filled(100, u8('-')) + with_checksum("MLB0000000135")])
+  checksum_at = failed.find_bytes("OH49") else panic("that's the id's checksum")
+  io.save("store/journal.a", first + failed[..checksum_at + 4])
+
+  var journal = Journal.open(folder).0
+  Disk.power_loss_after = 1
+  expect journal.append(next) fails io.Error(_)
+  _ = take journal
+  Disk.restart(each(0..50))
+  expect committed() == first
 }
