@@ -1937,3 +1937,41 @@ test "a load that's stopped leaves a whole catalog, even if its price completes 
     expect found == "{bia}A1,Ana,19723087.55\n" or (result.exit_code != 0 and found == bia)
   })
 }
+
+test "an option that's given twice is a wrong command line, and changes nothing" with scenarios {
+  command = each(
+    "s load --seller Ana ana.csv --seller Bia bia.csv",
+    "s load --seller Bia --seller=Bia bia.csv",
+    "s replace --max-removed 0 --max-removed 9 Bia empty.csv",
+    "s --cache-pages 1 --cache-pages 1 seller Bia",
+    "--max-waiting 0 s load --seller Bia bia.csv --max-waiting 5",
+    "--wait 1s s --wait=1s drain",
+    "s shell --feeds . --feeds in",
+    "s shell --share --share",
+  )
+
+  with_store(() => {
+    load_bia()
+    write_file("ana.csv", "action,listing,price\nset,A9,5\ndelete,B1,\n")
+    write_file("bia.csv", "action,listing,price\nset,B2,8\n")
+    write_file("empty.csv", "listing,price\n")
+    files = store_files()
+    result = run_command(command, input: "drain\n")
+    expect result.exit_code == 2 and result.stdout == "" and store_files() == files
+    expect result.stderr.contains("was given twice")
+  })
+}
+
+test "a shell refuses a command that has an option twice" with scenarios {
+  command = each(
+    "load --seller Ana 9 --seller Bia 9",
+    "replace --max-removed 0 --max-removed 9 Bia 9",
+    "replace --max-removed 0 --max-removed 9",
+  )
+
+  with_store(() => {
+    write_file("9", "action,listing,price\nset,B2,8\n")
+    session = run_command("s shell", input: "{command}\nprice 0 9\n")
+    expect session.exit_code == 1 and session.stdout == result_header
+  })
+}
