@@ -39,6 +39,8 @@ None.
   seller's name that's too long, is reported before either.
 - The NAME of `load --seller` and `replace` is UTF-8 that a `set` row could store, with no spaces around
   it. Any other is a wrong command line, or in a shell a refused command.
+- An option that's given twice, even with the same value, is a wrong command line, or in a shell a
+  refused command.
 - `replace` removes the seller's listings that no row names, up to half of those that the seller had,
   rounded up, or `--max-removed`. Those that `delete` rows remove don't count toward that limit. Its
   refusal has plain digits, and says `listings` even of one.

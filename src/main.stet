@@ -145,8 +145,19 @@ fn run(options: Options) -> u8 {
   0
 }
 
+fn read_options() -> Options {
+  options = cli.read<Options>("vitrine", reject_repeats: true)
+
+  // That only rejects the options that have a value.
+  if options.command is :shell(_) and Env.args().count(arg => arg == "--share") > 1 {
+    fail cli.invalid("vitrine", "--share was given twice")
+  }
+
+  options
+}
+
 fn main() -> u8 {
-  options = cli.read<Options>("vitrine") catch e { return cli.report(e) }
+  options = read_options() catch e { return cli.report(e) }
   run(options) catch e {
     match e {
       FeedRefused(refused) => io.report(1, "vitrine: {system.unquoted_line(refused.message)}")

@@ -113,7 +113,7 @@ fn run_command(edit store: Store, feeds: Path, line: [u8]) {
     ["replace", seller, name] if seller != "--max-removed" => {
       commands.replace_catalog(edit store, feed_path(feeds, name), seller_in(seller), none)
     }
-    ["replace", "--max-removed", limit, seller, name] => {
+    ["replace", "--max-removed", limit, seller, name] if seller != "--max-removed" => {
       commands.replace_catalog(
         edit store,
         feed_path(feeds, name),
