@@ -1975,3 +1975,20 @@ test "a shell refuses a command that has an option twice" with scenarios {
     expect session.exit_code == 1 and session.stdout == result_header
   })
 }
+
+const moved = "vitrine: the store's folder was moved or replaced\n"
+
+test "a shared shell doesn't load into a folder that a restore has moved aside" with scenarios {
+  with_store(() => {
+    expect run_command("backup init") == CommandResult {}
+    write_file("b.csv", "{feed_header}set,B1,Bia,7\n")
+    shell = start_command("s shell --share")
+    wait(1s)
+    io.rename("s", "s.old")
+    io.rename("backup", "s")
+    expect answer_to(shell, "load b.csv") == ""
+    expect shell.wait_for_exit(1s) == 3 and shell.stderr() == moved
+    expect output_of("s seller Bia") == result_header
+    expect output_of("s.old seller Bia") == result_header
+  })
+}
