@@ -3,6 +3,7 @@ import server/scenarios {
   CommandResult, HostProcess, check_all_or_nothing, check_concurrent, main_host, power_loss,
   read_file_bytes, remove_file, run_command, set_disk_fault, start_command, wait, write_file,
 }
+import file_details
 import random
 import sim
 import ./listing { Listing }
@@ -1990,5 +1991,88 @@ test "a shared shell doesn't load into a folder that a restore has moved aside" 
     expect shell.wait_for_exit(1s) == 3 and shell.stderr() == moved
     expect output_of("s seller Bia") == result_header
     expect output_of("s.old seller Bia") == result_header
+  })
+}
+
+fn files_in(folder: Path) -> List<List<u8>?> {
+  StoreFile.all.map(file => read_file_bytes("{folder.display()}/{file.path.trim_prefix("s/")}"))
+}
+
+fn copy_store(from: Path, to: Path) {
+  io.make_folders(to)
+  for name in io.list_names(from) { io.copy_file("{from}/{name}", "{to}/{name}") }
+}
+
+// What can become of a store's path, top/s. It ends up leading to the same folder only in the last
+// two.
+type Move =
+  | moved_away
+  | swapped_for_copy
+  | swapped_for_file
+  | swapped_for_link
+  | swapped_for_loop
+  | parent_swapped
+  | removed
+  | removed_and_restored
+  | moved_back
+  | files_restored
+
+// Whatever is left of the store's folder is then at top/s, aside/s or top/aside.
+fn make_move(move: Move) {
+  copy_store("top/s", "top/copy")
+  match move {
+    :parent_swapped => {
+      io.rename("top", "aside")
+      copy_store("aside/copy", "top/s")
+    }
+    :removed | :removed_and_restored => io.remove_tree("top/s")
+    :files_restored => copy_store("top/copy", "top/s")
+    else => io.rename("top/s", "top/aside")
+  }
+
+  match move {
+    :swapped_for_copy | :removed_and_restored => copy_store("top/copy", "top/s")
+    :swapped_for_file => write_file("top/s", "")
+    :swapped_for_link => file_details.make_symlink("copy", "top/s")
+    :swapped_for_loop => file_details.make_symlink("s", "top/s")
+    :moved_back => io.rename("top/aside", "top/s")
+    else => {}
+  }
+}
+
+test "a shared shell goes on just if the store's path still leads to its folder" with scenarios {
+  (move, is_waiting_for_lock) = (each(Move.all), each(false, true))
+  command = each("load next", "replace Bia next", "seller Bia", "drain", "stats", "help")
+  with_store(() => {
+    copy_store("s", "top/s")
+    shell = start_command("top/s shell --share")
+    wait(1s)
+
+    // Changes are waiting and a commit is unfinished, so even a search would write.
+    write_file("next", "{feed_header}set,B1,Bia,7\n")
+    _ = output_of("top/s load next")
+    write_file("next", "{feed_header}set,B1,Bia,8\n")
+    write_file("top/s/pages", io.read("top/s/pages") + [1, 2, 3])
+
+    folder = io.Folder.open_to_edit("top/s")
+    lock = folder.lock()
+    if is_waiting_for_lock { shell.type_text("{command}\n") }
+    wait(1s)
+    make_move(move)
+    places: List<Path> = ["top/s", "top/aside", "top/copy", "aside/s"]
+    files = places.map(place => files_in(place))
+    _ = take lock
+    if not is_waiting_for_lock { shell.type_text("{command}\n") }
+    shell.type_text("load next\n")
+    shell.close_input()
+
+    exit_code = shell.wait_for_exit(5s)
+    if move is :moved_back | :files_restored {
+      expect exit_code == if command == "help" { 1 } else { 0 }
+      expect output_of("top/s price 8") == "{result_header}B1,Bia,8.00\n"
+    } else {
+      expect exit_code == 3 and shell.stdout() == "" and shell.stderr() == moved
+      expect places.map(place => files_in(place)) == files
+    }
   })
 }
