@@ -20,6 +20,7 @@ None.
 11. A command that's refused because the store is in use changes nothing.
 12. Whatever a feed holds, a load that's killed or out of room leaves a store that opens, with the whole
     old catalog or the whole new one.
+13. A shared shell runs no command on a folder that had lost the store's name when it took the store back.
 
 ## Other rules
 - An id or a seller's name is 1 to 255 bytes with no ASCII control characters, so that a page holds
@@ -79,9 +80,11 @@ None.
   commands gets the store.
 - `shell --share` keeps its cache unless another run has saved something meanwhile, as a load, a drain
   or a search that merges does. It then starts with an empty one.
-- A run stays with the folder that it opened, even if that's moved or another store takes its name.
-  The files in that folder can't be symbolic links. Back up or restore the whole folder, and only while
-  no run has it. A `shell --share` that has let go goes on from the files that it finds there.
+- A run that has the store, or is waiting to get it for the first time, stays with the folder that it
+  opened, even if that's moved or another store takes its name. The files in that folder can't be symbolic
+  links. Back up or restore the whole folder, and only while no run has it.
+- A `shell --share` looks the store's path up once it has the lock back. So if the old folder is still in
+  use after `--wait`, the command is refused as in use, even if that folder has been moved.
 - Idle time is when a `shell` is open and no input is arriving. Without a shell, `drain` does the same
   work when the operator asks.
 - A shell starts draining after 200 ms without input, and looks for input after every 64 pages. Its

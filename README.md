@@ -69,7 +69,9 @@ One run has the store at a time, and the others wait for up to `--wait` (30 s). 
 ends. `shell --share` lets go once its input has been quiet for 200 ms and its draining has finished or
 stopped, so scheduled commands can run beside it. It takes the store again for its next command. If the
 store is still in use after `--wait`, that command is refused and the shell goes on. It keeps its cache
-unless another run has saved something. What other runs defer is drained after its next command.
+unless another run has saved something. What other runs defer is drained after its next command. It goes on
+from files that were restored into the same folder. But if the store's path now leads to another folder
+or none, it says `the store's folder was moved or replaced` and exits with 3, changing neither.
 
 `--cache-pages` (1,024 pages of 4 KB) and `--max-waiting` (100,000 changes) size the cache and the
 buffer. The exit code is 1 for a refused feed or shell command, 2 for a wrong command line, 3 for a

@@ -18,6 +18,7 @@ pub table FolderProblem | message: LogLine {
   no_store              | "there's no store in that folder"
   not_empty             | "a new store needs an empty folder"
   in_use                | "another run is using the store"
+  moved                 | "the store's folder was moved or replaced"
 }
 
 table Side | other: Side {

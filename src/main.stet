@@ -22,10 +22,12 @@ claim never uses directory.Directory.take_commit except [Engine.commit]
 claim never uses Engine.change except [catalog.apply]
 
 // The store's folder is opened once, and its files are reached only through that. Its path may lead
-// to another store by the time of a commit.
+// to another store by the time of a commit, so after that it's only looked up.
 claim never uses files except [
   io.make_folders,
   io.Folder.open_to_edit,
+  io.stat,
+  io.Folder.stat,
   io.Folder.lock,
   io.Folder.list_names,
   io.Folder.read,
@@ -119,7 +121,7 @@ fn run(options: Options) -> u8 {
   lock = lock_folder(folder, options.wait)
   if options.command is :init { journal.create(folder) }
   settings = Settings { cache_pages: options.cache_pages, max_waiting: options.max_waiting }
-  var store = Store.open(folder, lock, settings, options.wait)
+  var store = Store.open(options.store.path(), folder, lock, settings, options.wait)
   match options.command {
     :init => {
       var engine = store.take_engine()

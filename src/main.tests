@@ -1745,7 +1745,7 @@ test "a shared shell with a backlog left doesn't drain it while another run has 
   })
 }
 
-test "a shared shell takes back the folder that it opened, and not one that has its name"
+test "a shared shell waits for the folder that it opened, and takes no other that has its name"
     with scenarios {
   with_store(() => {
     write_file("next", "{feed_header}set,MLB9,Bia,9\n")
@@ -1760,9 +1760,10 @@ test "a shared shell takes back the folder that it opened, and not one that has 
     expect shell.stderr() == in_use
 
     holder.close_input()
-    expect answer_to(shell, "load next").contains("loaded 1 row")
+    shell.type_text("load next\n")
+    expect shell.wait_for_exit(1s) == 3 and shell.stderr() == in_use + moved
     expect output_of("s price 0 999") == result_header
-    expect output_of("moved seller Bia") == "{result_header}MLB9,Bia,9.00\n"
+    expect output_of("moved price 0 999") == result_header
   })
 }
 

@@ -13,6 +13,7 @@ import ./snapshot { Snapshot }
 
 // Opening an engine may have to clear up an unfinished commit, so with no room there may be none.
 pub type Store {
+  path: Path,
   pub readonly folder: read io.Folder,
   settings: Settings,
   wait: Duration,  // how long to wait for the lock
@@ -50,8 +51,16 @@ pub fn lock_folder(folder: io.Folder, wait: Duration) -> io.Lock {
   }
 }
 
-// `lock` is the folder's.
+// Whether the path leads to this open folder.
+fn leads_to(path: Path, folder: io.Folder) -> Bool {
+  // These come of a link that now leads out of the program's limits, or round in a loop.
+  found = io.stat(path) catch io.Error { reason: :denied | :invalid, .. } { none }
+  found is some(there) and folder.stat() is some(own) and there.is_same_file(own)
+}
+
+// `folder` was opened at `path`, and `lock` is the folder's.
 pub fn Store.open(
+  take path: Path,
   folder: io.Folder,
   take lock: io.Lock,
   settings: Settings,
@@ -59,7 +68,7 @@ pub fn Store.open(
 ) -> Store {
   claim if succeeds { result.is_held() }
 
-  var store = Store { folder, settings, wait, lock }
+  var store = Store { path, folder, settings, wait, lock }
   store.reopen()
   store
 }
@@ -80,7 +89,19 @@ pub fn Store.take_back(edit self) {
   // No file is touched without the lock, so a run that finds the store in use changes nothing.
   claim before Engine.resume(_, _) { io.Folder.lock returned _ }
   claim before Engine.open(_, _) { io.Folder.lock returned _ }
-  claim never uses files except [io.Folder.lock, Engine.resume, Engine.open, is_lack_of_room]
+  claim never uses files except [
+    io.Folder.lock,
+    leads_to,
+    Engine.resume,
+    Engine.open,
+    is_lack_of_room,
+  ]
+
+  // The folder is only used if it still had the store's name after the wait for its lock.
+  claim before leads_to(_, _) { io.Folder.lock returned _ }
+  claim before Engine.resume(_, _) { leads_to returned true }
+  claim before Engine.open(_, _) { leads_to returned true }
+  claim if @is_held() and not (old self).is_held() { leads_to returned true }
 
   // The old engine is only kept if it was found to be up to date.
   claim if succeeds and not (old self).is_held() and @engine is not none {
@@ -88,7 +109,9 @@ pub fn Store.take_back(edit self) {
   }
 
   if @is_held() { return }
-  @lock = lock_folder(@folder, @wait)
+  lock = lock_folder(@folder, @wait) catch FolderProblem.no_store { fail FolderProblem.moved }
+  if not leads_to(@path, @folder) { fail FolderProblem.moved }
+  @lock = lock
   if @engine.take() is some(kept) {
     var engine = kept, is_current = false
     _ = finds_room(@folder, () => { is_current = engine.resume(@folder) })

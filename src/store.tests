@@ -47,7 +47,9 @@ fn folder_with_backlog() -> io.Folder {
   folder
 }
 
-fn open_store(folder: io.Folder) -> Store { Store.open(folder, folder.lock(), settings, 1s) }
+fn open_store(folder: io.Folder) -> Store {
+  Store.open("store", folder, folder.lock(), settings, 1s)
+}
 
 test "a search goes on if a write or a sync finds no room, and fails on any other fault" {
   folder = folder_with_backlog()
