@@ -2077,3 +2077,39 @@ test "a shared shell goes on just if the store's path still leads to its folder"
     }
   })
 }
+
+test "capitals and no-break spaces in a header don't change what a feed does" with scenarios {
+  with_store(() => {
+    write_file("first.csv", "listing,price\nA1,10\nA2,20\nA3,30\na3,40\n")
+    write_file("upper.csv", "LISTING; Price\nA1;10\nA2;20\nA3;30\na3;40\n")
+    write_file("caps.csv", "Action,listing,price\ndelete,A1,1\nset,A2,20\nset,A3,30\nset,a3,40\n")
+    write_file(
+      "pasted.csv",
+      "action\u{a0},\u{a0} listing,price\ndelete,A2,20\nset,A3,30\nset,a3,40\n",
+    )
+    _ = output_of("s replace Ana first.csv")
+    expect output_of("s replace Ana caps.csv") == "caps.csv: loaded 4 rows, 1 changed, 0 removed\n"
+    expect output_of("s listing A1") == result_header
+
+    input = "replace Ana upper.csv\nreplace Ana caps.csv\nreplace Ana pasted.csv\n"
+    expect run_command("s shell", input: input).stdout.lines() == [
+      "./upper.csv: loaded 4 rows, 1 changed, 0 removed",
+      "./caps.csv: loaded 4 rows, 1 changed, 0 removed",
+      "./pasted.csv: loaded 3 rows, 1 changed, 0 removed",
+    ]
+
+    write_file("other.csv", "listing,Seller,price\nA3,Ana,31\nB9,Bia,4\n")
+    expect run_command("s replace Ana other.csv") == CommandResult {
+      exit_code: 1,
+      stderr: "vitrine: other.csv: line 3: the row names another seller\n",
+    }
+
+    write_file("two.csv", "action,listing,seller,price,Price\nset,C1,Caio,5,6\n")
+    expect run_command("s load two.csv") == CommandResult {
+      exit_code: 1,
+      stderr: "vitrine: two.csv: line 1: the header has two columns named price\n",
+    }
+
+    expect output_of("s price 0 100") == "{result_header}A3,Ana,30.00\na3,Ana,40.00\n"
+  })
+}
