@@ -169,3 +169,56 @@ test problem_in_catalog {
   "{header},a,Ana,1"  => "2: the action must be set or delete"
   "listing,price\na," => "2: the price must be an amount such as 19.90 or 19,90"
 }
+
+// The name with any of its letters in capitals, and any spaces and no-break spaces around it, which
+// may be inside or outside quotes.
+fn respell(edit rng: random.Rng, name: Str) -> Text {
+  spaces: List<Text> = ["", "", " ", "\t", "\u{a0}", " \u{a0}", "\u{a0} \u{a0}"]
+  letters = name.char_list().map(char => "{char}")
+  var written = letters
+    .map(letter => if rng.below(3) == 0 { letter.upper_ascii() } else { copy letter })
+    .join("")
+  for quote in ["", if rng.below(3) == 0 { "\"" } else { "" }] {
+    (left, right) = (spaces[rng.below(spaces.size)], spaces[rng.below(spaces.size)])
+    written = "{left}{quote}{written}{quote}{right}"
+  }
+
+  written
+}
+
+test "a feed gives the same rows or the same refusal, however its columns' names are written" (
+  seed: u32,
+) {
+  kind: Kind = each(:trusted, :updates("Ana"), :whole_catalog("Ana"))
+  separator = each(",", ";")
+  var rng = random.new(seed)
+
+  // Each name comes with its cells in two rows, and may be left out or repeated.
+  var columns = List<[Str; 3]>()
+  for column in [
+    ["action", "delete", "set"],
+    ["listing", "a", "A"],
+    ["seller", "", "Bia"],
+    ["price", "1", "2"],
+    ["list ing", "x", "x"],
+    ["prices", "x", "x"],
+  ] {
+    columns.grow_by([0, 1, 1, 1, 1, 1, 1, 1, 1, 2][rng.below(10)], column)
+  }
+
+  rng.shuffle(edit columns)
+  lines = [0, 1, 2].map(at => columns.map(column => column[at]).join(separator) + "\n")
+  respelled = columns.map(column => respell(edit rng, column[0])).join(separator) + "\n"
+  (plain_feed, respelled_feed) = (lines.join(""), respelled + lines[1..].join(""))
+  expect problem_as(kind, respelled_feed) == problem_as(kind, plain_feed)
+  if problem_as(kind, plain_feed) == "none" {
+    expect parse(respelled_feed, kind) == parse(plain_feed, kind)
+  }
+}
+
+test "below the header, capitals and no-break spaces count" {
+  expect problem_in("{header}Set,a,Ana,1") == "2: the action must be set or delete"
+  expect problem_in("{header}set\u{a0},a,Ana,1") == "2: the action must be set or delete"
+  expect parse("{header}set,\u{a0}A,Ana\u{a0},1")
+    == [Action.set(Listing { id: "\u{a0}A", seller: "Ana\u{a0}", price: 1 })]
+}
