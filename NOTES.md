@@ -30,9 +30,10 @@ None.
 - A name is printed as it came, even one such as `=1+1` that a spreadsheet would run as a formula.
 - A price is 0 or more, with a point or a comma and at most two decimals. `1.500` is refused, since it
   may mean either 1.50 or 1500.
-- A feed names each of the four columns once, and its other columns are ignored. A seller's feed may
-  leave out `seller`, and that of a `replace` may leave out `action` too. If `action` is there, no cell
-  of it may be empty. A row is at most 1 MiB, not counting the line break that ends it.
+- A feed names each of the four columns once, so `price,Price` is refused, and its other columns are
+  ignored. A seller's feed may leave out `seller`, and that of a `replace` may leave out `action` too. If
+  `action` is there, each cell of it is `set` or `delete`, in small letters. A row is at most 1 MiB, not
+  counting the line break that ends it.
 - A listing's id is unique across the marketplace, and a plain `load` is trusted with every seller's
   listings. So a row that names another seller moves the listing to that seller.
 - A seller's feed is refused at its first row that sets a listing for another seller, or that sets or

@@ -42,9 +42,10 @@ deferred 0, merged 0, page reads 1, reads avoided 0
 | `stats` | Shows what's waiting, and the reads avoided over the store's life |
 | `shell [--feeds DIR] [--share]` | Runs those commands, apart from `init`, from standard input, and drains while it's quiet |
 
-A feed is UTF-8 CSV with the four columns above, separated by commas or semicolons. It has to end with
-a line break (LF or CRLF), even if it's a pipe or has only a header, or it's refused as one that may be
-cut short. A feed that's cut just after a line break can't be told from a whole one.
+A feed is UTF-8 CSV with the four columns above, separated by commas or semicolons. A column's name
+matches whatever its ASCII capitals, and whatever spaces or no-break spaces (U+00A0) surround it. A feed
+has to end with a line break (LF or CRLF), even if it's a pipe or has only a header, or it's refused as
+one that may be cut short. One that's cut just after a line break can't be told from a whole one.
 
 In a seller's feed, the `seller` column may be left out or a cell of it empty, and both mean NAME. The
 feed is refused if a `set` row names another seller, or if any row's listing is now someone else's. An
@@ -198,9 +199,10 @@ Two gaps apply to every rule below:
   listings took 38 MB with no room, and a thousand took 36 MB.
 - A shell starts draining after 200 ms without input, and finishes in one quiet spell. A command that
   arrives meanwhile waits for one batch of 64 pages.
-- A feed gives the same rows however its columns are ordered, quoted or padded. One that's rewritten at
-  any file operation of its load is refused, or else one whole version is loaded. One that's cut at any
-  byte is refused, unless that's just after a row's line break.
+- A feed gives the same rows however its columns are ordered, quoted or padded, and whatever capitals or
+  no-break spaces its header has. One that's rewritten at any file operation of its load is refused, or
+  else one whole version is loaded. One that's cut at any byte is refused, unless that's just after a
+  row's line break.
 - Two runs at once act as if one came after the other.
 - A shared shell prints what another shell does, counts included. Two of them and other runs, taking
   turns, agree with a plain model. One goes on correctly after another run is killed or finds the disk

@@ -17,6 +17,8 @@ pub fn Kind.seller(self) -> Name? {
 
 type Column = action | listing | seller | price
 
+fn Column.is_named(self, name: Str) -> Bool { name.trim().equals_no_case_ascii(@name) }
+
 table is_required(column: Column, kind: Kind) -> Bool {
   :action | :whole_catalog(_)                => false
   :seller | :updates(_) or :whole_catalog(_) => false
@@ -34,7 +36,7 @@ pub fn Parser.new<E>(kind: Kind, next_line: fn() -> List<u8>? fails E | BadLine)
   while size <= max_row_bytes and next_line() is some(line) {
     size += line.size + 1
     if count_of('"', [line]) % 2 == 1 { is_in_quotes = not is_in_quotes }
-    header.push(line)
+    header.push(with_plain_spaces(line))
     if not is_in_quotes { break }
   }
 
@@ -51,6 +53,9 @@ pub fn Parser.new<E>(kind: Kind, next_line: fn() -> List<u8>? fails E | BadLine)
     Parser.separated_by(other, kind, header) catch _ { fail mistake }
   }
 }
+
+// A no-break space takes two bytes, so the line keeps its size.
+fn with_plain_spaces(line: [u8]) -> List<u8> { line.replace("\u{a0}", "  ") }
 
 fn count_of(wanted: u8, lines: [List<u8>]) -> Int {
   lines.sum(line => line.count(byte => byte == wanted))
@@ -74,11 +79,11 @@ fn Parser.separated_by(separator: csv.Separator, kind: Kind, header: [List<u8>])
 }
 
 fn position_of(column: Column, kind: Kind, names: [Text]) -> Int? {
-  if names.count(name => name.trim() == column.name) > 1 {
+  if names.count(name => column.is_named(name)) > 1 {
     fail bad_header("the header has two columns named {column.name}")
   }
 
-  position = names.find_where(name => name.trim() == column.name)
+  position = names.find_where(name => column.is_named(name))
   if position is none and is_required(column, kind) {
     fail bad_header("the header has no column named {column.name}")
   }
