@@ -2113,3 +2113,19 @@ test "capitals and no-break spaces in a header don't change what a feed does" wi
     expect output_of("s price 0 100") == "{result_header}A3,Ana,30.00\na3,Ana,40.00\n"
   })
 }
+
+const hard_link = "vitrine: one of the store's files has a second hard link\n"
+
+test "a backup that's made of hard links is refused, and so is the store until that's gone"
+    with scenarios {
+  with_store(() => {
+    load_bia()
+    io.make_folders("backup")
+    for name in io.list_names("s") { file_details.make_hard_link("s/{name}", "backup/{name}") }
+    results = ["backup seller Bia", "s seller Bia", "s load b.csv"].map(line => run_command(line))
+
+    io.remove_tree("backup")
+    expect output_of("s seller Bia") == bia
+    expect results.all(result => result == CommandResult { exit_code: 3, stderr: hard_link })
+  })
+}
