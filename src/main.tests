@@ -2129,3 +2129,92 @@ test "a backup that's made of hard links is refused, and so is the store until t
     expect results.all(result => result == CommandResult { exit_code: 3, stderr: hard_link })
   })
 }
+
+// Every file in the folder, with its name.
+fn contents_of(folder: Path) -> List<(Text, List<u8>)> {
+  io.list_names(folder).map(name => (copy name, io.read("{folder}/{name}")))
+}
+
+// Leaves work for any run to do: changes are waiting, and a commit is unfinished.
+fn leave_work_in_store() {
+  load_bia()
+  write_file("s/pages", io.read("s/pages") + [1, 2, 3])
+  write_file("next", "{feed_header}set,B1,Bia,8\n")
+}
+
+test "using a copy never changes the original, whichever files are linked and however" (
+  ways: [u8; 4],
+) with scenarios {
+  command = each("init", "load next", "replace Bia next", "price 0 9", "drain", "stats", "shell")
+  with_store(() => {
+    leave_work_in_store()
+    io.make_folders("copy")
+    for at, name in io.list_names("s") {
+      match ways[at] % 4 {
+        0 => io.copy_file("s/{name}", "copy/{name}")
+        1 => file_details.make_symlink_below(
+          io.Folder.open_to_edit("."),
+          "copy/{name}",
+          "../s/{name}",
+        )
+        else => file_details.make_hard_link("s/{name}", "copy/{name}")
+      }
+    }
+
+    original = contents_of("s")
+    _ = run_command("copy {command}", input: "load next\n")
+    expect contents_of("s") == original
+  })
+}
+
+test "while any one of its files has a second link, no run changes a store" with scenarios {
+  command = each(
+    "init",
+    "load next",
+    "replace Bia next",
+    "price 7",
+    "seller Bia",
+    "listing B1",
+    "drain",
+    "stats",
+    "shell",
+    "shell --share",
+  )
+
+  with_store(() => {
+    leave_work_in_store()
+    files = contents_of("s")
+    for name in io.list_names("s") {
+      file_details.make_hard_link("s/{name}", "link")
+      expect run_command("s {command}") == CommandResult { exit_code: 3, stderr: hard_link }
+      expect contents_of("s") == files
+      io.remove("link")
+    }
+
+    // A file that's only kept in the folder isn't the store's.
+    file_details.make_hard_link("next", "s/next")
+    expect run_command("s {command}").exit_code == 0
+  })
+}
+
+test "a shared shell doesn't take back a store that has been given a second link" with scenarios {
+  (file, has_other_saved) = (each(StoreFile.all), each(false, true))
+  (command, is_waiting_for_lock) = (each("load next", "seller Bia", "help"), each(false, true))
+  with_store(() => {
+    leave_work_in_store()
+    shell = start_command("s shell --share")
+    wait(1s)
+    if has_other_saved { _ = output_of("s load next") }
+    write_file("s/pages", io.read("s/pages") + [1, 2, 3])
+    files = contents_of("s")
+
+    lock = io.Folder.open_to_edit("s").lock()
+    if is_waiting_for_lock { shell.type_text("{command}\n") }
+    wait(1s)
+    file_details.make_hard_link("s/{file.path.trim_prefix("s/")}", "link")
+    _ = take lock
+    if not is_waiting_for_lock { shell.type_text("{command}\n") }
+    expect shell.wait_for_exit(5s) == 3 and shell.stdout() == "" and shell.stderr() == hard_link
+    expect contents_of("s") == files
+  })
+}
