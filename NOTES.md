@@ -21,6 +21,7 @@ None.
 12. Whatever a feed holds, a load that's killed or out of room leaves a store that opens, with the whole
     old catalog or the whole new one.
 13. A shared shell runs no command on a folder that had lost the store's name when it took the store back.
+14. Using a copy of a store never damages the original.
 
 ## Other rules
 - An id or a seller's name is 1 to 255 bytes with no ASCII control characters, so that a page holds
@@ -84,6 +85,9 @@ None.
 - A run that has the store, or is waiting to get it for the first time, stays with the folder that it
   opened, even if that's moved or another store takes its name. The files in that folder can't be symbolic
   links. Back up or restore the whole folder, and only while no run has it.
+- Hard links are looked for when a run gets the store, and when a shared shell takes it back. One that's
+  made while a run has the store doesn't stop that run, whose writes then spoil the copy. Only `head`,
+  `journal.a`, `journal.b` and `pages` count, and not other files in the folder.
 - A `shell --share` looks the store's path up once it has the lock back. So if the old folder is still in
   use after `--wait`, the command is refused as in use, even if that folder has been moved.
 - Idle time is when a `shell` is open and no input is arriving. Without a shell, `drain` does the same

@@ -74,10 +74,14 @@ unless another run has saved something. What other runs defer is drained after i
 from files that were restored into the same folder. But if the store's path now leads to another folder
 or none, it says `the store's folder was moved or replaced` and exits with 3, changing neither.
 
+Back a store up with real copies, as `cp -a` makes, and not with `cp -al`. If one of a store's files has a
+second hard link, any run exits with 3 before it changes anything, and so does a shared shell that takes
+the store back. The store works again once the other links are gone.
+
 `--cache-pages` (1,024 pages of 4 KB) and `--max-waiting` (100,000 changes) size the cache and the
 buffer. The exit code is 1 for a refused feed or shell command, 2 for a wrong command line, 3 for a
-store that's missing, in use or on a failing disk, and 4 for a damaged one. If the output can't be
-written, a search exits with 3, and the other commands with 101.
+store that's missing, in use, moved, hard-linked or on a failing disk, and 4 for a damaged one. If the
+output can't be written, a search exits with 3, and the other commands with 101.
 
 When the store has no room to save (a full disk, a quota or a file-size limit), a search still prints
 its whole answer and exits with 0. It adds a warning that says `no room`, and what it couldn't save

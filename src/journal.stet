@@ -19,6 +19,7 @@ pub table FolderProblem | message: LogLine {
   not_empty             | "a new store needs an empty folder"
   in_use                | "another run is using the store"
   moved                 | "the store's folder was moved or replaced"
+  hard_link             | "one of the store's files has a second hard link"
 }
 
 table Side | other: Side {

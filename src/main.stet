@@ -1,5 +1,6 @@
 // The command line: opens a store, runs one command on it and chooses the exit code.
 import cli
+import file_details
 import io
 import system
 import ./catalog
@@ -11,7 +12,7 @@ import ./journal { FolderProblem }
 import ./listing { Name, Price }
 import ./replacement { Limit }
 import ./shell
-import ./store { Store, lock_folder }
+import ./store { Store, lock_folder, refuse_hard_links }
 
 // Only a commit adds to the journal, so the claims on Engine.commit cover every record.
 claim never uses journal.Journal.append except [Engine.commit]
@@ -28,6 +29,7 @@ claim never uses files except [
   io.Folder.open_to_edit,
   io.stat,
   io.Folder.stat,
+  file_details.metadata_in,
   io.Folder.lock,
   io.Folder.list_names,
   io.Folder.read,
@@ -112,6 +114,9 @@ Seller is Shown, FromText {
 
 fn run(options: Options) -> u8 {
   claim io.Folder.open_to_edit.calls.size <= 1
+  claim before refuse_hard_links(_) { lock_folder returned _ }
+  claim before journal.create(_) { refuse_hard_links returned _ }
+  claim before Store.open(_, _, _, _, _) { refuse_hard_links returned _ }
 
   if options.command is :init { io.make_folders(options.store.path()) }
   folder = io.Folder.open_to_edit(options.store.path()) catch io.Error { reason: :missing, .. } {
@@ -119,6 +124,7 @@ fn run(options: Options) -> u8 {
   }
 
   lock = lock_folder(folder, options.wait)
+  refuse_hard_links(folder)
   if options.command is :init { journal.create(folder) }
   settings = Settings { cache_pages: options.cache_pages, max_waiting: options.max_waiting }
   var store = Store.open(options.store.path(), folder, lock, settings, options.wait)

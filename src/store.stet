@@ -3,6 +3,7 @@
 // An engine can't be used after a failure. So work takes the engine out, and gives it back only
 // once it has committed. A store may let go of its folder's lock, and then does no work until it
 // has taken that back.
+import file_details
 import io
 import ./catalog
 import ./counts { Counts }
@@ -51,6 +52,18 @@ pub fn lock_folder(folder: io.Folder, wait: Duration) -> io.Lock {
   }
 }
 
+const file_names: List<Text> = ["head", "journal.a", "journal.b", "pages"]
+
+// Files are changed in place and only their folder is locked, so two stores can't share one.
+pub fn refuse_hard_links(folder: io.Folder) {
+  claim never uses files except [files.read]
+
+  for name in file_names {
+    found = file_details.metadata_in(folder, name) else continue
+    if found.kind is :file and found.links > 1 { fail FolderProblem.hard_link }
+  }
+}
+
 // Whether the path leads to this open folder.
 fn leads_to(path: Path, folder: io.Folder) -> Bool {
   // These come of a link that now leads out of the program's limits, or round in a loop.
@@ -92,16 +105,21 @@ pub fn Store.take_back(edit self) {
   claim never uses files except [
     io.Folder.lock,
     leads_to,
+    refuse_hard_links,
     Engine.resume,
     Engine.open,
     is_lack_of_room,
   ]
 
-  // The folder is only used if it still had the store's name after the wait for its lock.
+  // The folder is only used if, after the wait for its lock, it still had the store's name and
+  // shared no file.
   claim before leads_to(_, _) { io.Folder.lock returned _ }
-  claim before Engine.resume(_, _) { leads_to returned true }
-  claim before Engine.open(_, _) { leads_to returned true }
-  claim if @is_held() and not (old self).is_held() { leads_to returned true }
+  claim before refuse_hard_links(_) { io.Folder.lock returned _ }
+  claim before Engine.resume(_, _) { leads_to returned true and refuse_hard_links returned _ }
+  claim before Engine.open(_, _) { leads_to returned true and refuse_hard_links returned _ }
+  claim if @is_held() and not (old self).is_held() {
+    leads_to returned true and refuse_hard_links returned _
+  }
 
   // The old engine is only kept if it was found to be up to date.
   claim if succeeds and not (old self).is_held() and @engine is not none {
@@ -111,6 +129,7 @@ pub fn Store.take_back(edit self) {
   if @is_held() { return }
   lock = lock_folder(@folder, @wait) catch FolderProblem.no_store { fail FolderProblem.moved }
   if not leads_to(@path, @folder) { fail FolderProblem.moved }
+  refuse_hard_links(@folder)
   @lock = lock
   if @engine.take() is some(kept) {
     var engine = kept, is_current = false
