@@ -1,7 +1,8 @@
 # Notes
 
 ## Open questions
-None.
+- Should a header's other Unicode spaces, such as the narrow no-break space U+202F, be dropped too? Only
+  ASCII spaces and U+00A0 are, so `action` with any other beside it is a column that's ignored.
 
 ## Rules that must always hold
 1. A change is deferred only when it can't force its page to split.

@@ -61,7 +61,7 @@ ana.csv: loaded 1 row, 1 changed, 1 removed
 deferred 2, merged 0, page reads 2, reads avoided 1
 ```
 
-So that a cut feed can't wipe out a shop, `replace` is refused if it would remove more than half of the
+To limit the harm of a cut feed, `replace` is refused if it would remove more than half of the
 listings that the seller had, rounded up, or more than `--max-removed N`. Only the listings that no row
 names count. **A cut just after a line break goes unnoticed if it's within that limit,** and the
 listings whose rows were lost are removed.
@@ -89,12 +89,23 @@ stays waiting. A shell whose idle draining finds no room stays open, and tries a
 command. `load`, `replace` and `drain` exit with 3, as a search does on any other fault or a read-only
 disk.
 
-Loading a million listings at random prices takes 78,771 page reads and about 5 s. With
+Loading a million listings at random prices, in order of id, takes 78,771 page reads and about 5 s. With
 `--max-waiting 0`, which defers nothing, it takes 1,607,005 reads and about 12 s. Five million take
 under a minute, 100 MB of memory and 1.7 GB of disk. `replace` also keeps the seller's old ids in memory.
 For a seller with a million listings it takes 2 to 12 s and about 100 MB, or 415 MB if each id is
 255 bytes. With five million listings, a shared shell takes the store back in about 20 ms, or 250 ms if
 another run has saved something.
+
+## Limits
+- A `replace` whose feed is only a header can empty a shop of one listing, since half is rounded up.
+- A feed's line is read into memory whole, however far it is over 1 MiB. A pipe that stalls keeps the
+  store, with no time limit.
+- Two stray quotes can swallow the rows between them, as one cell. An unquoted `19,90` in a row that's a
+  cell short sets 19.00.
+- No-break spaces around an id or a seller are part of it.
+- A shell refuses `./b.csv`, so write `b.csv`. A refused feed empties a shell's cache.
+- Outside a shell, `seller` and `listing` miss names with a character from U+10FE80 to U+10FEFF.
+- The figures for a load are for ids in order. Shuffled, a million take about 835,000 page reads.
 
 ## How it works
 - `pages` holds every index's pages (src/page_file.stet). A changed page goes to a free slot, and
@@ -167,6 +178,9 @@ Two gaps apply to every rule below:
 - A shell that takes the store back keeps its cache and its list of waiting changes only if `head` is
   unchanged. That the same `head` means the same catalog rests on a checksum, and is only tested. So is
   that a quiet spell doesn't empty the cache.
+- A shell takes the store back only after it has the lock and has then passed two checks: that the store's
+  path leads to its folder, and that no file has a second hard link. Any other run passes the second before
+  it opens the store's files. That those checks give the right answers is only tested.
 
 **Committing**
 - After a commit, every merged page has been written, and the journal agrees with memory on each page's
@@ -211,6 +225,8 @@ Two gaps apply to every rule below:
 - A shared shell prints what another shell does, counts included. Two of them and other runs, taking
   turns, agree with a plain model. One goes on correctly after another run is killed or finds the disk
   full at any file operation of a `replace`, and a fault as it takes the store back loses no change.
+- A shared shell stops, and changes no file, if its folder has been moved, swapped or removed. No command
+  on a copy changes the original, whichever of its files are hard or symbolic links.
 - The reads avoided match a real run with no buffer. They can differ once a page has been emptied,
   since the two runs give it up at different times.
 - The head, the journal and each page have checksums, which are checked whenever they're read. A store
