@@ -1,11 +1,28 @@
 # vitrine
 
-A catalog store for a marketplace's listings, indexed by id, price and seller. A change to an index
-page that isn't in memory waits in a durable buffer, if a free-space map of one byte a page says that
-it will fit. Reading the page merges what's waiting, and idle time drains the largest backlogs.
+vitrine keeps a marketplace's catalog of listings on disk. It's for an operator who loads the price feeds
+that sellers send, and then looks listings up by price, by seller or by id.
 
-## Running it
-Build it with `stet build -o tmp/vitrine`, and put that on your PATH.
+A large feed changes pages all over a catalog's indexes, and reading each of those pages is what makes
+loading slow. So vitrine saves a change for later when its page isn't in memory and is sure to have room.
+It merges the change when that page is next read, or when there's nothing else to do. A search shows every
+change that has been loaded, whether it's merged or still waiting.
+
+[Getting started](#getting-started) · [Commands](#commands) · [Feeds](#feeds) ·
+[Sharing a store](#sharing-a-store) · [Backups](#backups) · [A full disk](#a-full-disk) ·
+[Exit codes](#exit-codes) · [Timings](#timings) · [Limits](#limits) · [How it works](#how-it-works) ·
+[What's proved](#whats-proved) · [What's tested](#whats-tested-or-checked-as-it-runs)
+
+## Getting started
+Build the program from the top of this project, and go to an empty folder.
+
+```sh
+stet build -o tmp/vitrine
+export PATH="$PWD/tmp:$PATH"
+cd "$(mktemp -d)"
+```
+
+Then make a store, load a feed into it and search it. A store is a folder, and this one is called `store`.
 
 ```console
 $ cat > feed.csv <<END
@@ -31,28 +48,65 @@ MLB1,Loja da Ana,19.90
 deferred 0, merged 0, page reads 1, reads avoided 0
 ```
 
+The counts say what each command did. `deferred` is the changes that it left waiting, and `merged` is the
+waiting changes that it applied. `reads avoided` is the page reads that the same work would have taken if
+nothing could wait, less those that it did take. A merge costs a read, so draining gives some of that back.
+
+## Commands
+A command line is `vitrine [OPTIONS] STORE COMMAND`.
+
 | Command | What it does |
 |-|-|
 | `init` | Makes an empty store, unless there's one already |
 | `load FEED...` | Loads each feed, whole or not at all |
 | `load --seller NAME FEED...` | Does that on one seller's behalf, and keeps each feed to their own listings |
 | `replace [--max-removed N] NAME FEED` | Takes a feed as the seller's whole catalog, and removes their listings that it doesn't name |
-| `price LOW [HIGH]`, `seller NAME`, `listing ID` | Prints the matches as CSV, and its counts on standard error |
-| `drain [PAGES]` | Merges every backlog, or just the largest few |
+| `price LOW [HIGH]` | Lists the listings at a price, or from LOW to HIGH with both included, by price and then id |
+| `seller NAME` | Lists a seller's listings, by id |
+| `listing ID` | Shows one listing |
+| `drain [PAGES]` | Merges the changes that are waiting, or just those of the few pages that have the most |
 | `stats` | Shows what's waiting, and the reads avoided over the store's life |
-| `shell [--feeds DIR] [--share]` | Runs those commands, apart from `init`, from standard input, and drains while it's quiet |
+| `shell [--feeds DIR] [--share]` | Runs those commands, apart from `init`, from standard input |
 
-A feed is UTF-8 CSV with the four columns above, separated by commas or semicolons. A column's name
-matches whatever its ASCII capitals, and whatever spaces or no-break spaces (U+00A0) surround it. A feed
-has to end with a line break (LF or CRLF), even if it's a pipe or has only a header, or it's refused as
-one that may be cut short. One that's cut just after a line break can't be told from a whole one.
+| Option | What it sets | Default |
+|-|-|-|
+| `--cache-pages N` | How many pages of 4 KB are kept in memory | 1,024 |
+| `--max-waiting N` | How many changes may wait. With 0, none is deferred | 100,000 |
+| `--wait TIME` | How long to wait for another run to finish with the store | 30s |
 
-In a seller's feed, the `seller` column may be left out or a cell of it empty, and both mean NAME. The
-feed is refused if a `set` row names another seller, or if any row's listing is now someone else's. An
-id that nobody has is free to take. A plain `load` is trusted with every listing.
+A search prints its listings as CSV, and its counts go to standard error. So do the counts of a `replace`.
 
-For `replace`, the `action` column may be left out too, and every row is then a `set`. So a saved answer
-of `seller NAME` can put that catalog back. Its counts of changes and reads go to standard error.
+A shell drains by itself once it has had 200 ms without input, and looks for input again after every 64
+pages. Without a shell, `drain` does that work when you ask. A shell's `load` and `replace` take one feed,
+which is inside `--feeds` or else the working folder. A shell goes on after a command that it refuses.
+
+## Feeds
+A feed is UTF-8 CSV, separated by commas or semicolons. Its header names the columns `action`, `listing`,
+`seller` and `price` in any order, and other columns are ignored. A column's name matches whatever its
+ASCII capitals, and whatever spaces or no-break spaces (U+00A0) surround it.
+
+The rows apply in order. A `set` row adds a listing or changes it, and a `delete` row removes it. A price
+is 0 or more, with a point or a comma and at most two decimals, so `1.500` is refused. Spaces around a
+cell are dropped, and ids and names then match byte for byte. Deleting a listing that isn't there changes
+nothing, so it's safe to load a feed again.
+
+A feed that has a mistake is refused, and none of its rows is kept. So is one whose size or time changes
+while it's read. A feed has to end with a line break (LF or CRLF), even if it's a pipe or has only a header,
+or it's refused as one that may be cut short. `load` stops at the first feed that it refuses, and keeps the
+ones before it.
+
+### A seller's feed
+A listing's id is unique across the marketplace. A plain `load` is trusted with every listing, so a row
+that names another seller moves the listing to that seller.
+
+Use `load --seller NAME` for a feed that one seller sent. It's refused if a `set` row names another
+seller, or if any row's listing is now someone else's. An id that nobody has is free to take. The `seller`
+column may be left out or a cell of it empty, and both mean NAME.
+
+### Replacing a seller's catalog
+`replace` loads a seller's feed, and then removes their listings that no row names. The `action` column
+may be left out too, and every row is then a `set`. So a saved answer of `seller NAME` can put that catalog
+back. This goes on from the example above.
 
 ```console
 $ printf 'listing,price\nMLB4,30\n' > ana.csv
@@ -61,51 +115,103 @@ ana.csv: loaded 1 row, 1 changed, 1 removed
 deferred 2, merged 0, page reads 2, reads avoided 1
 ```
 
-To limit the harm of a cut feed, `replace` is refused if it would remove more than half of the
-listings that the seller had, rounded up, or more than `--max-removed N`. Only the listings that no row
-names count. **A cut just after a line break goes unnoticed if it's within that limit,** and the
-listings whose rows were lost are removed.
+In case the feed was cut short, `replace` is refused if it would remove more than half of the listings
+that the seller had, rounded up, or more than `--max-removed N` if that's given. The listings that `delete`
+rows remove don't count. Read [Limits](#limits) for the cuts that this misses.
 
-One run has the store at a time, and the others wait for up to `--wait` (30 s). A shell has it until it
-ends. `shell --share` lets go once its input has been quiet for 200 ms and its draining has finished or
-stopped, so scheduled commands can run beside it. It takes the store again for its next command. If the
-store is still in use after `--wait`, that command is refused and the shell goes on. It keeps its cache
-unless another run has saved something. What other runs defer is drained after its next command. It goes on
-from files that were restored into the same folder. But if the store's path now leads to another folder
-or none, it says `the store's folder was moved or replaced` and exits with 3, changing neither.
+## Sharing a store
+One run has the store at a time, and the others wait for up to `--wait`. A shell has it until it ends.
 
-Back a store up with real copies, as `cp -a` makes, and not with `cp -al`. If one of a store's files has a
-second hard link, any run exits with 3 before it changes anything, and so does a shared shell that takes
-the store back. The store works again once the other links are gone.
+`shell --share` lets go once its input has been quiet for 200 ms and its draining has finished or found no
+room, so scheduled commands can run beside it. It takes the store again for its next command. If the store
+is still in use after `--wait`, that command is refused and the shell goes on. It keeps its cache unless
+another run has saved something, as a load, a drain or a search that merges does. What other runs defer is
+drained only after the shell's next command.
 
-`--cache-pages` (1,024 pages of 4 KB) and `--max-waiting` (100,000 changes) size the cache and the
-buffer. The exit code is 1 for a refused feed or shell command, 2 for a wrong command line, 3 for a
-store that's missing, in use, moved, hard-linked or on a failing disk, and 4 for a damaged one. If the
-output can't be written, a search exits with 3, and the other commands with 101.
+## Backups
+Back up or restore the store's whole folder, and only while no run has it.
 
-When the store has no room to save (a full disk, a quota or a file-size limit), a search still prints
-its whole answer and exits with 0. It adds a warning that says `no room`, and what it couldn't save
-stays waiting. A shell whose idle draining finds no room stays open, and tries again after its next
-command. `load`, `replace` and `drain` exit with 3, as a search does on any other fault or a read-only
-disk.
+Make real copies, as `cp -a` does, and don't use `cp -al`. If one of a store's files has a second hard link,
+any run exits with 3 before it changes anything, and so does a shared shell that takes the store back. The
+store works again once the other links are gone.
 
-Loading a million listings at random prices, in order of id, takes 78,771 page reads and about 5 s. With
-`--max-waiting 0`, which defers nothing, it takes 1,607,005 reads and about 12 s. Five million take
-under a minute, 100 MB of memory and 1.7 GB of disk. `replace` also keeps the seller's old ids in memory.
-For a seller with a million listings it takes 2 to 12 s and about 100 MB, or 415 MB if each id is
-255 bytes. With five million listings, a shared shell takes the store back in about 20 ms, or 250 ms if
-another run has saved something.
+A shared shell goes on from files that were restored into the same folder. But if the store's path now
+leads to another folder or none, it says `the store's folder was moved or replaced` and exits with 3,
+changing neither.
+
+## A full disk
+A store has no room to save if it meets a full disk, a quota or a limit on a file's size. A search then
+still prints its whole answer and exits with 0. It adds a warning that says `no room`, and what it couldn't
+save stays waiting. A shell whose idle draining finds no room stays open, and tries again after its next
+command. `load`, `replace` and `drain` exit with 3, as a search does on any other fault or a read-only disk.
+
+## Exit codes
+| Code | What it means |
+|-|-|
+| 0 | The command was carried out |
+| 1 | A feed or one of a shell's commands was refused |
+| 2 | The command line is wrong |
+| 3 | The store is missing, in use, moved or hard-linked, or its disk is full or failing. Or `init` was given a folder that has other files, or a search couldn't write its output |
+| 4 | The store is damaged |
+| 101 | A command other than a search couldn't write its output |
+
+After 3 or 101, a feed may or may not have been committed, so load it again.
+
+## Timings
+| Work | What it takes |
+|-|-|
+| Loading a million listings at random prices, in order of id | 78,771 page reads and about 5 s |
+| The same with `--max-waiting 0`, which defers nothing | 1,607,005 page reads and about 12 s |
+| Loading five million | Under a minute, 100 MB of memory and 1.7 GB of disk |
+| `replace` for a seller with a million listings, whose old ids it keeps in memory | 2 to 12 s and about 100 MB, or 415 MB if each id is 255 bytes |
+| A shared shell taking back a store of five million | About 20 ms, or 250 ms if another run has saved something |
 
 ## Limits
+**Feeds**
+- **A feed that's cut just after a line break can't be told from a whole one.** If that leaves a `replace`
+  within its limit, it goes unnoticed, and the listings whose rows were lost are removed.
 - A `replace` whose feed is only a header can empty a shop of one listing, since half is rounded up.
-- A feed's line is read into memory whole, however far it is over 1 MiB. A pipe that stalls keeps the
-  store, with no time limit.
+- A row is at most 1 MiB, not counting the line break that ends it. But a line is read into memory whole,
+  however far it is over that.
 - Two stray quotes can swallow the rows between them, as one cell. An unquoted `19,90` in a row that's a
   cell short sets 19.00.
+- A shell refuses `./b.csv`, so write `b.csv`.
+
+**What goes unnoticed**
+- A header's other Unicode spaces, such as the narrow no-break space U+202F, stay part of a column's name.
+  So `action` with one beside it is a column that's ignored, and `replace` takes every row for a `set`.
+- An older `head` file may pass for the latest if its journal is damaged too, or is put back with it. It
+  may also pass if it's put back after a crash or a failed write, and before any run with room has opened
+  the store.
+- A hard link that's made while a run has the store doesn't stop that run, whose writes then spoil the copy.
+
+**Names**
+- An id or a seller's name is 1 to 255 bytes, with no control characters. An older store may have ids with
+  one from U+0080 to U+009F, and `replace` refuses a saved answer that has such an id.
 - No-break spaces around an id or a seller are part of it.
-- A shell refuses `./b.csv`, so write `b.csv`. A refused feed empties a shell's cache.
+- A name is printed as it came, even one such as `=1+1` that a spreadsheet would run as a formula.
 - Outside a shell, `seller` and `listing` miss names with a character from U+10FE80 to U+10FEFF.
-- The figures for a load are for ids in order. Shuffled, a million take about 835,000 page reads.
+
+**Waiting for the store**
+- A feed from a pipe that stalls keeps the store, with no time limit. So does a shared shell whose output
+  nobody reads.
+- A search can't be piped into a load of the same store, so save its output first.
+
+**Files and damage**
+- A damaged page isn't repaired, so the store has to be restored or loaded afresh. A search that meets one
+  may already have printed the listings before it. If changes wait for it, `drain` and an idle shell exit
+  with 4 when they reach it.
+- The store's files can't be symbolic links.
+- If the sync of the store's folder fails just once, the cause isn't known, so a search exits with 3 even
+  if it was a lack of room.
+- An empty page is given up, but sparse pages aren't joined. Freed space is reused, and a large commit can
+  leave the page file twice the size of its pages.
+
+**Speed and counts**
+- The timings of a load are for ids in order. Shuffled, a million take about 835,000 page reads.
+- A refused feed empties a shell's cache.
+- Once pages have been emptied, the count of reads avoided is an estimate. It was 16% too high for a
+  million listings that were loaded after as many were deleted.
 
 ## How it works
 - `pages` holds every index's pages (src/page_file.stet). A changed page goes to a free slot, and
@@ -227,11 +333,8 @@ Two gaps apply to every rule below:
   full at any file operation of a `replace`, and a fault as it takes the store back loses no change.
 - A shared shell stops, and changes no file, if its folder has been moved, swapped or removed. No command
   on a copy changes the original, whichever of its files are hard or symbolic links.
-- The reads avoided match a real run with no buffer. They can differ once a page has been emptied,
-  since the two runs give it up at different times.
+- The reads avoided match a real run with no buffer, as long as no page has been emptied.
 - The head, the journal and each page have checksums, which are checked whenever they're read. A store
   with a changed byte, or with one file that's cut short, missing or an older copy, is reported as
-  damaged, or else answers correctly. An older `head` may still pass if its journal is put back with it
-  or is damaged too, or if it's put back after a crash or a failed write, and before any run with room has
-  opened the store.
+  damaged, or else answers correctly. [Limits](#limits) says when an older `head` may still pass.
 - A change that inserts a row that's there, or removes one that isn't, stops the program.
