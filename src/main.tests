@@ -34,6 +34,55 @@ fn load_sample() {
   expect output_of("s load sample").starts_with("sample: loaded 3 rows, 3 changed")
 }
 
+test "a store goes through each command, from init to a damaged head" with scenarios {
+  with_store(() => {
+    rows = "set,MLB2,Ana,19.90\nset,MLB1,Ana,250\nset,MLB3,\"Zé, Ltda\",\"19,9\"\nset,MLB1,Bia,5\n"
+    write_file("feed.csv", feed_header + rows)
+    write_file("bad.csv", "{feed_header}delete,MLB2,,\nset,MLB4,Ana,1.500\n")
+    expect run_command("s load feed.csv bad.csv") == CommandResult {
+      exit_code: 1,
+      stdout: "feed.csv: loaded 4 rows, 4 changed; deferred 10, merged 0, page reads 1, reads avoided 2\n",
+      stderr: "vitrine: bad.csv: line 3: the price must be an amount such as 19.90 or 19,90\n",
+    }
+
+    expect output_of("s drain 1") == "merged 5 changes into 1 page, 5 still waiting\n"
+    expect output_of("s stats")
+      == "pages by listing: 1\npages by price: 1\npages by seller: 1\n"
+        + "changes deferred: 10\nchanges merged: 5\nchanges waiting: 5\n"
+        + "pages with changes waiting: 1\nreads avoided: 1\n"
+
+    write_file("next.csv", "{feed_header}set,MLB1,Bia,19.90\n")
+    expect output_of("--max-waiting 0 s load next.csv")
+      == "next.csv: loaded 1 row, 1 changed; deferred 0, merged 5, page reads 3, reads avoided 0\n"
+
+    input = "load ../next.csv\nprice 19,9\nprice 250 19\nseller Ana\nlisting MLB3\ndrain\n"
+    session = run_command("s shell", input: input)
+    expect session.exit_code == 1
+    expect session.stderr.starts_with("vitrine: a feed must be inside the folder of feeds\n")
+    expect session.stdout
+      == "{result_header}MLB1,Bia,19.90\nMLB2,Ana,19.90\nMLB3,\"Zé, Ltda\",19.90\n"
+        + result_header
+        + "{result_header}MLB2,Ana,19.90\n"
+        + "{result_header}MLB3,\"Zé, Ltda\",19.90\n"
+        + "merged 0 changes into 0 pages, 0 still waiting\n"
+
+    write_file("s/head", "not a head\n")
+    expect run_command("s seller Ana") == CommandResult {
+      exit_code: 4,
+      stderr: "vitrine: the store is damaged: the head isn't what was written\n",
+    }
+  })
+}
+
+test "init refuses a folder that has other files, and adds none to it" with scenarios {
+  scenarios.run(main, autostart: false, () => {
+    write_file("photos/cat.txt", "a cat\n")
+    expect run_command("photos init")
+      == CommandResult { exit_code: 3, stderr: "vitrine: a new store needs an empty folder\n" }
+    expect io.list_names("photos") == ["cat.txt"]
+  })
+}
+
 test "listings are found by price, seller and id" with scenarios {
   with_store(() => {
     load_sample()
