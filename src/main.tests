@@ -25,6 +25,45 @@ fn output_of(command: Str) -> Text {
   result.stdout
 }
 
+fn bytes_of(path: Str) -> List<u8> { read_file_bytes(path) else panic("the file is missing") }
+
+// Every file in the folder, with its name. There are none if the path doesn't lead to a folder.
+fn files_in(folder: Path) -> List<(Text, List<u8>)> {
+  names = io.list_names(folder) catch io.Error { reason: :missing | :not_folder | :invalid, .. } {
+    return []
+  }
+
+  names.map(name => (copy name, io.read("{folder}/{name}")))
+}
+
+// The other journal has only a seal.
+fn journal_in_use() -> Text {
+  is_a = bytes_of("s/journal.a").size > bytes_of("s/journal.b").size
+  if is_a { "s/journal.a" } else { "s/journal.b" }
+}
+
+// Adds bytes that no commit covers, as a run that was killed may. The next run has to cut them off.
+fn leave_unfinished_commit_in(path: Str) { write_file(path, bytes_of(path) + [1, 2, 3]) }
+
+data Interruption { operation: Int, has_happened: Bool }
+
+// Tries the test once for each of the first `limit` file operations of `work`, and calls
+// `interrupt` just before that one. The work has to take fewer, so that none is left out.
+fn interrupt_each_file_operation<T>(
+  limit: Int,
+  work: concurrent fn() -> T,
+  interrupt: concurrent fn(Int),
+) -> (T, Interruption) {
+  operation = each(1..=limit)
+  (result, interrupted) = sim.pause_at_file_operation(operation, 1m, work, interrupt)
+  if operation == limit { expect interrupted is none }
+  (result, Interruption { operation, has_happened: interrupted is not none })
+}
+
+fn kill_or_fill_disk(process: Int) {
+  if each(true, false) { sim.kill(process) } else { take_away_room(:full_disk) }
+}
+
 fn load_sample() {
   write_file(
     "sample",
@@ -176,8 +215,7 @@ test "each kind of failure has its exit code" with scenarios {
     expect run_command("photos init")
       == CommandResult { exit_code: 3, stderr: "vitrine: a new store needs an empty folder\n" }
 
-    pages = read_file_bytes("s/pages") else panic("init writes the first pages")
-    write_file("s/pages", pages.map(byte => byte ^ 1))
+    write_file("s/pages", bytes_of("s/pages").map(byte => byte ^ 1))
     expect run_command("s price 1").exit_code == 4
   })
 }
@@ -525,7 +563,7 @@ test "a damaged file is reported, or else the answers are right" (
     load_backlogs()
     answers = whole_catalog().map(search => output_of(search))
 
-    var contents = read_file_bytes(file.path) else panic("the store has used both journals")
+    var contents = bytes_of(file.path)
     at = Int(position) * 7919 % contents.size
     match harm {
       :removed => {}
@@ -624,26 +662,24 @@ table Rewrite | listing_count: Int {
 }
 
 test "a feed that's rewritten during its load is refused, or one version is loaded" with scenarios {
-  (rewrite, operation) = (each(Rewrite.all), each(1..=60))
+  rewrite = each(Rewrite.all)
   command = each("load", "replace {long_name("Ana")}")
   first = set_rows(List.filled_by(20, number => 10 + number), 100)
   second = set_rows(List.filled_by(rewrite.listing_count, number => 10 + number), 200)
   with_store(() => {
     write_file("feed", feed_header + first)
     wait(1s)
-    (result, rewritten) = sim.pause_at_file_operation(
-      operation,
-      1m,
+    (result, rewriting) = interrupt_each_file_operation(
+      60,
       () => run_command("s {command} feed"),
       _ => write_file("feed", feed_header + second),
     )
 
-    if operation == 60 { expect rewritten is none }  // So no operation was left out.
     found = output_of("s price 0 999")
     if result.exit_code == 0 {
       expect [first, second].any(rows => found == result_header + as_results(rows))
     } else {
-      expect result.exit_code == 1 and found == result_header and rewritten is not none
+      expect result.exit_code == 1 and found == result_header and rewriting.has_happened
     }
   })
 }
@@ -651,10 +687,10 @@ test "a feed that's rewritten during its load is refused, or one version is load
 test "an older head doesn't revive a listing, or destroy the commits after it" with scenarios {
   with_store(() => {
     load_sample()
-    older = read_file_bytes("s/head") else panic("a store has a head")
+    older = bytes_of("s/head")
     write_file("next", "{feed_header}delete,MLB1,,\n")
     _ = output_of("s load next")
-    latest = read_file_bytes("s/head") else panic("a store has a head")
+    latest = bytes_of("s/head")
 
     write_file("s/head", older)
     expect run_command("s listing MLB1") == CommandResult {
@@ -874,15 +910,14 @@ test "whatever else fails in an idle shell that's short of room, each change is 
 // A simulation only tries some pairs of faults, and this tries each.
 test "whenever an idle merge runs out of room, any later file call may fail too" with scenarios {
   set_time_limit(120s)
-  (operation, calls_between) = (each(1..=40), each(0..=30))
+  calls_between = each(0..=30)
   with_store(() => {
     load_backlogs()
     shell = start_command("s shell")
     shell.type_text("drain")
     wait(100ms)
-    (_, ran_out) = sim.pause_at_file_operation(
-      operation,
-      1m,
+    (_, running_out) = interrupt_each_file_operation(
+      40,
       () => wait(1s),
       _ => {
         take_away_room(:full_disk)
@@ -892,14 +927,13 @@ test "whenever an idle merge runs out of room, any later file call may fail too"
 
     var has_failed = false
     main_host().edit_disk(disk => {
-      has_failed = ran_out is not none and disk.failing_calls.is_empty()
+      has_failed = running_out.has_happened and disk.failing_calls.is_empty()
       disk.failing_calls = []
     })
 
     // So no pair was left out.
-    if operation == 40 { expect ran_out is none }
     if calls_between == 30 { expect not has_failed }
-    if calls_between == 0 and operation <= 10 { expect has_failed }
+    if calls_between == 0 and running_out.operation <= 10 { expect has_failed }
 
     if not has_failed { expect shell.exit_code() is none }
     finish_after_faults(shell)
@@ -907,24 +941,18 @@ test "whenever an idle merge runs out of room, any later file call may fail too"
   })
 }
 
-// The journal that isn't in use has only a seal.
-fn uses_journal_a() -> Bool {
-  (read_file_bytes("s/journal.a") else []).size > (read_file_bytes("s/journal.b") else []).size
-}
-
 test "whenever the room runs out, every search is whole and each change is merged once"
     with scenarios {
   set_time_limit(120s)
   (shortage, options) = (each(Shortage.all), each("", "--cache-pages 1"))
-  (operation, is_checkpoint) = (each(1..=100), each(false, true))
+  is_checkpoint = each(false, true)
   searches = searches_of_backlogs()
   with_store(() => {
     load_backlogs()
     if not is_checkpoint { _ = output_of("s drain 1") }  // This takes the checkpoint that is due.
-    (stats_before, used_journal_a) = (output_of("s stats"), uses_journal_a())
-    (first, ran_out) = sim.pause_at_file_operation(
-      operation,
-      1m,
+    (stats_before, journal_before) = (output_of("s stats"), journal_in_use())
+    (first, running_out) = interrupt_each_file_operation(
+      100,
       () => run_command("s {options} {searches[0].command}"),
       _ => take_away_room(shortage),
     )
@@ -933,10 +961,10 @@ test "whenever the room runs out, every search is whole and each change is merge
     is_saved = output_of("s stats") != stats_before
     expect warning_count(first.stderr) == 1 or (is_saved and warning_count(first.stderr) == 0)
 
-    // So no operation was left out, of either kind of commit.
-    if operation == 100 {
-      expect ran_out is none and warning_count(first.stderr) == 0
-      expect is_checkpoint == (uses_journal_a() != used_journal_a)
+    // So both kinds of commit were tried.
+    if not running_out.has_happened {
+      expect warning_count(first.stderr) == 0
+      expect is_checkpoint == (journal_in_use() != journal_before)
     }
 
     // These start from whatever the first left unfinished.
@@ -1052,10 +1080,7 @@ test "a search exits with 3 on a disk that's failing and not full" with scenario
 test "a shell starts with no room to clear up a commit, and works once there is" with scenarios {
   with_store(() => {
     load_backlogs()
-
-    // The journal no longer ends with a seal, as after a commit that was cut off.
-    name = if uses_journal_a() { "s/journal.a" } else { "s/journal.b" }
-    write_file(name, (read_file_bytes(name) else panic("it's in use")) + [1, 2, 3])
+    leave_unfinished_commit_in(journal_in_use())
     take_away_room(:size_limit)
 
     shell = start_command("s shell")
@@ -1338,25 +1363,19 @@ test "whenever a replace runs out of room, it leaves the whole old catalog or th
     with scenarios {
   set_time_limit(120s)
   (shortage, options) = (each(Shortage.all), each("", "--cache-pages 1"))
-  operation = each(1..=100)
   command = "s {options} replace {long_name("Ana")} next"
   with_store(() => {
     load_backlogs()
     (old_catalog, new_catalog) = (searches_of_backlogs()[0].answer, write_next_catalog())
-    (result, ran_out) = sim.pause_at_file_operation(
-      operation,
-      1m,
-      () => run_command(command),
-      _ => take_away_room(shortage),
-    )
+    (result, running_out) =
+      interrupt_each_file_operation(100, () => run_command(command), _ => take_away_room(shortage))
 
-    if operation == 100 { expect ran_out is none }  // So no operation was left out.
     answers = whole_catalog().map(search => output_of(search))
     expect answers[0].lines().sorted() == answers[1].lines().sorted()
     if result.exit_code == 0 {
       expect answers[0] == new_catalog
     } else {
-      expect result.exit_code == 3 and result.stdout == "" and ran_out is not none
+      expect result.exit_code == 3 and result.stdout == "" and running_out.has_happened
       expect answers[0] == old_catalog or answers[0] == new_catalog
     }
 
@@ -1506,8 +1525,6 @@ fn is_store_free() -> Bool {
   result.exit_code == 0
 }
 
-fn store_files() -> List<List<u8>?> { StoreFile.all.map(file => read_file_bytes(file.path)) }
-
 test "a shared shell starts as any shell does, and prints what any would" with scenarios {
   scenarios.run(main, autostart: false, () => {
     expect run_command("s shell --share", input: "stats\n")
@@ -1637,7 +1654,7 @@ test "a command that can't get the store is refused and changes nothing, and the
     wait(1s)
     load_sample()
     write_file("next", "{feed_header}delete,MLB1,,\n")
-    files = store_files()
+    files = files_in("s")
     folder = io.Folder.open_to_edit("s")
     lock = folder.lock()
     shell.type_text("{command}\n")
@@ -1649,7 +1666,7 @@ test "a command that can't get the store is refused and changes nothing, and the
     // That command didn't get the store, so it doesn't start the draining either.
     _ = take lock
     wait(1m)
-    expect store_files() == files
+    expect files_in("s") == files
 
     expect answer_to(shell, "listing MLB1") == "{result_header}MLB1,Ana,250.00\n"
     shell.close_input()
@@ -1691,19 +1708,16 @@ fn warm_shared_shell() -> HostProcess {
 test "a shared shell goes on from whatever a run has left that was killed or out of room"
     with scenarios {
   set_time_limit(120s)
-  (options, operation) = (each("", "--cache-pages 1"), each(1..=100))
+  options = each("", "--cache-pages 1")
   with_store(() => {
     load_backlogs()
     shell = warm_shared_shell()
     (old_catalog, new_catalog) = (searches_of_backlogs()[0].answer, write_next_catalog())
-    (result, stopped) = sim.pause_at_file_operation(
-      operation,
-      1m,
+    (result, _) = interrupt_each_file_operation(
+      100,
       () => run_command("s {options} replace {long_name("Ana")} next"),
-      caller => if each(true, false) { sim.kill(caller) } else { take_away_room(:full_disk) },
+      kill_or_fill_disk,
     )
-
-    if operation == 100 { expect stopped is none }  // So no operation was left out.
 
     // The shell's own commit goes where the other's unfinished one was.
     give_back_room()
@@ -1759,8 +1773,7 @@ test "a shared shell that has no room lets go all the same, and still answers se
     expect output_of("s --wait 0s stats").contains("changes waiting: 14\n")
     if is_commit_cut_off {
       give_back_room()
-      name = if uses_journal_a() { "s/journal.a" } else { "s/journal.b" }
-      write_file(name, (read_file_bytes(name) else panic("it's in use")) + [1, 2, 3])
+      leave_unfinished_commit_in(journal_in_use())
       take_away_room(shortage)
     }
 
@@ -1787,10 +1800,10 @@ test "a shared shell with a backlog left doesn't drain it while another run has 
     wait(1s)
     give_back_room()
     _lock = io.Folder.open_to_edit("s").lock()
-    files = store_files()
+    files = files_in("s")
     shell.type_text("stats\n")
     wait(1m)
-    expect shell.stderr() == in_use and store_files() == files
+    expect shell.stderr() == in_use and files_in("s") == files
   })
 }
 
@@ -1821,14 +1834,14 @@ test "a shared shell follows a restore of the whole store, and reports an older 
   is_whole = each(true, false)
   with_store(() => {
     load_sample()
-    backup = store_files()
+    backup = files_in("s")
     write_file("next", "{feed_header}delete,MLB1,,\n")
     shell = start_command("s shell --share")
     _ = answer_to(shell, "load next")
     expect answer_to(shell, "listing MLB1") == result_header
     wait(1s)
-    for at, file in StoreFile.all {
-      if is_whole or file is :head { write_file(file.path, backup[at] else []) }
+    for (name, contents) in backup {
+      if is_whole or name == "head" { write_file("s/{name}", contents) }
     }
 
     answer = answer_to(shell, "listing MLB1")
@@ -1971,18 +1984,15 @@ const bia = "{result_header}B1,Bia,7.00\n"
 
 test "a load that's stopped leaves a whole catalog, even if its price completes a checksum"
     with scenarios {
-  operation = each(1..=100)
   with_store(() => {
     load_bia()
     write_file("a.csv", "action,listing,price\nset,A1,19723087.55\n")
-    (result, stopped) = sim.pause_at_file_operation(
-      operation,
-      1m,
+    (result, _) = interrupt_each_file_operation(
+      100,
       () => run_command("s load --seller Ana a.csv"),
-      caller => if each(true, false) { sim.kill(caller) } else { take_away_room(:full_disk) },
+      kill_or_fill_disk,
     )
 
-    if operation == 100 { expect stopped is none }  // So no operation was left out.
     give_back_room()
     found = output_of("s price 0 99999999")
     expect found == "{bia}A1,Ana,19723087.55\n" or (result.exit_code != 0 and found == bia)
@@ -2006,9 +2016,9 @@ test "an option that's given twice is a wrong command line, and changes nothing"
     write_file("ana.csv", "action,listing,price\nset,A9,5\ndelete,B1,\n")
     write_file("bia.csv", "action,listing,price\nset,B2,8\n")
     write_file("empty.csv", "listing,price\n")
-    files = store_files()
+    files = files_in("s")
     result = run_command(command, input: "drain\n")
-    expect result.exit_code == 2 and result.stdout == "" and store_files() == files
+    expect result.exit_code == 2 and result.stdout == "" and files_in("s") == files
     expect result.stderr.contains("was given twice")
   })
 }
@@ -2042,10 +2052,6 @@ test "a shared shell doesn't load into a folder that a restore has moved aside" 
     expect output_of("s seller Bia") == result_header
     expect output_of("s.old seller Bia") == result_header
   })
-}
-
-fn files_in(folder: Path) -> List<List<u8>?> {
-  StoreFile.all.map(file => read_file_bytes("{folder.display()}/{file.path.trim_prefix("s/")}"))
 }
 
 fn copy_store(from: Path, to: Path) {
@@ -2102,7 +2108,7 @@ test "a shared shell goes on just if the store's path still leads to its folder"
     write_file("next", "{feed_header}set,B1,Bia,7\n")
     _ = output_of("top/s load next")
     write_file("next", "{feed_header}set,B1,Bia,8\n")
-    write_file("top/s/pages", io.read("top/s/pages") + [1, 2, 3])
+    leave_unfinished_commit_in("top/s/pages")
 
     folder = io.Folder.open_to_edit("top/s")
     lock = folder.lock()
@@ -2179,15 +2185,10 @@ test "a backup that's made of hard links is refused, and so is the store until t
   })
 }
 
-// Every file in the folder, with its name.
-fn contents_of(folder: Path) -> List<(Text, List<u8>)> {
-  io.list_names(folder).map(name => (copy name, io.read("{folder}/{name}")))
-}
-
 // Leaves work for any run to do: changes are waiting, and a commit is unfinished.
 fn leave_work_in_store() {
   load_bia()
-  write_file("s/pages", io.read("s/pages") + [1, 2, 3])
+  leave_unfinished_commit_in("s/pages")
   write_file("next", "{feed_header}set,B1,Bia,8\n")
 }
 
@@ -2210,9 +2211,9 @@ test "using a copy never changes the original, whichever files are linked and ho
       }
     }
 
-    original = contents_of("s")
+    original = files_in("s")
     _ = run_command("copy {command}", input: "load next\n")
-    expect contents_of("s") == original
+    expect files_in("s") == original
   })
 }
 
@@ -2232,11 +2233,11 @@ test "while any one of its files has a second link, no run changes a store" with
 
   with_store(() => {
     leave_work_in_store()
-    files = contents_of("s")
+    files = files_in("s")
     for name in io.list_names("s") {
       file_details.make_hard_link("s/{name}", "link")
       expect run_command("s {command}") == CommandResult { exit_code: 3, stderr: hard_link }
-      expect contents_of("s") == files
+      expect files_in("s") == files
       io.remove("link")
     }
 
@@ -2254,8 +2255,8 @@ test "a shared shell doesn't take back a store that has been given a second link
     shell = start_command("s shell --share")
     wait(1s)
     if has_other_saved { _ = output_of("s load next") }
-    write_file("s/pages", io.read("s/pages") + [1, 2, 3])
-    files = contents_of("s")
+    leave_unfinished_commit_in("s/pages")
+    files = files_in("s")
 
     lock = io.Folder.open_to_edit("s").lock()
     if is_waiting_for_lock { shell.type_text("{command}\n") }
@@ -2264,6 +2265,6 @@ test "a shared shell doesn't take back a store that has been given a second link
     _ = take lock
     if not is_waiting_for_lock { shell.type_text("{command}\n") }
     expect shell.wait_for_exit(5s) == 3 and shell.stdout() == "" and shell.stderr() == hard_link
-    expect contents_of("s") == files
+    expect files_in("s") == files
   })
 }
