@@ -11,9 +11,11 @@ import ./listing { Listing }
 const feed_header = "action,listing,seller,price\n"
 const result_header = "listing,seller,price\n"
 
+fn with_no_store(scene: fn()) { scenarios.run(main, autostart: false, scene) }
+
 // Runs a test on a machine that has an empty store called s.
 fn with_store(scene: fn()) {
-  scenarios.run(main, autostart: false, () => {
+  with_no_store(() => {
     expect run_command("s init") == CommandResult {}
     scene()
   })
@@ -58,6 +60,13 @@ fn interrupt_each_file_operation<T>(
   (result, interrupted) = sim.pause_at_file_operation(operation, 1m, work, interrupt)
   if operation == limit { expect interrupted is none }
   (result, Interruption { operation, has_happened: interrupted is not none })
+}
+
+// Whatever fails during the command, the searches all show the old catalog or all show the new one.
+fn expect_whole_or_nothing(command: Str, searches: [Text]) {
+  // A search may commit a checkpoint, so which journal ends up in use depends on the faults.
+  journals: List<Text> = ["s/journal.a", "s/journal.b"]
+  check_all_or_nothing(command, reads: searches, ignored_files: journals)
 }
 
 fn kill_or_fill_disk(process: Int) {
@@ -114,7 +123,7 @@ test "a store goes through each command, from init to a damaged head" with scena
 }
 
 test "init refuses a folder that has other files, and adds none to it" with scenarios {
-  scenarios.run(main, autostart: false, () => {
+  with_no_store(() => {
     write_file("photos/cat.txt", "a cat\n")
     expect run_command("photos init")
       == CommandResult { exit_code: 3, stderr: "vitrine: a new store needs an empty folder\n" }
@@ -285,8 +294,7 @@ test "another run gives up on a store that a shell holds" with scenarios {
   with_store(() => {
     _ = start_command("s shell")
     wait(1s)
-    expect run_command("s --wait 1s stats")
-      == CommandResult { exit_code: 3, stderr: "vitrine: another run is using the store\n" }
+    expect run_command("s --wait 1s stats") == CommandResult { exit_code: 3, stderr: in_use }
   })
 }
 
@@ -314,16 +322,19 @@ fn delete_row(number: Int) -> Text { "delete,{long_name("{number}")},,\n" }
 
 // Leaves changes waiting that would do harm if they were replayed or applied out of order: listing
 // 20 is inserted and then deleted, 3 is deleted, and 5 changes its price and then changes it back.
-fn load_backlogs() {
+fn load_backlogs(store: Str = "s") {
   write_file("first", feed_header + set_rows(List.filled_by(14, number => number), 100))
   write_file("second", feed_header + set_rows([20], 80) + set_rows([5], 0) + delete_row(3))
   write_file("third", feed_header + delete_row(20) + set_rows([5], 100))
   for command in ["load first", "drain", "load second", "load third"] {
-    _ = output_of("s {command}")
+    _ = output_of("{store} {command}")
   }
 
-  expect output_of("s stats").contains("changes waiting: 14\n")
+  expect output_of("{store} stats").contains("changes waiting: 14\n")
 }
+
+// The listings that `load_backlogs` leaves. Each has a price of 100 plus its number.
+const backlog_numbers: List<Int> = [0, 1, 2, 4, 5, 6, 7, 8, 9, 10, 11, 12, 13]
 
 fn whole_catalog() -> List<Text> { ["s price 0 9999", "s seller {long_name("Ana")}"] }
 
@@ -339,9 +350,15 @@ fn expect_merged_once(numbers: [Int], price: Int, change_count: Int) {
   for search in whole_catalog() { expect output_of(search).lines()[1..].sorted() == expected }
 }
 
-fn expect_backlogs_merged_once() {
-  numbers = List.filled_by(14, number => number).filter(number => number != 3)
-  expect_merged_once(numbers, 100, change_count: 32)
+fn expect_drain_merges_all_deferred() {
+  _ = output_of("s drain")
+  counts = output_of("s stats").lines().map(line => copy line.cut_last(' ').1)
+  (deferred, merged) = (counts[3], counts[4])
+  expect deferred == merged
+}
+
+fn expect_backlogs_merged_once(extra_changes: Int = 0) {
+  expect_merged_once(backlog_numbers, 100, change_count: 32 + extra_changes)
 }
 
 test "whatever fails during a merge, no change is lost or repeated" with scenarios {
@@ -445,15 +462,12 @@ test "whatever fails, a feed is loaded whole or not at all" with scenarios {
   with_store(() => {
     load_backlogs()
     write_file("next", feed_header + delete_row(7) + set_rows([1, 21], 200))
-
-    // A search may commit a checkpoint, so which journal ends up in use depends on the faults.
-    journals: List<Text> = ["s/journal.a", "s/journal.b"]
-    check_all_or_nothing("s {options} load next", reads: whole_catalog(), ignored_files: journals)
+    expect_whole_or_nothing("s {options} load next", searches: whole_catalog())
   })
 }
 
 test "whatever fails, a store is made or can be made again" with scenarios {
-  scenarios.run(main, autostart: false, () => {
+  with_no_store(() => {
     first = simulate(() => run_command("s init"))
     if first.exit_code != 0 { _ = output_of("s init") }
     power_loss()
@@ -836,10 +850,9 @@ data Search { command: Text, answer: Text }
 
 // A search of each kind, and its answer after `load_backlogs`.
 fn searches_of_backlogs() -> List<Search> {
-  numbers = List.filled_by(14, number => number).filter(number => number != 3)
-  by_id = numbers.sorted_by(number => long_name("{number}"))
+  by_id = backlog_numbers.sorted_by(number => long_name("{number}"))
   searches: List<(Text, List<Int>)> = [
-    ("price 0 999", numbers),
+    ("price 0 999", backlog_numbers),
     ("seller {long_name("Ana")}", by_id),
     ("listing {long_name("5")}", [5]),
   ]
@@ -989,11 +1002,11 @@ type ShellStep =
 
 type ShellSteps = List<ShellStep> where it.size <= 20
 
-// Types a line, and returns what the shell prints before it can be idle.
-fn answer_to(shell: HostProcess, line: Str) -> Text {
+// Types a line, and returns what the shell prints in that time. By default it can't be idle yet.
+fn answer_to(shell: HostProcess, line: Str, time: Duration = 150ms) -> Text {
   printed = shell.stdout().size
   shell.type_text("{line}\n")
-  wait(150ms)
+  wait(time)
   copy shell.stdout()[printed..]
 }
 
@@ -1004,8 +1017,7 @@ test "a shell agrees with a plain map as the room comes and goes" (
   command = if is_cache_small { "s --cache-pages 1 shell" } else { "s shell" }
   with_store(() => {
     load_backlogs()
-    var prices = Map.of(List.filled_by(14, number => number), number => (number, 100 + number))
-    _ = prices.swap_remove(3)
+    var prices = Map.of(backlog_numbers, number => (number, 100))
     var shell = start_command(command)
     for step in steps + [:search] {
       match step {
@@ -1013,7 +1025,7 @@ test "a shell agrees with a plain map as the room comes and goes" (
           give_back_room()
           write_file("next", feed_header + set_rows([number], price))
           expect answer_to(shell, "load next").contains("loaded 1 row")
-          prices[number] = price + number
+          prices[number] = price
         }
         :delete(number) => {
           give_back_room()
@@ -1021,11 +1033,7 @@ test "a shell agrees with a plain map as the room comes and goes" (
           expect answer_to(shell, "load next").contains("loaded 1 row")
           _ = prices.swap_remove(number)
         }
-        :search => {
-          rows = prices.map((number, price) => (price, set_rows([number], price - number))).sorted()
-          expect answer_to(shell, "price 0 999")
-            == result_header + as_results(rows.map(row => row.1).join(""))
-        }
+        :search => expect answer_to(shell, "price 0 999") == answer_for(prices)
         :idle => wait(1s)
         :leave_room(shortage, bytes) => main_host().edit_disk(disk => match shortage {
           :full_disk => disk.free_bytes = bytes
@@ -1042,9 +1050,7 @@ test "a shell agrees with a plain map as the room comes and goes" (
     shell.close_input()
     expect shell.wait_for_exit(1s) == 0
     give_back_room()
-    _ = output_of("s drain")
-    counts = output_of("s stats").lines().map(line => copy line.cut_last(' ').1)
-    expect counts[3] == counts[4]  // The changes deferred are those merged.
+    expect_drain_merges_all_deferred()
   })
 }
 
@@ -1157,9 +1163,7 @@ test "a seller's feed that passes prints what a plain load would, counts include
   with_store(() => {
     load_backlogs()
     expect run_command("t init").exit_code == 0
-    for command in ["load first", "drain", "load second", "load third"] {
-      _ = output_of("t {command}")
-    }
+    load_backlogs("t")
 
     rows = set_rows([13, 0, 30], 100) + delete_row(7) + delete_row(3) + set_rows([7, 1, 31], 200)
     write_file("next", feed_header + rows)
@@ -1350,11 +1354,9 @@ test "whatever fails, a replace leaves the whole old catalog or the whole new on
   with_store(() => {
     load_backlogs()
     _ = write_next_catalog()
-    journals: List<Text> = ["s/journal.a", "s/journal.b"]
-    check_all_or_nothing(
+    expect_whole_or_nothing(
       "s {options} replace {long_name("Ana")} next",
-      reads: whole_catalog() + ["s listing {long_name("5")}"],
-      ignored_files: journals,
+      searches: whole_catalog() + ["s listing {long_name("5")}"],
     )
   })
 }
@@ -1385,7 +1387,7 @@ test "whenever a replace runs out of room, it leaves the whole old catalog or th
   })
 }
 
-// The plain model of a seller's feed, from the ticket's words. A row with no price is a delete.
+// The plain model of a seller's feed, from README.md's words. A row with no price is a delete.
 data ModelRow { id: Text, seller: Text, price: Int? }
 data Offer { seller: Text, price: Int }
 data Outcome { offers: Map<Text, Offer>, report: Text, is_refused: Bool = false }
@@ -1526,7 +1528,7 @@ fn is_store_free() -> Bool {
 }
 
 test "a shared shell starts as any shell does, and prints what any would" with scenarios {
-  scenarios.run(main, autostart: false, () => {
+  with_no_store(() => {
     expect run_command("s shell --share", input: "stats\n")
       == CommandResult { exit_code: 3, stderr: "vitrine: there's no store in that folder\n" }
     expect run_command("s init") == CommandResult {}
@@ -1757,8 +1759,7 @@ test "whatever fails as a shared shell takes the store back, no change is lost o
 
     shell.close_input()
     expect shell.wait_for_exit(1m) is some(0 | 3 | 137 | 143)
-    numbers = List.filled_by(14, number => number).filter(number => number != 3)
-    expect_merged_once(numbers, 100, change_count: if has_other_saved { 36 } else { 32 })
+    expect_backlogs_merged_once(extra_changes: if has_other_saved { 4 } else { 0 })
   })
 }
 
@@ -1871,6 +1872,7 @@ fn draw_feed(edit rng: random.Rng, edit prices: Map<Int, Int>) -> Text {
   feed
 }
 
+// What a search of every price prints. `prices` has what `set_rows` was given for each number.
 fn answer_for(prices: Map<Int, Int>) -> Text {
   rows = prices.map((number, price) => (price + number, set_rows([number], price))).sorted()
   result_header + as_results(rows.map(row => row.1).join(""))
@@ -1930,10 +1932,7 @@ test "two shared shells and other runs agree with a plain map" (seed: u32) with 
       }
 
       output = if shells.get(rng.below(3)) is some(shell) {
-        printed = shell.stdout().size
-        shell.type_text("{command}\n")
-        wait(2s)
-        copy shell.stdout()[printed..]
+        answer_to(shell, command, 2s)
       } else {
         output_of("s --wait 0s {options} {command}")
       }
@@ -1945,9 +1944,7 @@ test "two shared shells and other runs agree with a plain map" (seed: u32) with 
     for shell in shells { expect shell.wait_for_exit(1s) == 0 }
     power_loss()
     expect output_of("s price 0 9999") == answer_for(prices)
-    _ = output_of("s drain")
-    counts = output_of("s stats").lines().map(line => copy line.cut_last(' ').1)
-    expect counts[3] == counts[4]  // The changes deferred are those merged.
+    expect_drain_merges_all_deferred()
   })
 }
 
