@@ -1,85 +1,35 @@
 // These tests run the real main on a simulated machine.
-import server/scenarios {
-  CommandResult, HostProcess, check_all_or_nothing, check_concurrent, main_host, power_loss,
-  read_file_bytes, remove_file, run_command, set_disk_fault, start_command, wait, write_file,
-}
 import file_details
 import random
 import sim
+import server/scenarios {
+  CommandResult, HostProcess, check_concurrent, main_host, power_loss, read_file_bytes, remove_file,
+  run_command, set_disk_fault, start_command, wait, write_file,
+}
 import ./listing { Listing }
+import ./end_to_end/helpers/faults {
+  Shortage, expect_whole_or_nothing, finish_after_faults, give_back_room, idle_shell,
+  interrupt_each_file_operation, kill_or_fill_disk, leave_unfinished_commit_in, take_away_room,
+}
+import ./end_to_end/helpers/running {
+  StoreFile, answer_to, ask_pages_waiting, bytes_of, cut_short_message,
+  expect_drain_merges_all_deferred, feed_header, files_in, in_use, is_store_free, journal_in_use,
+  output_of, pages_waiting_in, result_header,
+}
+import ./end_to_end/helpers/samples {
+  answer_for, as_results, backlog_numbers, bia, delete_row, expect_backlogs_merged_once,
+  expect_merged_once, load_backlogs, load_bia, load_many_backlogs, load_sample, load_two_shops,
+  long_name, searches_of_backlogs, set_rows, two_shops, whole_catalog, write_next_catalog,
+}
 
-const feed_header = "action,listing,seller,price\n"
-const result_header = "listing,seller,price\n"
-
-fn with_no_store(scene: fn()) { scenarios.run(main, autostart: false, scene) }
+pub fn with_no_store(scene: fn()) { scenarios.run(main, autostart: false, scene) }
 
 // Runs a test on a machine that has an empty store called s.
-fn with_store(scene: fn()) {
+pub fn with_store(scene: fn()) {
   with_no_store(() => {
     expect run_command("s init") == CommandResult {}
     scene()
   })
-}
-
-fn output_of(command: Str) -> Text {
-  result = run_command(command)
-  expect result.exit_code == 0
-  result.stdout
-}
-
-fn bytes_of(path: Str) -> List<u8> { read_file_bytes(path) else panic("the file is missing") }
-
-// Every file in the folder, with its name. There are none if the path doesn't lead to a folder.
-fn files_in(folder: Path) -> List<(Text, List<u8>)> {
-  names = io.list_names(folder) catch io.Error { reason: :missing | :not_folder | :invalid, .. } {
-    return []
-  }
-
-  names.map(name => (copy name, io.read("{folder}/{name}")))
-}
-
-// The other journal has only a seal.
-fn journal_in_use() -> Text {
-  is_a = bytes_of("s/journal.a").size > bytes_of("s/journal.b").size
-  if is_a { "s/journal.a" } else { "s/journal.b" }
-}
-
-// Adds bytes that no commit covers, as a run that was killed may. The next run has to cut them off.
-fn leave_unfinished_commit_in(path: Str) { write_file(path, bytes_of(path) + [1, 2, 3]) }
-
-data Interruption { operation: Int, has_happened: Bool }
-
-// Tries the test once for each of the first `limit` file operations of `work`, and calls
-// `interrupt` just before that one. The work has to take fewer, so that none is left out.
-fn interrupt_each_file_operation<T>(
-  limit: Int,
-  work: concurrent fn() -> T,
-  interrupt: concurrent fn(Int),
-) -> (T, Interruption) {
-  operation = each(1..=limit)
-  (result, interrupted) = sim.pause_at_file_operation(operation, 1m, work, interrupt)
-  if operation == limit { expect interrupted is none }
-  (result, Interruption { operation, has_happened: interrupted is not none })
-}
-
-// Whatever fails during the command, the searches all show the old catalog or all show the new one.
-fn expect_whole_or_nothing(command: Str, searches: [Text]) {
-  // A search may commit a checkpoint, so which journal ends up in use depends on the faults.
-  journals: List<Text> = ["s/journal.a", "s/journal.b"]
-  check_all_or_nothing(command, reads: searches, ignored_files: journals)
-}
-
-fn kill_or_fill_disk(process: Int) {
-  if each(true, false) { sim.kill(process) } else { take_away_room(:full_disk) }
-}
-
-fn load_sample() {
-  write_file(
-    "sample",
-    "{feed_header}set,MLB2,Ana,19.90\nset,MLB1,Ana,250\nset,MLB3,\"Zé, Ltda\",\"19,9\"\n",
-  )
-
-  expect output_of("s load sample").starts_with("sample: loaded 3 rows, 3 changed")
 }
 
 test "a store goes through each command, from init to a damaged head" with scenarios {
@@ -307,60 +257,6 @@ test "another run waits 30 s for the store, unless it's told otherwise" with sce
   })
 }
 
-// Names are long, so that a few listings take several pages.
-fn long_name(name: Str) -> Text { name.pad_end(200, '-') }
-
-fn set_rows(numbers: [Int], price: Int) -> Text {
-  numbers
-    .map(number => "set,{long_name("{number}")},{long_name("Ana")},{price + number}\n")
-    .join("")
-}
-
-fn as_results(rows: Str) -> Text { rows.replace("set,", "").replace("\n", ".00\n") }
-
-fn delete_row(number: Int) -> Text { "delete,{long_name("{number}")},,\n" }
-
-// Leaves changes waiting that would do harm if they were replayed or applied out of order: listing
-// 20 is inserted and then deleted, 3 is deleted, and 5 changes its price and then changes it back.
-fn load_backlogs(store: Str = "s") {
-  write_file("first", feed_header + set_rows(List.filled_by(14, number => number), 100))
-  write_file("second", feed_header + set_rows([20], 80) + set_rows([5], 0) + delete_row(3))
-  write_file("third", feed_header + delete_row(20) + set_rows([5], 100))
-  for command in ["load first", "drain", "load second", "load third"] {
-    _ = output_of("{store} {command}")
-  }
-
-  expect output_of("{store} stats").contains("changes waiting: 14\n")
-}
-
-// The listings that `load_backlogs` leaves. Each has a price of 100 plus its number.
-const backlog_numbers: List<Int> = [0, 1, 2, 4, 5, 6, 7, 8, 9, 10, 11, 12, 13]
-
-fn whole_catalog() -> List<Text> { ["s price 0 9999", "s seller {long_name("Ana")}"] }
-
-// Finishes what's left of a merge. The catalog must then have just these listings, and each change
-// that was ever deferred must have been merged once.
-fn expect_merged_once(numbers: [Int], price: Int, change_count: Int) {
-  _ = output_of("s drain")
-  power_loss()
-  counts = "changes deferred: {change_count}\nchanges merged: {change_count}\nchanges waiting: 0\n"
-  expect output_of("s stats").contains(counts)
-
-  expected = as_results(set_rows(numbers, price)).lines().sorted()
-  for search in whole_catalog() { expect output_of(search).lines()[1..].sorted() == expected }
-}
-
-fn expect_drain_merges_all_deferred() {
-  _ = output_of("s drain")
-  counts = output_of("s stats").lines().map(line => copy line.cut_last(' ').1)
-  (deferred, merged) = (counts[3], counts[4])
-  expect deferred == merged
-}
-
-fn expect_backlogs_merged_once(extra_changes: Int = 0) {
-  expect_merged_once(backlog_numbers, 100, change_count: 32 + extra_changes)
-}
-
 test "whatever fails during a merge, no change is lost or repeated" with scenarios {
   command = each("drain", "--cache-pages 1 drain", "price 0 999")
   with_store(() => {
@@ -368,17 +264,6 @@ test "whatever fails during a merge, no change is lost or repeated" with scenari
     _ = simulate(() => run_command("s {command}"))
     expect_backlogs_merged_once()
   })
-}
-
-// Leaves a shell idle for longer than any fault lasts.
-fn idle_shell(options: Str) -> HostProcess {
-  shell = start_command("s {options} shell")
-
-  // This line isn't ended until the input is. After a failed sync the simulator runs the shell
-  // again with the same input, and expects it to write again what was lost.
-  shell.type_text("drain")
-  wait(20m)
-  shell
 }
 
 // The shell must drain everything, unless a failing disk, SIGKILL or SIGTERM stops it.
@@ -403,19 +288,6 @@ fn idle_without_room(options: Str) {
   exit_code = shell.wait_for_exit(1m)
   expect exit_code is some(0 | 137 | 143)
   if exit_code == 0 { expect shell.stdout().ends_with(", 0 still waiting\n") }
-}
-
-// Ends a shell that may have met both a lack of room and another fault. Only that other fault can
-// have stopped it, and if it's still open then its command must drain the rest.
-fn finish_after_faults(shell: HostProcess) {
-  give_back_room()
-  shell.close_input()
-  exit_code = shell.wait_for_exit(1m)
-  expect exit_code is some(0 | 3 | 137 | 143)
-  if exit_code == 0 { expect shell.stdout().ends_with(", 0 still waiting\n") }
-  if exit_code == 3 {
-    expect shell.stderr().contains("the system reported an error")
-  }
 }
 
 type IdleFaults = with_room | without_room | any_together
@@ -476,33 +348,6 @@ test "whatever fails, a store is made or can be made again" with scenarios {
   })
 }
 
-// Leaves removals waiting for 198 pages, which is over three batches of idle work.
-fn load_many_backlogs() {
-  numbers = List.filled_by(400, number => 1000 + number)
-  write_file("all", feed_header + set_rows(numbers, 0))
-  write_file("some", feed_header + numbers.chunks(4).map(group => delete_row(group[0])).join(""))
-  for command in ["--max-waiting 0 load all", "load some"] { _ = output_of("s {command}") }
-  expect pages_waiting_in(output_of("s stats")) == [198]
-}
-
-// What each `stats` in this output said.
-fn pages_waiting_in(output: Str) -> List<Int> {
-  output.lines().filter_map(line => line.strip_prefix("pages with changes waiting: ")?.to_int())
-}
-
-fn ask_pages_waiting(shell: HostProcess) -> Int {
-  answer_count = pages_waiting_in(shell.stdout()).size
-  shell.type_text("stats\n")
-
-  // This looks often, so that it returns before the shell can be idle again.
-  for _ in 0..1000 {
-    wait(50ms)
-    if pages_waiting_in(shell.stdout()).get(answer_count) is some(pages) { return pages }
-  }
-
-  panic("the shell didn't answer")
-}
-
 test "one quiet spell drains every batch, with no long pause between them" with scenarios {
   with_store(() => {
     load_many_backlogs()
@@ -556,13 +401,6 @@ test "whatever fails, an idle drain stops between two batches and can be finishe
     numbers = List.filled_by(400, number => 1000 + number).filter(number => number % 4 != 0)
     expect_merged_once(numbers, 0, change_count: 200)
   })
-}
-
-table StoreFile | path: Str {
-  head          | "s/head"
-  journal_a     | "s/journal.a"
-  journal_b     | "s/journal.b"
-  pages         | "s/pages"
 }
 
 type Harm = flip_byte | cut_short | older_copy | removed
@@ -734,10 +572,6 @@ test "the reads that a shell's searches avoid are still counted after it ends" w
   })
 }
 
-fn cut_short_message(feed: Str, line: Int) -> Text {
-  "vitrine: {feed}: line {line}: the last line has no line break, so the feed may be cut short\n"
-}
-
 test "a feed that's cut short doesn't set a wrong price, or delete a listing" with scenarios {
   with_store(() => {
     write_file("whole", "{feed_header}set,MLB1,Ana,927.63\n")
@@ -828,39 +662,7 @@ test "a listing that's already stored with such a name is found, and can be dele
   })
 }
 
-type Shortage = full_disk | size_limit
-
-// A disk that's filling takes half of the next write, and nothing after that.
-fn take_away_room(shortage: Shortage) {
-  main_host().edit_disk(disk => match shortage {
-    :full_disk => disk.fullness = :filling
-    :size_limit => disk.max_file_size = 0
-  })
-}
-
-fn give_back_room() {
-  main_host().edit_disk(disk => {
-    (disk.fullness, disk.free_bytes, disk.max_file_size) = (:not_full, 1 << 30, 1 << 30)
-  })
-}
-
 fn warning_count(stderr: Str) -> Int { stderr.lines().count(line => line.contains("no room")) }
-
-data Search { command: Text, answer: Text }
-
-// A search of each kind, and its answer after `load_backlogs`.
-fn searches_of_backlogs() -> List<Search> {
-  by_id = backlog_numbers.sorted_by(number => long_name("{number}"))
-  searches: List<(Text, List<Int>)> = [
-    ("price 0 999", backlog_numbers),
-    ("seller {long_name("Ana")}", by_id),
-    ("listing {long_name("5")}", [5]),
-  ]
-
-  searches.map(((command, found)) => {
-    Search { command, answer: result_header + as_results(set_rows(found, 100)) }
-  })
-}
 
 test "searches with no room to save print their whole answers, and a warning each" with scenarios {
   (shortage, options) = (each(Shortage.all), each("", "--cache-pages 1"))
@@ -1002,14 +804,6 @@ type ShellStep =
 
 type ShellSteps = List<ShellStep> where it.size <= 20
 
-// Types a line, and returns what the shell prints in that time. By default it can't be idle yet.
-fn answer_to(shell: HostProcess, line: Str, time: Duration = 150ms) -> Text {
-  printed = shell.stdout().size
-  shell.type_text("{line}\n")
-  wait(time)
-  copy shell.stdout()[printed..]
-}
-
 test "a shell agrees with a plain map as the room comes and goes" (
   steps: ShellSteps,
   is_cache_small: Bool,
@@ -1105,15 +899,6 @@ test "a shell starts with no room to clear up a commit, and works once there is"
     expect shell.wait_for_exit(1s) == 0
     expect_backlogs_merged_once()
   })
-}
-
-const two_shops = "A1,Ana,10.00\nB1,Ana B,15.00\nA2,Ana,20.00\nA3,Ana,30.00\nA4,Ana,40.00\n"
-
-fn load_two_shops() {
-  rows = "set,A1,Ana,10\nset,A2,Ana,20\nset,A3,Ana,30\nset,A4,Ana,40\nset,B1,Ana B,15\n"
-  write_file("all.csv", feed_header + rows)
-  expect output_of("s load all.csv")
-    == "all.csv: loaded 5 rows, 5 changed; deferred 10, merged 0, page reads 1, reads avoided 2\n"
 }
 
 test "a seller's feed may take a free id, and can't take another seller's" with scenarios {
@@ -1341,13 +1126,6 @@ test "a catalog that's cut within a line is refused for that, and not for what i
   })
 }
 
-// After `load_backlogs`, this keeps six listings, changes one, adds one and so removes six.
-fn write_next_catalog() -> Text {
-  rows = set_rows([0, 2, 4, 8, 10, 12], 100) + set_rows([1, 21], 200)
-  write_file("next", feed_header + rows)
-  result_header + as_results(rows)
-}
-
 test "whatever fails, a replace leaves the whole old catalog or the whole new one" with scenarios {
   set_time_limit(120s)
   options = each("", "--cache-pages 1 --max-waiting 2")
@@ -1514,17 +1292,6 @@ fn expect_offers(offers: Map<Text, Offer>, sellers: [Text]) {
   }
 
   expect run_command("s shell", input: input).stdout == expected
-}
-
-const in_use = "vitrine: another run is using the store\n"
-
-fn is_store_free() -> Bool {
-  result = run_command("s --wait 0s stats")
-  if result.exit_code != 0 {
-    expect result == CommandResult { exit_code: 3, stderr: in_use }
-  }
-
-  result.exit_code == 0
 }
 
 test "a shared shell starts as any shell does, and prints what any would" with scenarios {
@@ -1872,12 +1639,6 @@ fn draw_feed(edit rng: random.Rng, edit prices: Map<Int, Int>) -> Text {
   feed
 }
 
-// What a search of every price prints. `prices` has what `set_rows` was given for each number.
-fn answer_for(prices: Map<Int, Int>) -> Text {
-  rows = prices.map((number, price) => (price + number, set_rows([number], price))).sorted()
-  result_header + as_results(rows.map(row => row.1).join(""))
-}
-
 test "a shared shell prints just what another shell does, counts included" (seed: u32)
     with scenarios {
   set_time_limit(120s)
@@ -1971,13 +1732,6 @@ test "if shared shells and another run all want one free id at once, just one ge
     expect output_of("s price 7") == "{result_header}MLB7,Seller{winner},7.00\n"
   })
 }
-
-fn load_bia() {
-  write_file("b.csv", "{feed_header}set,B1,Bia,7\n")
-  _ = output_of("s load b.csv")
-}
-
-const bia = "{result_header}B1,Bia,7.00\n"
 
 test "a load that's stopped leaves a whole catalog, even if its price completes a checksum"
     with scenarios {
