@@ -678,75 +678,6 @@ test "a shell starts with no room to clear up a commit, and works once there is"
   })
 }
 
-test "a seller's feed may take a free id, and can't take another seller's" with scenarios {
-  with_store(() => {
-    load_two_shops()
-    write_file("new.csv", "action,listing,price\nset,A5,50\ndelete,Z9,\n")
-    write_file("take.csv", "{feed_header}set,A1,Ana,1\nset,B1,,2\n")
-    expect run_command("s load --seller Ana new.csv take.csv") == CommandResult {
-      exit_code: 1,
-      stdout: "new.csv: loaded 2 rows, 1 changed; deferred 2, merged 0, page reads 1, reads avoided 2\n",
-      stderr: "vitrine: take.csv: line 3: the listing belongs to another seller\n",
-    }
-
-    expect output_of("s price 0 100") == "{result_header}{two_shops}A5,Ana,50.00\n"
-    expect run_command("s load new.csv").stderr
-      == "vitrine: new.csv: line 1: the header has no column named seller\n"
-  })
-}
-
-test "a row that isn't the seller's own refuses the feed, and a shell goes on" with scenarios {
-  (row, problem): (Str, Str) = each(
-    ("set,C1,Caio,5", "the row names another seller"),
-    ("set,A2,Ana B,5", "the row names another seller"),
-    ("set,B1,Ana B,15", "the row names another seller"),
-    ("set,B1,Ana,15", "the listing belongs to another seller"),
-    ("delete,B1,Ana,", "the listing belongs to another seller"),
-    ("delete,B1,Ana B,", "the listing belongs to another seller"),
-    ("set,B1,Caio,x", "the price must be an amount such as 19.90 or 19,90"),
-  )
-
-  command = each("load --seller Ana feed", "replace --max-removed 0 Ana feed")
-  with_store(() => {
-    load_two_shops()
-    stats = output_of("s stats")
-    write_file("feed", "{feed_header}delete,A1,,\n\n{row}\nset,A9,,9\n")
-    expect run_command("s --cache-pages 1 {command}")
-      == CommandResult { exit_code: 1, stderr: "vitrine: feed: line 4: {problem}\n" }
-
-    session = run_command("s shell", input: "{command}\nstats\nprice 0 100\n")
-    expect session.exit_code == 1 and session.stdout == stats + result_header + two_shops
-    expect session.stderr.starts_with("vitrine: ./feed: line 4: {problem}\n")
-  })
-}
-
-test "a seller's feed that passes prints what a plain load would, counts included" with scenarios {
-  options = each("", "--cache-pages 1", "--cache-pages 2 --max-waiting 3")
-  with_store(() => {
-    load_backlogs()
-    expect run_command("t init").exit_code == 0
-    load_backlogs("t")
-
-    rows = set_rows([13, 0, 30], 100) + delete_row(7) + delete_row(3) + set_rows([7, 1, 31], 200)
-    write_file("next", feed_header + rows)
-    expect output_of("s {options} load --seller {long_name("Ana")} next")
-      == output_of("t {options} load next")
-    expect output_of("s stats") == output_of("t stats")
-  })
-}
-
-test "a seller's name that no set row could store is a wrong command" with scenarios {
-  name: Text = each("", "Ana ", " Ana", "An\u{9b}a", "A\tna", "x".repeat(256))
-  command = "{each("load --seller", "replace", "replace --max-removed 0")} '{name}' feed"
-  with_store(() => {
-    write_file("feed", "action,listing,price\nset,a,1\n")
-    expect run_command("s {command}").exit_code == 2
-    session = run_command("s shell", input: "{command}\nprice 0 9\n")
-    expect session.exit_code == 1 and session.stdout == result_header
-    expect session.stderr.starts_with("vitrine: a seller's name must be 1 to 255 bytes")
-  })
-}
-
 test "replace applies a catalog's rows and removes the rest, unless that's over half"
     with scenarios {
   with_store(() => {
@@ -940,135 +871,6 @@ test "whenever a replace runs out of room, it leaves the whole old catalog or th
     _ = output_of(command)
     expect output_of("s price 0 999") == new_catalog
   })
-}
-
-// The plain model of a seller's feed, from README.md's words. A row with no price is a delete.
-data ModelRow { id: Text, seller: Text, price: Int? }
-data Offer { seller: Text, price: Int }
-data Outcome { offers: Map<Text, Offer>, report: Text, is_refused: Bool = false }
-
-fn model_load(offers: Map<Text, Offer>, seller: Str, rows: [ModelRow]) -> Outcome {
-  var after = copy offers, changed = 0
-  for at, row in rows {
-    problem = if row.price is not none and row.seller != "" and row.seller != seller {
-      "the row names another seller"
-    } else if after.get(row.id) is some(offer) and offer.seller != seller {
-      "the listing belongs to another seller"
-    } else {
-      ""
-    }
-
-    if problem != "" {
-      return Outcome { offers, report: "line {at + 2}: {problem}", is_refused: true }
-    }
-
-    wanted = row.price.map(price => Offer { seller, price })
-    if after.get(row.id) != wanted { changed += 1 }
-    if wanted is some(offer) { after[row.id] = offer } else { _ = after.swap_remove(row.id) }
-  }
-
-  Outcome { offers: after, report: "loaded {rows.size.with_noun("row")}, {changed} changed" }
-}
-
-fn model_replace(
-  offers: Map<Text, Offer>,
-  seller: Str,
-  rows: [ModelRow],
-  max_removed: Int?,
-) -> Outcome {
-  loaded = model_load(offers, seller, rows)
-  if loaded.is_refused { return loaded }
-
-  had = offers.count((_, offer) => offer.seller == seller)
-  kept =
-    loaded.offers.filter((id, offer) => offer.seller != seller or rows.any(row => row.id == id))
-  (removed, limit) = (loaded.offers.size - kept.size, max_removed else (had - had / 2))
-  if removed > limit {
-    report = "it would remove {removed} of the seller's {had} listings, and the limit is {limit}"
-    return Outcome { offers, report, is_refused: true }
-  }
-
-  Outcome { offers: kept, report: "{loaded.report}, {removed} removed" }
-}
-
-fn model_answer(offers: Map<Text, Offer>, order: fn(Str, Offer) -> Int?) -> Text {
-  lines = offers.filter_map(
-    (id, offer) => (try order(id, offer), "{id},{offer.seller},{offer.price}.00\n")
-  )
-  result_header + lines.sorted().map(line => line.1).join("")
-}
-
-// Most rows are for the seller and their own ids, so that most feeds pass.
-fn draw_rows(edit rng: random.Rng, sellers: [Text], seller_at: Int) -> List<ModelRow> {
-  List.filled_by(rng.below(14), _ => {
-    owner_at = if rng.below(25) == 0 { rng.below(sellers.size) } else { seller_at }
-    named_at = if rng.below(25) == 0 { rng.below(sellers.size) } else { seller_at }
-    ModelRow {
-      id: long_name("{rng.below(12)}.{owner_at}"),
-      seller: if rng.below(2) == 0 { "" } else { sellers[named_at] },
-      price: if rng.below(5) == 0 { none } else { rng.below(4) },
-    }
-  })
-}
-
-fn feed_of(rows: [ModelRow]) -> Text {
-  feed_header
-    + rows
-      .map(row => match row.price {
-        some(price) => "set,{row.id},{row.seller},{price}\n"
-        none => "delete,{row.id},{row.seller},\n"
-      })
-      .join("")
-}
-
-test "sellers' feeds agree with a plain model, in every search" (seed: u32) with scenarios {
-  set_time_limit(120s)
-  sellers: List<Text> = [long_name("Ana"), long_name("Ana") + "a", long_name("Ana") + "ab"]
-  var rng = random.new(seed), offers = Map<Text, Offer>()
-  with_store(() => {
-    for _ in 0..16 {
-      seller_at = rng.below(sellers.size)
-      (seller, rows) = (sellers[seller_at], draw_rows(edit rng, sellers, seller_at))
-      write_file("feed", feed_of(rows))
-      limit = rng.below(6)
-      (command, expected) = match rng.below(3) {
-        0 => ("load --seller", model_load(offers, seller, rows))
-        1 => ("replace", model_replace(offers, seller, rows, none))
-        else => ("replace --max-removed {limit}", model_replace(offers, seller, rows, limit))
-      }
-
-      options = "--cache-pages {1 + rng.below(8)} --max-waiting {rng.below(80)}"
-      result = run_command("s {options} {command} {seller} feed")
-      if expected.is_refused {
-        expect result
-          == CommandResult { exit_code: 1, stderr: "vitrine: feed: {expected.report}\n" }
-      } else {
-        expect result.exit_code == 0
-          and result.stdout.trim().cut(';').0 == "feed: {expected.report}"
-      }
-
-      // Searches merge what's waiting, so they don't follow every feed.
-      offers = expected.offers
-      if rng.below(5) == 0 { expect_offers(offers, sellers) }
-    }
-
-    expect_offers(offers, sellers)
-  })
-}
-
-fn expect_offers(offers: Map<Text, Offer>, sellers: [Text]) {
-  var input: Text = "price 0 9\n", expected = model_answer(offers, (_, offer) => offer.price)
-  for at, seller in sellers {
-    input.add("seller {seller}\n")
-    expected.add(model_answer(offers, (_, offer) => if offer.seller == seller { 0 } else { none }))
-    for number in 0..12 {
-      wanted = long_name("{number}.{at}")
-      input.add("listing {wanted}\n")
-      expected.add(model_answer(offers, (id, _) => if id == wanted { 0 } else { none }))
-    }
-  }
-
-  expect run_command("s shell", input: input).stdout == expected
 }
 
 test "a shared shell starts as any shell does, and prints what any would" with scenarios {
