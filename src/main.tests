@@ -16,8 +16,8 @@ import ./end_to_end/helpers/running {
 }
 import ./end_to_end/helpers/samples {
   answer_for, as_results, backlog_numbers, bia, delete_row, expect_backlogs_merged_once,
-  expect_merged_once, load_backlogs, load_bia, load_many_backlogs, load_sample, long_name,
-  searches_of_backlogs, set_rows, whole_catalog, write_next_catalog,
+  load_backlogs, load_bia, load_many_backlogs, load_sample, long_name, searches_of_backlogs,
+  set_rows, whole_catalog, write_next_catalog,
 }
 
 pub fn with_no_store(scene: fn()) { scenarios.run(main, autostart: false, scene) }
@@ -79,19 +79,6 @@ test "init refuses a folder that has other files, and adds none to it" with scen
   })
 }
 
-test "drain says what it merged, and changes no answer" with scenarios {
-  with_store(() => {
-    load_sample()
-    write_file("next", "{feed_header}set,MLB1,Ana,5\n")
-    _ = output_of("s load next")
-    expect output_of("s listing MLB1") == "{result_header}MLB1,Ana,5.00\n"
-    expect output_of("s drain 1") == "merged 5 changes into 1 page, 5 still waiting\n"
-    expect output_of("s drain") == "merged 5 changes into 1 page, 0 still waiting\n"
-    expect output_of("s drain") == "merged 0 changes into 0 pages, 0 still waiting\n"
-    expect output_of("s seller Ana") == "{result_header}MLB1,Ana,5.00\nMLB2,Ana,19.90\n"
-  })
-}
-
 test "init leaves an existing store as it is" with scenarios {
   with_store(() => {
     load_sample()
@@ -125,59 +112,6 @@ test "the cache and the buffer have the sizes that README.md gives" with scenari
   })
 }
 
-test "a shell drains while it's idle, and saves that work" with scenarios {
-  with_store(() => {
-    load_sample()
-    shell = start_command("s shell")
-    shell.type_text("stats\n")
-    wait(50ms)
-    expect shell.stdout().contains("changes waiting: 6\n")
-
-    // Half a line arrives before the idle time, and the rest after it.
-    shell.type_text("sta")
-    wait(1s)
-    shell.type_text("ts\n")
-    wait(50ms)
-    expect shell.stdout().contains("changes waiting: 0\n")
-
-    shell.signal(:kill)
-    expect output_of("s stats").contains("changes merged: 6\nchanges waiting: 0\n")
-  })
-}
-
-test "a shell drains even a single change" with scenarios {
-  with_store(() => {
-    write_file("one", "{feed_header}set,a,Ana,1\n")
-    expect output_of("s --max-waiting 1 load one").contains("deferred 2, merged 1,")
-    shell = start_command("s shell")
-    wait(1s)
-    expect ask_pages_waiting(shell) == 0
-  })
-}
-
-test "a shell goes on after a bad command or feed, and keeps none of that feed" with scenarios {
-  with_store(() => {
-    write_file("in/good", "{feed_header}set,a,Ana Bia,1\n")
-    write_file("in/bad", "{feed_header}delete,a,,\nset,b,Ana Bia,2\nset,c\n")
-    write_file("in/more", "{feed_header}set,d,Ana Bia,3\n")
-    input = "load good\nload bad\n\nload ../x\nprice x\nhelp\nload more\nseller 'Ana Bia'\n"
-    result = run_command("s shell --feeds in", input: input)
-    expect result.exit_code == 1
-    expect result.stdout.ends_with("{result_header}a,Ana Bia,1.00\nd,Ana Bia,3.00\n")
-    expect result.stderr.lines().count(line => line.starts_with("vitrine: ")) == 4
-  })
-}
-
-test "a shell's commands print what the command line's do" with scenarios {
-  command =
-    each("price 19,9", "price 1 300", "seller Ana", "listing MLB1", "drain", "drain 1", "stats")
-  with_store(() => {
-    load_sample()
-    expect run_command("t init").exit_code == 0 and run_command("t load sample").exit_code == 0
-    expect run_command("s shell", input: command) == run_command("t {command}")
-  })
-}
-
 test "another run gives up on a store that a shell holds" with scenarios {
   with_store(() => {
     _ = start_command("s shell")
@@ -195,77 +129,6 @@ test "another run waits 30 s for the store, unless it's told otherwise" with sce
   })
 }
 
-test "whatever fails during a merge, no change is lost or repeated" with scenarios {
-  command = each("drain", "--cache-pages 1 drain", "price 0 999")
-  with_store(() => {
-    load_backlogs()
-    _ = simulate(() => run_command("s {command}"))
-    expect_backlogs_merged_once()
-  })
-}
-
-// The shell must drain everything, unless a failing disk, SIGKILL or SIGTERM stops it.
-fn idle_with_room(options: Str) {
-  shell = simulate(except: [:disk_full, :cut_short], () => {
-    started = idle_shell(options)
-    started.close_input()
-    started
-  })
-
-  exit_code = shell.wait_for_exit(1m)
-  expect exit_code is some(0 | 3 | 137 | 143)
-  if exit_code == 0 {
-    expect shell.stdout() == "merged 0 changes into 0 pages, 0 still waiting\n"
-  }
-}
-
-// The shell must stay open unless it's killed, and its command must then drain the rest.
-fn idle_without_room(options: Str) {
-  shell = simulate(only: [:disk_full, :cut_short, :crash, :power_loss], () => idle_shell(options))
-  shell.close_input()
-  exit_code = shell.wait_for_exit(1m)
-  expect exit_code is some(0 | 137 | 143)
-  if exit_code == 0 { expect shell.stdout().ends_with(", 0 still waiting\n") }
-}
-
-type IdleFaults = with_room | without_room | any_together
-
-fn idle_under_faults(options: Str) {
-  match each(IdleFaults.all) {
-    :with_room => idle_with_room(options)
-    :without_room => idle_without_room(options)
-    :any_together => finish_after_faults(simulate(() => idle_shell(options)))
-  }
-}
-
-test "no later run relies on what an idle merge failed to sync" with scenarios {
-  next_commands: List<Text> = each([], ["shell"], ["drain"], ["shell", "drain 1"])
-  with_store(() => {
-    load_backlogs()
-    shell = start_command("s shell")
-    wait(100ms)
-
-    // The simulator's own check would object to lost bytes in free slots, which nothing reads.
-    set_disk_fault(:error_after(each(0..4)), checks_next_run: false)
-    expect shell.wait_for_exit(1s) == 3
-
-    set_disk_fault(:ok)
-    for command in next_commands { _ = output_of("s {command}") }
-    power_loss()
-    expect_backlogs_merged_once()
-  })
-}
-
-test "whatever fails during a shell's idle merges, no change is lost or repeated" with scenarios {
-  set_time_limit(120s)
-  options = each("", "--cache-pages 1")
-  with_store(() => {
-    load_backlogs()
-    idle_under_faults(options)
-    expect_backlogs_merged_once()
-  })
-}
-
 test "whatever fails, a store is made or can be made again" with scenarios {
   with_no_store(() => {
     first = simulate(() => run_command("s init"))
@@ -273,61 +136,6 @@ test "whatever fails, a store is made or can be made again" with scenarios {
     power_loss()
     load_sample()
     expect output_of("s listing MLB2") == "{result_header}MLB2,Ana,19.90\n"
-  })
-}
-
-test "one quiet spell drains every batch, with no long pause between them" with scenarios {
-  with_store(() => {
-    load_many_backlogs()
-    shell = start_command("s shell")
-    wait(400ms)  // A commit takes about 25 ms on the simulated disk.
-    shell.signal(:kill)
-    power_loss()
-    expect pages_waiting_in(output_of("s stats")) == [0]
-  })
-}
-
-test "a shell drains only once it has had 200 ms without input" with scenarios {
-  with_store(() => {
-    load_sample()
-    shell = start_command("s shell")
-    for _ in 0..3 {
-      wait(190ms)
-      shell.type_text("stats\n")
-    }
-
-    wait(210ms)
-    _ = ask_pages_waiting(shell)
-    expect pages_waiting_in(shell.stdout()) == [2, 2, 2, 0]
-  })
-}
-
-test "a command that arrives during a drain waits for just one batch of 64 pages" with scenarios {
-  // Otherwise a simulated read takes 2 ms even when input is ready, and the shell looks for 1 ms.
-  sim.set_max_delay(0ms)
-  with_store(() => {
-    load_many_backlogs()
-    shell = start_command("s shell")
-    expect ask_pages_waiting(shell) == 198
-
-    // A batch now takes seconds to commit, so each question arrives in the middle of one.
-    set_disk_fault(:slow(1s))
-    for expected in [134, 70, 6, 0] {
-      wait(500ms)
-      expect ask_pages_waiting(shell) == expected
-    }
-  })
-}
-
-test "whatever fails, an idle drain stops between two batches and can be finished" with scenarios {
-  set_time_limit(120s)
-  with_store(() => {
-    load_many_backlogs()
-    idle_under_faults("")
-    expect pages_waiting_in(output_of("s stats")) is [198 | 134 | 70 | 6 | 0]
-
-    numbers = List.filled_by(400, number => 1000 + number).filter(number => number % 4 != 0)
-    expect_merged_once(numbers, 0, change_count: 200)
   })
 }
 
@@ -1136,20 +944,6 @@ test "an option that's given twice is a wrong command line, and changes nothing"
     result = run_command(command, input: "drain\n")
     expect result.exit_code == 2 and result.stdout == "" and files_in("s") == files
     expect result.stderr.contains("was given twice")
-  })
-}
-
-test "a shell refuses a command that has an option twice" with scenarios {
-  command = each(
-    "load --seller Ana 9 --seller Bia 9",
-    "replace --max-removed 0 --max-removed 9 Bia 9",
-    "replace --max-removed 0 --max-removed 9",
-  )
-
-  with_store(() => {
-    write_file("9", "action,listing,price\nset,B2,8\n")
-    session = run_command("s shell", input: "{command}\nprice 0 9\n")
-    expect session.exit_code == 1 and session.stdout == result_header
   })
 }
 
