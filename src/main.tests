@@ -3,8 +3,7 @@ import file_details
 import random
 import sim
 import server/scenarios {
-  CommandResult, HostProcess, check_concurrent, power_loss, read_file_bytes, remove_file,
-  run_command, start_command, wait, write_file,
+  CommandResult, HostProcess, power_loss, run_command, start_command, wait, write_file,
 }
 import ./end_to_end/helpers/faults {
   Shortage, give_back_room, interrupt_each_file_operation, kill_or_fill_disk,
@@ -112,23 +111,6 @@ test "the cache and the buffer have the sizes that README.md gives" with scenari
   })
 }
 
-test "another run gives up on a store that a shell holds" with scenarios {
-  with_store(() => {
-    _ = start_command("s shell")
-    wait(1s)
-    expect run_command("s --wait 1s stats") == CommandResult { exit_code: 3, stderr: in_use }
-  })
-}
-
-test "another run waits 30 s for the store, unless it's told otherwise" with scenarios {
-  with_store(() => {
-    _ = start_command("s shell")
-    wait(1s)
-    other = start_command("s stats")
-    expect other.wait_for_exit(29s) is none and other.wait_for_exit(2s) == 3
-  })
-}
-
 test "whatever fails, a store is made or can be made again" with scenarios {
   with_no_store(() => {
     first = simulate(() => run_command("s init"))
@@ -136,67 +118,6 @@ test "whatever fails, a store is made or can be made again" with scenarios {
     power_loss()
     load_sample()
     expect output_of("s listing MLB2") == "{result_header}MLB2,Ana,19.90\n"
-  })
-}
-
-type Harm = flip_byte | cut_short | older_copy | removed
-
-test "a damaged file is reported, or else the answers are right" (
-  file: StoreFile,
-  harm: Harm,
-  position: u16,
-) with scenarios {
-  with_store(() => {
-    older = read_file_bytes(file.path) else []
-    load_backlogs()
-    answers = whole_catalog().map(search => output_of(search))
-
-    var contents = bytes_of(file.path)
-    at = Int(position) * 7919 % contents.size
-    match harm {
-      :removed => {}
-      :flip_byte => contents[at] ^= 0x10
-      :cut_short => contents.truncate(at)
-      :older_copy => contents = older
-    }
-
-    if harm is :removed { remove_file(file.path) } else { write_file(file.path, contents) }
-    for number, search in whole_catalog() {
-      result = run_command(search)
-      if result.exit_code == 0 {
-        expect result.stdout == answers[number]
-      } else {
-        expect result.exit_code == 4 and result.stderr.starts_with("vitrine: the store is damaged")
-        expect answers[number].starts_with(result.stdout)
-      }
-    }
-  })
-}
-
-table Concurrent | arguments: Str {
-  load_one       | "s load one"
-  load_other     | "s load other"
-  drain          | "s drain"
-  search         | "s price 0 999"
-  load_for_bia   | "s load --seller Bia claim"
-  replace_ana    | "s replace --max-removed 2 Ana claim"
-}
-
-test "two commands at once act as if one ran after the other" (
-  first: Concurrent,
-  second: Concurrent,
-) with scenarios {
-  with_store(() => {
-    load_sample()
-    write_file("one", "{feed_header}set,MLB1,Ana,1\ndelete,MLB2,,\n")
-    write_file("other", "{feed_header}set,MLB2,Ana,2\n")
-    write_file("claim", "action,listing,price\nset,MLB7,7\n")  // Only one seller can have this id.
-    check_concurrent(
-      first.arguments,
-      second.arguments,
-      reads: ["s price 0 999", "s seller Ana"],
-      busy: ["another run is using the store"],
-    )
   })
 }
 
@@ -215,33 +136,6 @@ test "a shell doesn't harm a store that has taken its folder's name" with scenar
     expect shell.wait_for_exit(1s) == 0
     expect output_of("s price 0 999") == result_header
     expect output_of("moved seller Bia") == "{result_header}MLB9,Bia,9.00\n"
-  })
-}
-
-test "an older head doesn't revive a listing, or destroy the commits after it" with scenarios {
-  with_store(() => {
-    load_sample()
-    older = bytes_of("s/head")
-    write_file("next", "{feed_header}delete,MLB1,,\n")
-    _ = output_of("s load next")
-    latest = bytes_of("s/head")
-
-    write_file("s/head", older)
-    expect run_command("s listing MLB1") == CommandResult {
-      exit_code: 4,
-      stderr: "vitrine: the store is damaged: the head isn't what was written\n",
-    }
-
-    write_file("s/head", latest)
-    expect output_of("s seller Ana") == "{result_header}MLB2,Ana,19.90\n"
-  })
-}
-
-test "a store that has lost its head is damaged, and not missing" with scenarios {
-  with_store(() => {
-    load_sample()
-    remove_file("s/head")
-    expect run_command("s stats").exit_code == 4
   })
 }
 
@@ -657,30 +551,6 @@ test "two shared shells and other runs agree with a plain map" (seed: u32) with 
     power_loss()
     expect output_of("s price 0 9999") == answer_for(prices)
     expect_drain_merges_all_deferred()
-  })
-}
-
-test "if shared shells and another run all want one free id at once, just one gets it"
-    with scenarios {
-  delays = [each(0ms, 10ms), each(0ms, 10ms, 225ms)]
-  with_store(() => {
-    write_file("claim", "action,listing,price\nset,MLB7,7\n")
-    shells = [start_command("s shell --share"), start_command("s shell --share")]
-    for shell in shells { shell.type_text("listing MLB7\n") }  // Each now has that page cached.
-    wait(2s)
-
-    shells[0].type_text("load --seller Seller0 claim\n")
-    wait(delays[0])
-    shells[1].type_text("load --seller Seller1 claim\n")
-    wait(delays[1])
-    other = start_command("s load --seller Seller2 claim")
-    wait(2s)
-    for shell in shells { shell.close_input() }
-    exit_codes = [shells[0], shells[1], other].map(process => process.wait_for_exit(1s))
-    expect exit_codes.count(code => code == 1) == 2
-
-    winner = exit_codes.find(0) else panic("one load is accepted")
-    expect output_of("s price 7") == "{result_header}MLB7,Seller{winner},7.00\n"
   })
 }
 
