@@ -172,7 +172,7 @@ pub fn stats(store: Store) {
   if store.engine is some(engine) {
     print_stats(engine.directory)
   } else {
-    print_stats(Snapshot.open(store.folder).directory)
+    print_stats(Snapshot.open(store.guard.folder).directory)
   }
 }
 

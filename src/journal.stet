@@ -13,14 +13,7 @@ import crc
 import io
 import ./damage { Damaged }
 import ./directory
-
-pub table FolderProblem | message: LogLine {
-  no_store              | "there's no store in that folder"
-  not_empty             | "a new store needs an empty folder"
-  in_use                | "another run is using the store"
-  moved                 | "the store's folder was moved or replaced"
-  hard_link             | "one of the store's files has a second hard link"
-}
+import ./guard { FolderProblem }
 
 table Side | other: Side {
   a        | :b
@@ -28,6 +21,11 @@ table Side | other: Side {
 }
 
 fn Side.file_name(self) -> Text { "journal.{@name}" }
+
+const head_name = "head"
+
+// Every file that this module keeps in a store's folder.
+pub const file_names: List<Text> = [head_name] + Side.all.map(side => side.file_name())
 
 data Head { side: Side, size: Size, checksum: u32 }
 Head is Bytes { is_saved = true }
@@ -53,12 +51,12 @@ fn without_checksum(saved: [u8]) -> [u8]? {
 }
 
 fn save_head(folder: io.Folder, head: Head) {
-  folder.save("head", with_checksum(bytes.encode(head)))
+  folder.save(head_name, with_checksum(bytes.encode(head)))
 }
 
 fn read_head(folder: io.Folder) -> Head {
-  saved = folder.read("head") catch io.Error { reason: :missing, .. } {
-    if folder.list_names().has("journal.a") { fail Damaged.head }
+  saved = folder.read(head_name) catch io.Error { reason: :missing, .. } {
+    if folder.list_names().has(Side.a.file_name()) { fail Damaged.head }
     fail FolderProblem.no_store
   }
 
@@ -114,7 +112,7 @@ fn open_side(folder: io.Folder, side: Side) -> io.File { folder.open_to_write(si
 // so a folder that has others and no head is someone else's, or a store that has lost it.
 pub fn create(folder: io.Folder) {
   names = folder.list_names()
-  if names.has("head") { return }
+  if names.has(head_name) { return }
 
   // A save that was killed may have left a hidden file.
   if names.any(name => not name.starts_with(".")) { fail FolderProblem.not_empty }

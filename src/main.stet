@@ -8,11 +8,12 @@ import ./commands { FeedRefused }
 import ./damage { Damaged }
 import ./directory
 import ./engine { CachePages, Engine, Settings }
-import ./journal { FolderProblem }
+import ./guard { FolderProblem, Guard }
+import ./journal
 import ./listing { Name, Price }
 import ./replacement { Limit }
 import ./shell
-import ./store { Store, lock_folder, refuse_hard_links }
+import ./store { Store }
 
 // Only a commit adds to the journal, so the claims on Engine.commit cover every record.
 claim never uses journal.Journal.append except [Engine.commit]
@@ -114,20 +115,16 @@ Seller is Shown, FromText {
 
 fn run(options: Options) -> u8 {
   claim io.Folder.open_to_edit.calls.size <= 1
-  claim before refuse_hard_links(_) { lock_folder returned _ }
-  claim before journal.create(_) { refuse_hard_links returned _ }
-  claim before Store.open(_, _, _, _, _) { refuse_hard_links returned _ }
+  claim before journal.create(_) { Guard.hold returned _ }
+  claim before Store.open(_, _) { Guard.hold returned _ }
 
-  if options.command is :init { io.make_folders(options.store.path()) }
-  folder = io.Folder.open_to_edit(options.store.path()) catch io.Error { reason: :missing, .. } {
-    fail FolderProblem.no_store
-  }
-
-  lock = lock_folder(folder, options.wait)
-  refuse_hard_links(folder)
+  path = options.store.path()
+  if options.command is :init { io.make_folders(path) }
+  folder = guard.open_folder(path)
+  held = Guard.hold(path, folder, options.wait)
   if options.command is :init { journal.create(folder) }
   settings = Settings { cache_pages: options.cache_pages, max_waiting: options.max_waiting }
-  var store = Store.open(options.store.path(), folder, lock, settings, options.wait)
+  var store = Store.open(held, settings)
   match options.command {
     :init => {
       var engine = store.take_engine()

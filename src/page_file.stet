@@ -6,6 +6,8 @@ import ./damage { Damaged }
 import ./page { Page, page_size }
 import ./slots { Slot, Slots }
 
+pub const file_name = "pages"
+
 // The checksum is kept with the pointer and not in the block, so a stale or misplaced page fails
 // it.
 pub data Place { slot: Slot, checksum: u32 }
@@ -40,7 +42,7 @@ pub fn PageFile.open(folder: io.Folder, committed: [Slot]) -> PageFile {
       }
   }
 
-  file = folder.open_to_write("pages")
+  file = folder.open_to_write(file_name)
   slots = Slots.new(committed)
 
   // Blocks past the end may be from a failed sync, and can't be trusted until they're cut off.
@@ -57,7 +59,7 @@ pub fn PageFile.resume(edit self, folder: io.Folder, committed: [Slot]) {
 }
 
 pub fn open_to_read(folder: io.Folder) -> io.File {
-  folder.open("pages") catch io.Error { reason: :missing, .. } { fail Damaged.page }
+  folder.open(file_name) catch io.Error { reason: :missing, .. } { fail Damaged.page }
 }
 
 pub fn read_place(file: io.File, place: Place) -> Page {

@@ -6,7 +6,7 @@ import shlex
 import system
 import tasks
 import ./commands { FeedRefused }
-import ./journal { FolderProblem }
+import ./guard { FolderProblem }
 import ./listing { Name, Price }
 import ./replacement { Limit }
 import ./store { Store, finds_room }
@@ -47,7 +47,7 @@ fn next_line(edit store: Store, edit input: io.Reader, is_shared: Bool) -> List<
     } catch io.Error { reason: :busy | :canceled, .. } {}
 
     if not may_have_backlog(store) { break }
-    folder = store.folder
+    folder = store.guard.folder
     if not finds_room(folder, () => drain_batch(edit store)) {
       store.reopen()
       break

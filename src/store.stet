@@ -3,22 +3,18 @@
 // An engine can't be used after a failure. So work takes the engine out, and gives it back only
 // once it has committed. A store may let go of its folder's lock, and then does no work until it
 // has taken that back.
-import file_details
 import io
 import ./catalog
 import ./counts { Counts }
 import ./engine { Engine, Settings }
-import ./journal { FolderProblem }
+import ./guard { Guard }
 import ./listing { Listing, Query }
 import ./snapshot { Snapshot }
 
 // Opening an engine may have to clear up an unfinished commit, so with no room there may be none.
 pub type Store {
-  path: Path,
-  pub readonly folder: read io.Folder,
+  pub readonly guard: Guard,
   settings: Settings,
-  wait: Duration,  // how long to wait for the lock
-  lock: io.Lock? = none,
   pub readonly engine: Engine? = none,
 }
   claim if @engine is some(open) { open.is_sound() }
@@ -42,84 +38,33 @@ fn is_lack_of_room(error: io.Error, folder: io.Folder) -> Bool {
   error.reason is :full | :too_large
 }
 
-pub fn lock_folder(folder: io.Folder, wait: Duration) -> io.Lock {
-  folder.lock(wait) catch e {
-    match e.reason {
-      :missing => fail FolderProblem.no_store
-      :busy => fail FolderProblem.in_use
-      else => fail e
-    }
-  }
-}
-
-const file_names: List<Text> = ["head", "journal.a", "journal.b", "pages"]
-
-// Files are changed in place and only their folder is locked, so two stores can't share one.
-pub fn refuse_hard_links(folder: io.Folder) {
-  claim never uses files except [files.read]
-
-  for name in file_names {
-    found = file_details.metadata_in(folder, name) else continue
-    if found.kind is :file and found.links > 1 { fail FolderProblem.hard_link }
-  }
-}
-
-// Whether the path leads to this open folder.
-fn leads_to(path: Path, folder: io.Folder) -> Bool {
-  // These come of a link that now leads out of the program's limits, or round in a loop.
-  found = io.stat(path) catch io.Error { reason: :denied | :invalid, .. } { none }
-  found is some(there) and folder.stat() is some(own) and there.is_same_file(own)
-}
-
-// `folder` was opened at `path`, and `lock` is the folder's.
-pub fn Store.open(
-  take path: Path,
-  folder: io.Folder,
-  take lock: io.Lock,
-  settings: Settings,
-  wait: Duration,
-) -> Store {
+pub fn Store.open(take guard: Guard, settings: Settings) -> Store {
+  proved require guard.is_held()
   claim if succeeds { result.is_held() }
 
-  var store = Store { path, folder, settings, wait, lock }
+  var store = Store { guard, settings }
   store.reopen()
   store
 }
 
-pub fn Store.is_held(self) -> Bool { @lock is not none }
+pub fn Store.is_held(self) -> Bool { @guard.is_held() }
 
 // Lets other runs have the store. The engine is kept for its cache.
 pub fn Store.let_go(edit self) {
   claim not @is_held()
 
-  @lock = none
+  @guard.let_go()
 }
 
 // Waits for the store if it was let go, and catches up with what other runs have done to it.
 pub fn Store.take_back(edit self) {
   claim if succeeds { @is_held() }
 
-  // No file is touched without the lock, so a run that finds the store in use changes nothing.
-  claim before Engine.resume(_, _) { io.Folder.lock returned _ }
-  claim before Engine.open(_, _) { io.Folder.lock returned _ }
-  claim never uses files except [
-    io.Folder.lock,
-    leads_to,
-    refuse_hard_links,
-    Engine.resume,
-    Engine.open,
-    is_lack_of_room,
-  ]
-
-  // The folder is only used if, after the wait for its lock, it still had the store's name and
-  // shared no file.
-  claim before leads_to(_, _) { io.Folder.lock returned _ }
-  claim before refuse_hard_links(_) { io.Folder.lock returned _ }
-  claim before Engine.resume(_, _) { leads_to returned true and refuse_hard_links returned _ }
-  claim before Engine.open(_, _) { leads_to returned true and refuse_hard_links returned _ }
-  claim if @is_held() and not (old self).is_held() {
-    leads_to returned true and refuse_hard_links returned _
-  }
+  // No file is touched until the guard has the lock, and has checked the folder.
+  claim before Engine.resume(_, _) { Guard.hold_again returned _ }
+  claim before Engine.open(_, _) { Guard.hold_again returned _ }
+  claim never uses files except [Guard.hold_again, Engine.resume, Engine.open, is_lack_of_room]
+  claim if @is_held() and not (old self).is_held() { Guard.hold_again returned _ }
 
   // The old engine is only kept if it was found to be up to date.
   claim if succeeds and not (old self).is_held() and @engine is not none {
@@ -127,13 +72,10 @@ pub fn Store.take_back(edit self) {
   }
 
   if @is_held() { return }
-  lock = lock_folder(@folder, @wait) catch FolderProblem.no_store { fail FolderProblem.moved }
-  if not leads_to(@path, @folder) { fail FolderProblem.moved }
-  refuse_hard_links(@folder)
-  @lock = lock
+  @guard.hold_again()
   if @engine.take() is some(kept) {
     var engine = kept, is_current = false
-    _ = finds_room(@folder, () => { is_current = engine.resume(@folder) })
+    _ = finds_room(@guard.folder, () => { is_current = engine.resume(@guard.folder) })
     if is_current { @give_back(engine) }
   }
 
@@ -144,7 +86,7 @@ pub fn Store.take_back(edit self) {
 pub fn Store.reopen(edit self) {
   proved require @is_held()
 
-  folder = @folder
+  folder = @guard.folder
   _ = finds_room(folder, () => @give_back(@take_engine()))
 }
 
@@ -152,7 +94,7 @@ pub fn Store.take_engine(edit self) -> Engine {
   proved require @is_held()
   claim if succeeds { result.is_sound() }
 
-  @engine.take() else Engine.open(@folder, @settings)
+  @engine.take() else Engine.open(@guard.folder, @settings)
 }
 
 pub fn Store.give_back(edit self, take engine: Engine) {
@@ -173,7 +115,7 @@ pub fn Store.search<E>(edit self, query: Query, visit: fn(Listing) fails E) -> S
   if @engine.take() is some(opened) {
     var engine = opened
     start = engine.counts()
-    had_room = finds_room(@folder, () => {
+    had_room = finds_room(@guard.folder, () => {
       catalog.search(edit engine, query, listing => {
         visit(listing)
         visited += 1
@@ -194,7 +136,7 @@ pub fn Store.search<E>(edit self, query: Query, visit: fn(Listing) fails E) -> S
 
   // A merge changes no answer, so the snapshot's begins with the listings that have been visited.
   if not is_answered {
-    var snapshot = Snapshot.open(@folder)
+    var snapshot = Snapshot.open(@guard.folder)
     catalog.search_snapshot(edit snapshot, query, listing => {
       if visited > 0 { visited -= 1 } else { visit(listing) }
     })

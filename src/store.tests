@@ -1,4 +1,5 @@
 import system { FakeDisk }
+import ./guard { FolderProblem }
 import ./journal
 
 with Fs, Disk, FileInfo, FileControl = FakeDisk.new()
@@ -47,9 +48,7 @@ fn folder_with_backlog() -> io.Folder {
   folder
 }
 
-fn open_store(folder: io.Folder) -> Store {
-  Store.open("store", folder, folder.lock(), settings, 1s)
-}
+fn open_store(folder: io.Folder) -> Store { Store.open(Guard.hold("store", folder, 1s), settings) }
 
 test "a search goes on if a write or a sync finds no room, and fails on any other fault" {
   folder = folder_with_backlog()
@@ -99,7 +98,7 @@ test "a store that's let go can be locked by another, and then shows what that o
   folder = folder_with_backlog()
   var store = open_store(folder), found = List<Listing>()
   _ = store.search(:seller("Ana"), _ => {})
-  expect lock_folder(folder, 0s) fails FolderProblem.in_use
+  expect Guard.hold("store", folder, 0s) fails FolderProblem.in_use
 
   store.let_go()
   var other = open_store(folder)
@@ -112,7 +111,7 @@ test "a store that's let go can be locked by another, and then shows what that o
   other.let_go()
 
   store.take_back()
-  expect lock_folder(folder, 0s) fails FolderProblem.in_use
+  expect Guard.hold("store", folder, 0s) fails FolderProblem.in_use
   _ = store.search(:seller("Ana"), listing => found.push(listing))
   expect found == [Listing { ..ana, price: 2 }]
 }
