@@ -33,7 +33,7 @@ pub fn load(edit store: Store, path: Path, seller: Name?) {
   rows = applied.row_count.with_noun("row", "rows")
   work = engine.counts().since(start).summary()
   Console.print("{path.display()}: loaded {rows}, {applied.changed_count} changed; {work}")
-  store.give_back(engine)
+  store.return_engine(engine)
 }
 
 // Takes a feed as the seller's whole catalog.
@@ -69,7 +69,7 @@ pub fn replace_catalog(edit store: Store, path: Path, seller: Name, max_removed:
   changes = "{applied.changed_count} changed, {removed_count} removed"
   Console.print("{path.display()}: loaded {rows}, {changes}")
   io.print_error(engine.counts().since(start).summary())
-  store.give_back(engine)
+  store.return_engine(engine)
 }
 
 data Applied { row_count: Int, changed_count: Int }
@@ -143,7 +143,7 @@ pub fn drain(edit store: Store, max_pages: Size?) {
   changes = (changes_before - engine.waiting_changes()).with_noun("change", "changes")
   pages = (pages_before - engine.waiting_pages()).with_noun("page", "pages")
   Console.print("merged {changes} into {pages}, {engine.waiting_changes()} still waiting")
-  store.give_back(engine)
+  store.return_engine(engine)
 }
 
 pub fn search(edit store: Store, query: Query) {

@@ -49,7 +49,7 @@ fn next_line(edit store: Store, edit input: io.Reader, is_shared: Bool) -> List<
     if not may_have_backlog(store) { break }
     folder = store.guard.folder
     if not finds_room(folder, () => drain_batch(edit store)) {
-      store.reopen()
+      store.open_engine_if_missing()
       break
     }
 
@@ -80,17 +80,17 @@ fn drain_batch(edit store: Store) {
   var engine = store.take_engine()
   engine.drain(idle_batch_pages)
   engine.commit()
-  store.give_back(engine)
+  store.return_engine(engine)
 }
 
 // Returns what was wrong, if the command was refused.
 fn run_line(edit store: Store, feeds: Path, line: [u8]) -> Text? {
-  store.take_back() catch FolderProblem.in_use { return "{FolderProblem.in_use.message}" }
+  store.hold_again() catch FolderProblem.in_use { return "{FolderProblem.in_use.message}" }
   run_command(edit store, feeds, line) catch e {
     match e {
       BadCommand(bad) => return bad.message
       FeedRefused(refused) => {
-        store.reopen()
+        store.open_engine_if_missing()
         return refused.message
       }
       else => fail e

@@ -43,7 +43,7 @@ pub fn Store.open(take guard: Guard, settings: Settings) -> Store {
   claim if succeeds { result.is_held() }
 
   var store = Store { guard, settings }
-  store.reopen()
+  store.open_engine_if_missing()
   store
 }
 
@@ -57,7 +57,7 @@ pub fn Store.let_go(edit self) {
 }
 
 // Waits for the store if it was let go, and catches up with what other runs have done to it.
-pub fn Store.take_back(edit self) {
+pub fn Store.hold_again(edit self) {
   claim if succeeds { @is_held() }
 
   // No file is touched until the guard has the lock, and has checked the folder.
@@ -76,18 +76,18 @@ pub fn Store.take_back(edit self) {
   if @engine.take() is some(kept) {
     var engine = kept, is_current = false
     _ = finds_room(@guard.folder, () => { is_current = engine.resume(@guard.folder) })
-    if is_current { @give_back(engine) }
+    if is_current { @return_engine(engine) }
   }
 
-  @reopen()
+  @open_engine_if_missing()
 }
 
 // Opens an engine if there's none, which cuts off the pages that unfinished work added to the file.
-pub fn Store.reopen(edit self) {
+pub fn Store.open_engine_if_missing(edit self) {
   proved require @is_held()
 
   folder = @guard.folder
-  _ = finds_room(folder, () => @give_back(@take_engine()))
+  _ = finds_room(folder, () => @return_engine(@take_engine()))
 }
 
 pub fn Store.take_engine(edit self) -> Engine {
@@ -97,7 +97,7 @@ pub fn Store.take_engine(edit self) -> Engine {
   @engine.take() else Engine.open(@guard.folder, @settings)
 }
 
-pub fn Store.give_back(edit self, take engine: Engine) {
+pub fn Store.return_engine(edit self, take engine: Engine) {
   proved require engine.is_sound()
 
   @engine = engine
@@ -111,7 +111,7 @@ pub fn Store.search<E>(edit self, query: Query, visit: fn(Listing) fails E) -> S
   proved require @is_held()
 
   var visited = 0, is_answered = false, page_reads = 0
-  @reopen()
+  @open_engine_if_missing()
   if @engine.take() is some(opened) {
     var engine = opened
     start = engine.counts()
@@ -127,7 +127,7 @@ pub fn Store.search<E>(edit self, query: Query, visit: fn(Listing) fails E) -> S
 
     work = engine.counts().since(start)
     if had_room {
-      @give_back(engine)
+      @return_engine(engine)
       return Searched { work, had_room }
     }
 
@@ -144,6 +144,6 @@ pub fn Store.search<E>(edit self, query: Query, visit: fn(Listing) fails E) -> S
     page_reads += snapshot.page_reads
   }
 
-  @reopen()
+  @open_engine_if_missing()
   Searched { work: Counts { page_reads }, had_room: false }
 }

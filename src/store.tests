@@ -102,7 +102,7 @@ test "a store that's let go can be locked by another, and then shows what that o
 
   store.let_go()
   var other = open_store(folder)
-  expect store.take_back() fails FolderProblem.in_use
+  expect store.hold_again() fails FolderProblem.in_use
   expect not store.is_held()
 
   var engine = other.take_engine()
@@ -110,7 +110,7 @@ test "a store that's let go can be locked by another, and then shows what that o
   engine.commit()
   other.let_go()
 
-  store.take_back()
+  store.hold_again()
   expect Guard.hold("store", folder, 0s) fails FolderProblem.in_use
   _ = store.search(:seller("Ana"), listing => found.push(listing))
   expect found == [Listing { ..ana, price: 2 }]
