@@ -5,11 +5,12 @@ import ./catalog { Action, Trespass }
 import ./counts { Counts }
 import ./directory { Directory, Index }
 import ./engine { Engine }
+import ./fallback { Searched }
 import ./feed
 import ./listing { Name, Query }
 import ./replacement { Limit, Replacement, TooManyRemoved }
 import ./snapshot { Snapshot }
-import ./store { Searched, Store }
+import ./store { Store }
 
 // The feed couldn't be read, changed or has a mistake. None of its rows is kept.
 pub data FeedRefused { message: Text }
@@ -153,7 +154,7 @@ pub fn search(edit store: Store, query: Query) {
   var searched = Searched { work: Counts {}, had_room: true }
   io.with_stdout(add => {
     add("listing,seller,price\n")
-    searched = store.search(query, listing => {
+    searched = fallback.search(edit store, query, listing => {
       sheet.write_row([listing.id, listing.seller, listing.price.text()])
       add(sheet.take_text())
     })

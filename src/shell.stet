@@ -9,7 +9,8 @@ import ./commands { FeedRefused }
 import ./guard { FolderProblem }
 import ./listing { Name, Price }
 import ./replacement { Limit }
-import ./store { Store, finds_room }
+import ./room { finds_room }
+import ./store { Store }
 
 const idle_delay = 200ms  // how long the input has to be quiet to drain, or to let go
 

@@ -1,15 +1,11 @@
-// A store that a run has open, and what becomes of a search that has no room to save.
+// A store that a run has open. It keeps the engine from one command to the next.
 //
-// An engine can't be used after a failure. So work takes the engine out, and gives it back only
-// once it has committed. A store may let go of its folder's lock, and then does no work until it
-// has taken that back.
-import io
-import ./catalog
-import ./counts { Counts }
+// An engine can't be used after a failure. So work takes the engine out, and returns it only once
+// it has committed. A store may let go of its folder's lock, and then does no work until it holds
+// that again.
 import ./engine { Engine, Settings }
 import ./guard { Guard }
-import ./listing { Listing, Query }
-import ./snapshot { Snapshot }
+import ./room { finds_room, is_lack_of_room }
 
 // Opening an engine may have to clear up an unfinished commit, so with no room there may be none.
 pub type Store {
@@ -18,25 +14,6 @@ pub type Store {
   pub readonly engine: Engine? = none,
 }
   claim if @engine is some(open) { open.is_sound() }
-
-// Returns false if the work on this folder met a full disk, a quota or a limit on a file's size.
-pub inline fn finds_room<E>(folder: io.Folder, work: fn() fails E | io.Error) -> Bool {
-  work() catch io.Error(error) {
-    if is_lack_of_room(error, folder) { return false }
-    fail error
-  }
-
-  true
-}
-
-fn is_lack_of_room(error: io.Error, folder: io.Folder) -> Bool {
-  // If a file's name can't be synced, std says `other` whatever the cause. Another sync gives that.
-  if error.reason is :other {
-    folder.sync() catch cause { return cause.reason is :full | :too_large }
-  }
-
-  error.reason is :full | :too_large
-}
 
 pub fn Store.open(take guard: Guard, settings: Settings) -> Store {
   proved require guard.is_held()
@@ -82,7 +59,8 @@ pub fn Store.hold_again(edit self) {
   @open_engine_if_missing()
 }
 
-// Opens an engine if there's none, which cuts off the pages that unfinished work added to the file.
+// Opening an engine cuts off the pages that unfinished work added to the file. If that finds no
+// room, the engine stays missing.
 pub fn Store.open_engine_if_missing(edit self) {
   proved require @is_held()
 
@@ -97,53 +75,17 @@ pub fn Store.take_engine(edit self) -> Engine {
   @engine.take() else Engine.open(@guard.folder, @settings)
 }
 
+// Returns none if there's no engine, and no room to open one.
+pub fn Store.take_engine_if_room(edit self) -> Engine? {
+  proved require @is_held()
+  claim if succeeds and result is some(engine) { engine.is_sound() }
+
+  @open_engine_if_missing()
+  @engine.take()
+}
+
 pub fn Store.return_engine(edit self, take engine: Engine) {
   proved require engine.is_sound()
 
   @engine = engine
-}
-
-// If a search had no room to save, `work` has only its page reads.
-pub data Searched { work: Counts, had_room: Bool }
-
-// Visits every listing that matches, once and in order, and saves the merges if there's room.
-pub fn Store.search<E>(edit self, query: Query, visit: fn(Listing) fails E) -> Searched {
-  proved require @is_held()
-
-  var visited = 0, is_answered = false, page_reads = 0
-  @open_engine_if_missing()
-  if @engine.take() is some(opened) {
-    var engine = opened
-    start = engine.counts()
-    had_room = finds_room(@guard.folder, () => {
-      catalog.search(edit engine, query, listing => {
-        visit(listing)
-        visited += 1
-      })
-
-      is_answered = true
-      engine.commit()
-    })
-
-    work = engine.counts().since(start)
-    if had_room {
-      @return_engine(engine)
-      return Searched { work, had_room }
-    }
-
-    page_reads = work.page_reads
-  }
-
-  // A merge changes no answer, so the snapshot's begins with the listings that have been visited.
-  if not is_answered {
-    var snapshot = Snapshot.open(@guard.folder)
-    catalog.search_snapshot(edit snapshot, query, listing => {
-      if visited > 0 { visited -= 1 } else { visit(listing) }
-    })
-
-    page_reads += snapshot.page_reads
-  }
-
-  @open_engine_if_missing()
-  Searched { work: Counts { page_reads }, had_room: false }
 }
