@@ -64,7 +64,8 @@ fn read_head(folder: io.Folder) -> Head {
   bytes.try_decode<Head>(body) else fail Damaged.head
 }
 
-const seal_size = 17
+// A seal has a head's side as one letter, its size and its checksum, and then its own checksum.
+const seal_size = 1 + 8 + 4 + 4
 
 fn seal_of(head: Head) -> List<u8> {
   with_checksum(concat([head.side.name, u64(head.size).le_bytes(), head.checksum.le_bytes()]))
@@ -85,25 +86,36 @@ fn retire_other_side(folder: io.Folder, head: Head) {
   other.sync()
 }
 
-// What looks like a seal at the end of the file, if it's after the head's records.
-fn read_seal(file: io.File, head: Head) -> List<u8>? {
-  at = file.size() - seal_size
-  if at < head.size { return none }
-  seal = try file.read_exact(at, seal_size)
-  if without_checksum(seal) is none { none } else { seal }
+// What follows a head's records in its file.
+type Tail =
+  | own_seal           // just this head's seal, so its commit was the last and was finished
+  | unfinished_commit  // part of the next commit, or what's left of this head's seal, if anything
+  | later_commit       // a seal that only a later commit could have left, so the head is an old one
+
+fn read_tail(file: io.File, head: Head) -> Tail {
+  seal_at = file.size() - seal_size
+  if seal_at < head.size { return :unfinished_commit }
+  seal = file.read_exact(seal_at, seal_size) else return :unfinished_commit
+  if without_checksum(seal) is none { return :unfinished_commit }
+
+  // An unfinished record may end like a seal, so one that's further on needs a whole record first.
+  before_seal = file.read_exact(head.size, seal_at - head.size) else fail Damaged.journal
+  if directory.starts_with_record(before_seal) { return :later_commit }
+  if not before_seal.is_empty() { return :unfinished_commit }
+
+  // A later commit that moved to the other file left just its seal in this one.
+  if seal == retired_seal(head.side.other) { return :later_commit }
+  if seal == seal_of(head) { :own_seal } else { :unfinished_commit }
 }
 
-// Returns the head's records, and whether just its seal follows them.
-fn read_records(file: io.File, head: Head) -> (List<u8>, Bool) {
-  size = file.size()
-  if size < head.size { fail Damaged.journal }
+// Returns the head's records and what follows them, unless that shows that the head is an old one.
+fn read_records(file: io.File, head: Head) -> (List<u8>, Tail) {
+  if file.size() < head.size { fail Damaged.journal }
   records = file.read_exact(0, head.size) else fail Damaged.journal
   if crc.crc32c(0, records) != head.checksum { fail Damaged.journal }
-  seal = read_seal(file, head) else return (records, false)
-  between = file.read_exact(head.size, size - seal_size - head.size) else fail Damaged.journal
-  is_retired = between.is_empty() and seal == retired_seal(head.side.other)
-  if is_retired or directory.starts_with_record(between) { fail Damaged.head }
-  (records, between.is_empty() and seal == seal_of(head))
+  tail = read_tail(file, head)
+  if tail is :later_commit { fail Damaged.head }
+  (records, tail)
 }
 
 fn open_side(folder: io.Folder, side: Side) -> io.File { folder.open_to_write(side.file_name()) }
@@ -144,8 +156,8 @@ pub fn Journal.open(folder: io.Folder) -> (Journal, List<u8>) {
   folder.sync()
 
   file = open_side(folder, head.side)
-  (records, is_sealed) = read_records(file, head)
-  if not is_sealed {
+  (records, tail) = read_records(file, head)
+  if tail is :unfinished_commit {
     if file.size() > head.size { file.resize(head.size) }
     file.sync()  // Or a power cut could bring back what was cut off, after the next record.
     retire_other_side(folder, head)
@@ -174,7 +186,6 @@ pub fn Journal.resume(edit self) -> Bool {
 pub fn Journal.append(edit self, record: [u8]) {
   claim before io.File.write_at(_, _, _) { not io.File.sync called or save_head returned _ }
   claim before save_head(_, _) { io.File.sync returned _ }
-  claim if succeeds { save_head returned _ }
 
   // No committed byte is touched, and the new head covers the old records and this one.
   claim before io.File.write_at(_, at, data) {
@@ -216,8 +227,6 @@ pub fn Journal.replace(edit self, record: [u8]) {
   claim before save_head(_, head) {
     any io.File.sync(file) returned _ { is_side(file, head.side) }
   }
-
-  claim if succeeds { save_head returned _ }
 
   // The record goes in the other file, so the old ones stay whole until the head has moved. From
   // then on, it's the new record that isn't touched.

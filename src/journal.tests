@@ -24,6 +24,28 @@ fn record_of(rows: [Row]) -> List<u8> {
   bytes.encode(Record { updates: [], deferred, counts: SavedCounts {} })
 }
 
+// Stores already have seals of this size, so it's written out.
+test "a seal takes 17 bytes" (head: Head) { expect seal_of(head).size == 17 and seal_size == 17 }
+
+test "what follows a head's records is its own seal, an unfinished commit or a later commit" {
+  (first, next) = (record_of(["first".bytes]), record_of(["next".bytes]))
+  (after, tail): (List<u8>, Tail) = each(
+    (seal_after(first), :own_seal),
+    ([], :unfinished_commit),
+    (copy seal_after(first)[..5], :unfinished_commit),
+    (seal_after(next), :unfinished_commit),
+    (next, :unfinished_commit),
+    (next[..9] + seal_after(first + next), :unfinished_commit),
+    (next + seal_after(first + next), :later_commit),
+    (retired_seal(:b), :later_commit),
+  )
+
+  folder = store()
+  _ = journal_with(folder, first)
+  folder.save("journal.a", first + after)
+  expect read_tail(folder.open("journal.a"), read_head(folder)) == tail
+}
+
 test "records are read back until they're replaced" {
   folder = store()
   var journal = journal_with(folder, "one ")
