@@ -33,6 +33,11 @@ pub fn starts_with_record(journal: [u8]) -> Bool {
   bytes.try_decode_at<Record>(journal, edit at) is not none
 }
 
+// These bytes are one whole Record, and nothing else.
+pub spec fn is_record(saved: [u8]) -> Bool {
+  any record: Record { bytes.fits(record) and saved == bytes.written(record) }
+}
+
 // All that's known about one page. It has no leaf if there's no such page.
 pub spec data PageState { leaf: Leaf? = none, waiting: List<Change> = [] }
 
@@ -347,6 +352,7 @@ pub fn Directory.has_unsaved(self) -> Bool {
 pub fn Directory.take_commit(edit self) -> Commit {
   proved require @is_all_written()
   claim @is_recorded()
+  claim is_record(result.record)
   claim every journal: List<u8> {
     if spell(journal, old @history) {
       spell(if result.is_checkpoint { result.record } else { journal + result.record }, @history)

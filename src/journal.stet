@@ -182,8 +182,9 @@ pub fn Journal.resume(edit self) -> Bool {
   true
 }
 
-// Commits one more record.
+// Commits one more record. It has to be a Record, or `read_tail` wouldn't notice an older head.
 pub fn Journal.append(edit self, record: [u8]) {
+  proved require directory.is_record(record)
   claim before io.File.write_at(_, _, _) { not io.File.sync called or save_head returned _ }
   claim before save_head(_, _) { io.File.sync returned _ }
 
@@ -221,8 +222,9 @@ spec fn is_side(file: io.File, side: Side) -> Bool {
   any open_side(_, opened_side) returned opened { opened_side == side and opened.name == file.name }
 }
 
-// Commits a record in place of all the earlier ones.
+// Commits a record in place of all the earlier ones. It has to be a Record, as for `append`.
 pub fn Journal.replace(edit self, record: [u8]) {
+  proved require directory.is_record(record)
   claim before io.File.write_at(_, _, _) { not io.File.sync called or save_head returned _ }
   claim before save_head(_, head) {
     any io.File.sync(file) returned _ { is_side(file, head.side) }

@@ -24,11 +24,13 @@ fn record_of(rows: [Row]) -> List<u8> {
   bytes.encode(Record { updates: [], deferred, counts: SavedCounts {} })
 }
 
+fn record_with(row: Str) -> List<u8> { record_of([row.bytes]) }
+
 // Stores already have seals of this size, so it's written out.
 test "a seal takes 17 bytes" (head: Head) { expect seal_of(head).size == 17 and seal_size == 17 }
 
 test "what follows a head's records is its own seal, an unfinished commit or a later commit" {
-  (first, next) = (record_of(["first".bytes]), record_of(["next".bytes]))
+  (first, next) = (record_with("first"), record_with("next"))
   (after, tail): (List<u8>, Tail) = each(
     (seal_after(first), :own_seal),
     ([], :unfinished_commit),
@@ -48,21 +50,21 @@ test "what follows a head's records is its own seal, an unfinished commit or a l
 
 test "records are read back until they're replaced" {
   folder = store()
-  var journal = journal_with(folder, "one ")
-  journal.append("two")
-  expect committed() == "one two".bytes
+  var journal = journal_with(folder, record_with("one"))
+  journal.append(record_with("two"))
+  expect committed() == record_with("one") + record_with("two")
 
-  journal.replace("three ")
-  journal.append("four")
-  expect committed() == "three four".bytes
+  journal.replace(record_with("three"))
+  journal.append(record_with("four"))
+  expect committed() == record_with("three") + record_with("four")
 
-  journal.replace("5")
-  expect committed() == "5".bytes
+  journal.replace(record_with("5"))
+  expect committed() == record_with("5")
 }
 
 test "a power cut leaves the old records or the new ones" {
   folder = store()
-  (before, record) = (record_of(["old".bytes]), record_of(["new".bytes]))
+  (before, record) = (record_with("old"), record_with("new"))
   var journal = journal_with(folder, before)
   old_head = io.read("store/head")
   is_replacing = each(false, true)
@@ -90,14 +92,16 @@ test "a power cut leaves the old records or the new ones" {
 
 test "damage to the last record isn't taken for an unfinished commit" {
   folder = store()
-  _ = journal_with(folder, "record")
-  io.save("store/journal.a", each("recorD", "rec", ""))
+  record = record_with("record")
+  _ = journal_with(folder, record)
+  damaged: List<u8> = each(record_with("recorD"), copy record[..3], [])
+  io.save("store/journal.a", damaged)
   expect committed() fails Damaged.journal
 }
 
 test "a change to any byte of the head is reported" (position: u8) {
   folder = store()
-  _ = journal_with(folder, "record")
+  _ = journal_with(folder, record_with("record"))
   var head = io.read("store/head")
   head[Int(position) % head.size] ^= 1
   io.save("store/head", head)
@@ -106,7 +110,7 @@ test "a change to any byte of the head is reported" (position: u8) {
 
 test "a store that has lost its head isn't started again" {
   folder = store()
-  _ = journal_with(folder, "record")
+  _ = journal_with(folder, record_with("record"))
   io.remove("store/head")
   expect committed() fails Damaged.head
   expect create(folder) fails FolderProblem.not_empty
@@ -118,7 +122,7 @@ test "only the latest head opens, and trying another loses nothing" (replaces: L
   var journal = Journal.open(folder).0, older_heads = List<List<u8>>()
   for number, is_replacing in replaces.first_items(8) {
     older_heads.push(io.read("store/head"))
-    record = record_of(["{number}".bytes])
+    record = record_with("{number}")
     if is_replacing { journal.replace(record) } else { journal.append(record) }
   }
 
@@ -150,7 +154,7 @@ fn forged_record(earlier: [u8], padding: Int, lookalikes: Lookalikes, row_count:
         :latest_seal => seal_after(earlier)
         :retired_seal => seal_of(Head { side: :b, size: 0, checksum: 0 })
         :seal_for_here => seal_after(concat([earlier, record[..at]]))
-        :whole_record => record_of(["a".bytes])
+        :whole_record => record_with("a")
       }
 
       if at + forged.size > end { break }
@@ -178,7 +182,7 @@ test "whatever a record holds and wherever it's cut, the journal opens without i
   padding: u8,
 ) {
   folder = store()
-  (first, next) = (record_of(["first".bytes]), record_of(["next".bytes]))
+  (first, next) = (record_with("first"), record_with("next"))
   forged = forged_record(first, Int(padding) % 64, lookalikes, row_count: 1)
   _ = journal_with(folder, first)
   head = io.read("store/head")
@@ -201,7 +205,7 @@ test "whatever records hold, a power cut leaves a commit whole or absent, even a
   seed: u16,
 ) {
   folder = store()
-  first = record_of(["first".bytes])
+  first = record_with("first")
   _ = journal_with(folder, first)
   if is_after_failure {
     failed = forged_record(first, 0, lookalikes, row_count: 9)
@@ -220,7 +224,7 @@ test "whatever records hold, a power cut leaves a commit whole or absent, even a
 
 test "an unfinished commit that was cut off doesn't come back after the next record" {
   folder = store()
-  (first, next) = (record_of(["first".bytes]), record_of(["next".bytes]))
+  (first, next) = (record_with("first"), record_with("next"))
   _ = journal_with(folder, first)
   failed = record_of([List.filled(100, u8('-')) + with_checksum("MLB0000000135")])
   checksum_at = failed.find_bytes("OH49") else panic("that's the id's checksum")
