@@ -1,19 +1,17 @@
 // What each command does to an open store, and what it prints.
 import csv
 import io
-import ./catalog { Action, Trespass }
+import ./catalog
 import ./counts { Counts }
 import ./directory { Directory, Index }
 import ./engine { Engine }
 import ./fallback { Searched }
 import ./feed
+import ./feed_file { FeedRefused }
 import ./listing { Name, Query }
 import ./replacement { Limit, Replacement, TooManyRemoved }
 import ./snapshot { Snapshot }
 import ./store { Store }
-
-// The feed couldn't be read, changed or has a mistake. None of its rows is kept.
-pub data FeedRefused { message: Text }
 
 // A feed that's loaded for a seller is kept to their own listings.
 pub fn load(edit store: Store, path: Path, seller: Name?) {
@@ -29,7 +27,7 @@ pub fn load(edit store: Store, path: Path, seller: Name?) {
   kind: feed.Kind = if seller is some(name) { :updates(name) } else { :trusted }
   var engine = store.take_engine()
   start = engine.counts()
-  applied = apply_feed(edit engine, path, kind, _ => {})
+  applied = feed_file.apply_rows(edit engine, path, kind, _ => {})
   engine.commit()
   rows = applied.row_count.with_noun("row", "rows")
   work = engine.counts().since(start).summary()
@@ -55,7 +53,12 @@ pub fn replace_catalog(edit store: Store, path: Path, seller: Name, max_removed:
   var engine = store.take_engine()
   start = engine.counts()
   var replacement = Replacement.start(edit engine, seller)
-  applied = apply_feed(edit engine, path, :whole_catalog(seller), row => replacement.note_row(row))
+  applied = feed_file.apply_rows(
+    edit engine,
+    path,
+    :whole_catalog(seller),
+    row => replacement.note_row(row),
+  )
   removed_count = replacement.finish(edit engine, max_removed) catch TooManyRemoved(excess) {
     share = "{excess.unnamed_count} of the seller's {excess.old_count} listings"
     fail FeedRefused {
@@ -71,67 +74,6 @@ pub fn replace_catalog(edit store: Store, path: Path, seller: Name, max_removed:
   Console.print("{path.display()}: loaded {rows}, {changes}")
   io.print_error(engine.counts().since(start).summary())
   store.return_engine(engine)
-}
-
-data Applied { row_count: Int, changed_count: Int }
-
-// Applies a feed's rows in order, and shows each to `visit`. It commits nothing.
-fn apply_feed(edit engine: Engine, path: Path, kind: feed.Kind, visit: fn(Action)) -> Applied {
-  proved require engine.is_sound()
-  claim if succeeds { engine.is_sound() }
-
-  seller = kind.seller()
-  file = or_refuse(() => io.open(path))
-  opened = or_refuse(() => file.stat())
-  var lines = Lines { reader: file.reader() }, row_count = 0, changed_count = 0
-  {
-    var parser = feed.Parser.new(kind, () => lines.next())
-    while lines.next() is some(line) {
-      action = parser.add_line(line) else continue
-      row_count += 1
-      is_changed = catalog.apply(edit engine, action, seller) catch Trespass(trespass) {
-        fail parser.bad_row(trespass.message)
-      }
-
-      if is_changed { changed_count += 1 }
-      visit(action)
-    }
-
-    parser.finish()
-  } catch feed.BadLine(bad) {
-    fail FeedRefused { message: "{path.display()}: line {bad.number}: {bad.problem}" }
-  }
-
-  // The rows may be from two versions of the feed, or stop part way through a price. A pipe's time
-  // changes with every write, and says nothing.
-  if opened.kind is :file and or_refuse(() => file.stat()) != opened {
-    fail FeedRefused { message: "{path.display()}: it changed while it was read" }
-  }
-
-  Applied { row_count, changed_count }
-}
-
-// A feed's lines, and how many of them have been read.
-type Lines { reader: io.Reader, count: Int = 0 }
-
-// Only returns a line that has a line break, since one without may have lost the end of a cell.
-fn Lines.next(edit self) -> List<u8>? {
-  var searched = 0
-  while @reader.buffered()[searched..].find('\n') is none {
-    searched = @reader.buffered().size
-    if or_refuse(() => @reader.fill(searched + 1)) > searched { continue }
-    if searched == 0 { return none }
-    problem = "the last line has no line break, so the feed may be cut short"
-    fail feed.BadLine { number: @count + 1, problem }
-  }
-
-  @count += 1
-  or_refuse(() => @reader.read_line())
-}
-
-// A feed that can't be read is refused. Any other io.Error is taken for a fault of the store.
-fn or_refuse<T: Owned>(call: fn() -> T fails io.Error) -> T {
-  call() catch e { fail FeedRefused { message: "{e.unquoted()}" } }
 }
 
 pub fn drain(edit store: Store, max_pages: Size?) {

@@ -4,10 +4,11 @@ import file_details
 import io
 import system
 import ./catalog
-import ./commands { FeedRefused }
+import ./commands
 import ./damage { Damaged }
 import ./directory
 import ./engine { CachePages, Engine, Settings }
+import ./feed_file { FeedRefused }
 import ./guard { FolderProblem, Guard }
 import ./journal
 import ./listing { Name, Price }

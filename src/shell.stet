@@ -5,7 +5,8 @@ import io
 import shlex
 import system
 import tasks
-import ./commands { FeedRefused }
+import ./commands
+import ./feed_file { FeedRefused }
 import ./guard { FolderProblem }
 import ./listing { Name, Price }
 import ./replacement { Limit }
