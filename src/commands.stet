@@ -13,8 +13,39 @@ import ./replacement { Limit, Replacement, TooManyRemoved }
 import ./snapshot { Snapshot }
 import ./store { Store }
 
+// What the command line or a line of a shell asks for.
+pub type Command =
+  | init
+  | load(feeds: List<Path>, seller: Name?)
+  | replace(feed: Path, seller: Name, max_removed: Limit?)
+  | search(Query)
+  | drain(max_pages: Size?)
+  | stats
+
+pub fn run(edit store: Store, command: Command) {
+  proved require store.is_held()
+
+  match command {
+    :init => init(edit store)
+    :load(feeds, seller) => for path in feeds { load(edit store, path, seller) }
+    :replace(path, seller, max_removed) => replace_catalog(edit store, path, seller, max_removed)
+    :search(query) => search(edit store, query)
+    :drain(max_pages) => drain(edit store, max_pages)
+    :stats => stats(store)
+  }
+}
+
+// An engine gives each index of a new store its first page, and this saves those.
+fn init(edit store: Store) {
+  proved require store.is_held()
+
+  var engine = store.take_engine()
+  engine.commit()
+  store.return_engine(engine)
+}
+
 // A feed that's loaded for a seller is kept to their own listings.
-pub fn load(edit store: Store, path: Path, seller: Name?) {
+fn load(edit store: Store, path: Path, seller: Name?) {
   proved require store.is_held()
 
   // A feed is committed once, after its last row, and is only then reported as loaded.
@@ -36,7 +67,7 @@ pub fn load(edit store: Store, path: Path, seller: Name?) {
 }
 
 // Takes a feed as the seller's whole catalog.
-pub fn replace_catalog(edit store: Store, path: Path, seller: Name, max_removed: Limit?) {
+fn replace_catalog(edit store: Store, path: Path, seller: Name, max_removed: Limit?) {
   proved require store.is_held()
 
   // The rows and the removals are one commit, which is only then reported.
@@ -76,7 +107,7 @@ pub fn replace_catalog(edit store: Store, path: Path, seller: Name, max_removed:
   store.return_engine(engine)
 }
 
-pub fn drain(edit store: Store, max_pages: Size?) {
+fn drain(edit store: Store, max_pages: Size?) {
   proved require store.is_held()
 
   var engine = store.take_engine()
@@ -89,7 +120,7 @@ pub fn drain(edit store: Store, max_pages: Size?) {
   store.return_engine(engine)
 }
 
-pub fn search(edit store: Store, query: Query) {
+fn search(edit store: Store, query: Query) {
   proved require store.is_held()
 
   var sheet = csv.Writer.for_programs(',', line_ending: :lf)
@@ -109,7 +140,7 @@ pub fn search(edit store: Store, query: Query) {
   io.print_error(searched.work.summary())
 }
 
-pub fn stats(store: Store) {
+fn stats(store: Store) {
   proved require store.is_held()
 
   if store.engine is some(engine) {

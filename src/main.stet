@@ -4,7 +4,7 @@ import file_details
 import io
 import system
 import ./catalog
-import ./commands
+import ./commands { Command }
 import ./damage { Damaged }
 import ./directory
 import ./engine { CachePages, Engine, Settings }
@@ -58,12 +58,12 @@ data Options {
   cache_pages: CachePages = 1024,  // how many pages of 4 KB to keep in memory
   max_waiting: Size = 100_000,     // how many changes may wait. With 0, none is deferred
   wait: Duration = 30s,            // how long to wait for another run to finish with the store
-  command: Command,
+  command: Subcommand,
 }
 
 Options is cli.Cli { store as "STORE", command as "COMMAND" }
 
-type Command =
+type Subcommand =
   | init  // make an empty store, unless there's one already
   | load(feeds: Feeds, Load)  // load each CSV feed, whole or not at all
   | replace(name: Seller, feed: cli.File, Replace)  // take a feed as a seller's whole catalog
@@ -126,29 +126,25 @@ fn run(options: Options) -> u8 {
   if options.command is :init { journal.create(folder) }
   settings = Settings { cache_pages: options.cache_pages, max_waiting: options.max_waiting }
   var store = Store.open(held, settings)
-  match options.command {
-    :init => {
-      var engine = store.take_engine()
-      engine.commit()
-    }
-    :load(feeds, load) => for feed in feeds {
-      commands.load(edit store, feed.path(), load.seller?.name)
-    }
-    :replace(seller, feed, limits) => {
-      commands.replace_catalog(edit store, feed.path(), seller.name, limits.max_removed)
-    }
-    :price(low, high) => commands.search(edit store, :prices(low.price, (high else low).price))
-    :seller(name) => commands.search(edit store, :seller(name))
-    :listing(id) => commands.search(edit store, :listing(id))
-    :drain(pages) => commands.drain(edit store, pages)
-    :stats => commands.stats(store)
-    :shell(session) => {
-      feeds: Path = if session.feeds is some(named) { named.path() } else { "." }
-      if not shell.run(edit store, feeds, session.share) { return 1 }
-    }
+  command: Command = match options.command {
+    :init => :init
+    :load(feeds, load) => :load(feeds.map(feed => feed.path()), load.seller?.name)
+    :replace(seller, feed, limits) => :replace(feed.path(), seller.name, limits.max_removed)
+    :price(low, high) => :search(:prices(low.price, (high else low).price))
+    :seller(name) => :search(:seller(name))
+    :listing(id) => :search(:listing(id))
+    :drain(pages) => :drain(pages)
+    :stats => :stats
+    :shell(session) => return run_shell(edit store, session)
   }
 
+  commands.run(edit store, command)
   0
+}
+
+fn run_shell(edit store: Store, session: Shell) -> u8 {
+  feeds: Path = if session.feeds is some(named) { named.path() } else { "." }
+  if shell.run(edit store, feeds, session.share) { 0 } else { 1 }
 }
 
 fn read_options() -> Options {

@@ -5,7 +5,7 @@ import io
 import shlex
 import system
 import tasks
-import ./commands
+import ./commands { Command }
 import ./feed_file { FeedRefused }
 import ./guard { FolderProblem }
 import ./listing { Name, Price }
@@ -27,7 +27,7 @@ data BadCommand { message: Text }
 // Returns whether every command was carried out. Feeds are named inside the folder `feeds`.
 pub fn run(edit store: Store, feeds: Path, is_shared: Bool) -> Bool {
   var input = io.stdin(), is_all_done = true
-  while next_line(edit store, edit input, is_shared) is some(line) {
+  while drain_and_let_go_until_line(edit store, edit input, is_shared) is some(line) {
     if is_blank(line) { continue }
     problem = run_line(edit store, feeds, line) else continue
     Log.line("vitrine: {system.unquoted_line(problem)}")
@@ -37,7 +37,12 @@ pub fn run(edit store: Store, feeds: Path, is_shared: Bool) -> Bool {
   is_all_done
 }
 
-fn next_line(edit store: Store, edit input: io.Reader, is_shared: Bool) -> List<u8>? {
+// Returns the next line. Until that comes it drains, and a shared shell then lets go of the store.
+fn drain_and_let_go_until_line(
+  edit store: Store,
+  edit input: io.Reader,
+  is_shared: Bool,
+) -> List<u8>? {
   // A shared shell lets go before it waits for input with no time limit, and no other shell does.
   claim before wait_for_command(_) { not is_shared or Store.let_go called }
   claim store.is_held() == ((old store).is_held() and not (is_shared and wait_for_command called))
@@ -88,48 +93,37 @@ fn drain_batch(edit store: Store) {
 // Returns what was wrong, if the command was refused.
 fn run_line(edit store: Store, feeds: Path, line: [u8]) -> Text? {
   store.hold_again() catch FolderProblem.in_use { return "{FolderProblem.in_use.message}" }
-  run_command(edit store, feeds, line) catch e {
-    match e {
-      BadCommand(bad) => return bad.message
-      FeedRefused(refused) => {
-        store.open_engine_if_missing()
-        return refused.message
-      }
-      else => fail e
-    }
+  command = parse_command(feeds, line) catch BadCommand(bad) { return bad.message }
+  commands.run(edit store, command) catch FeedRefused(refused) {
+    store.open_engine_if_missing()
+    return refused.message
   }
 
   none
 }
 
-fn run_command(edit store: Store, feeds: Path, line: [u8]) {
-  proved require store.is_held()
-
+fn parse_command(feeds: Path, line: [u8]) -> Command {
   text = line.utf8() else fail BadCommand { message: "the line isn't UTF-8" }
   words = shlex.split(text) else fail BadCommand { message: "a quote isn't closed" }
   match words {
-    ["load", name] => commands.load(edit store, feed_path(feeds, name), none)
-    ["load", "--seller", seller, name] => {
-      commands.load(edit store, feed_path(feeds, name), seller_in(seller))
+    ["load", name] => :load([feed_path(feeds, name)], none)
+    ["load", "--seller", seller, name] => :load([feed_path(feeds, name)], seller_in(seller))
+
+    // The option lacks its other words, or is given twice. It would pass for a seller's name below.
+    ["replace", "--max-removed", _] | ["replace", "--max-removed", _, "--max-removed", _] => {
+      fail BadCommand { message: usage }
     }
-    ["replace", seller, name] if seller != "--max-removed" => {
-      commands.replace_catalog(edit store, feed_path(feeds, name), seller_in(seller), none)
+    ["replace", seller, name] => :replace(feed_path(feeds, name), seller_in(seller), none)
+    ["replace", "--max-removed", limit, seller, name] => {
+      :replace(feed_path(feeds, name), seller_in(seller), limit_in(limit))
     }
-    ["replace", "--max-removed", limit, seller, name] if seller != "--max-removed" => {
-      commands.replace_catalog(
-        edit store,
-        feed_path(feeds, name),
-        seller_in(seller),
-        limit_in(limit),
-      )
-    }
-    ["price", price] => commands.search(edit store, :prices(price_in(price), price_in(price)))
-    ["price", low, high] => commands.search(edit store, :prices(price_in(low), price_in(high)))
-    ["seller", name] => commands.search(edit store, :seller(name_in(name)))
-    ["listing", id] => commands.search(edit store, :listing(name_in(id)))
-    ["drain"] => commands.drain(edit store, none)
-    ["drain", pages] => commands.drain(edit store, count_in(pages))
-    ["stats"] => commands.stats(store)
+    ["price", price] => :search(:prices(price_in(price), price_in(price)))
+    ["price", low, high] => :search(:prices(price_in(low), price_in(high)))
+    ["seller", name] => :search(:seller(name_in(name)))
+    ["listing", id] => :search(:listing(name_in(id)))
+    ["drain"] => :drain(none)
+    ["drain", pages] => :drain(count_in(pages))
+    ["stats"] => :stats
     else => fail BadCommand { message: usage }
   }
 }
