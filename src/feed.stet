@@ -17,8 +17,6 @@ pub fn Kind.seller(self) -> Name? {
 
 type Column = action | listing | seller | price
 
-fn Column.is_named(self, name: Str) -> Bool { name.trim().equals_no_case_ascii(@name) }
-
 table is_required(column: Column, kind: Kind) -> Bool {
   :action | :whole_catalog(_)                => false
   :seller | :updates(_) or :whole_catalog(_) => false
@@ -32,30 +30,33 @@ pub unique type Parser { kind: Kind, rows: csv.LineReader, positions: List<Int?>
 
 // Takes just the header's lines from `next_line`.
 pub fn Parser.new<E>(kind: Kind, next_line: fn() -> List<u8>? fails E | BadLine) -> Parser {
-  var header = List<List<u8>>(), size = 0, is_in_quotes = false
-  while size <= max_row_bytes and next_line() is some(line) {
-    size += line.size + 1
-    if count_of('"', [line]) % 2 == 1 { is_in_quotes = not is_in_quotes }
-    header.push(with_plain_spaces(line))
-    if not is_in_quotes { break }
-  }
+  header = read_header(next_line)
 
   // The other columns' names may have either separator in them, so both are tried. If neither
   // works, the mistake that's reported is the likelier one's.
-  has_more_semicolons = count_of(';', header) > count_of(',', header)
-  (likelier, other): (csv.Separator, csv.Separator) = if has_more_semicolons {
-    (';', ',')
-  } else {
-    (',', ';')
-  }
-
+  (likelier, other) = separators_for(header)
   Parser.separated_by(likelier, kind, header) catch mistake {
     Parser.separated_by(other, kind, header) catch _ { fail mistake }
   }
 }
 
-// A no-break space takes two bytes, so the line keeps its size.
-fn with_plain_spaces(line: [u8]) -> List<u8> { line.replace("\u{a0}", "  ") }
+// A header has more than one line if a quoted name has a line break in it.
+fn read_header<E>(next_line: fn() -> List<u8>? fails E | BadLine) -> List<List<u8>> {
+  var header = List<List<u8>>(), size = 0, is_in_quotes = false
+  while size <= max_row_bytes and next_line() is some(line) {
+    size += line.size + 1
+    if count_of('"', [line]) % 2 == 1 { is_in_quotes = not is_in_quotes }
+    header.push(line)
+    if not is_in_quotes { break }
+  }
+
+  header
+}
+
+// Both separators, with the likelier one first.
+fn separators_for(header: [List<u8>]) -> (csv.Separator, csv.Separator) {
+  if count_of(';', header) > count_of(',', header) { (';', ',') } else { (',', ';') }
+}
 
 fn count_of(wanted: u8, lines: [List<u8>]) -> Int {
   lines.sum(line => line.count(byte => byte == wanted))
@@ -69,21 +70,31 @@ fn Parser.separated_by(separator: csv.Separator, kind: Kind, header: [List<u8>])
     max_row_bytes,
   })
 
-  for line in header {
-    if rows.add_line(line) is :invalid(error) { fail bad_header("{error.message()}") }
-  }
-
-  if rows.is_mid_row() and rows.end() is :invalid(error) { fail bad_header("{error.message()}") }
-  positions = Column.all.map(column => position_of(column, kind, rows.names))
+  named = read_columns(edit rows, header)
+  positions = Column.all.map(column => position_of(column, kind, named))
   Parser { kind, rows, positions }
 }
 
-fn position_of(column: Column, kind: Kind, names: [Text]) -> Int? {
-  if names.count(name => column.is_named(name)) > 1 {
+// Gives `rows` its header, and returns the Column that each cell of it names, if any. A name
+// matches whatever its ASCII capitals, and whatever spaces or no-break spaces surround it.
+fn read_columns(edit rows: csv.LineReader, header: [List<u8>]) -> List<Column?> {
+  for line in header {
+    // A no-break space may be outside a name's quotes, so it's replaced before the line is parsed.
+    // It takes two bytes, so the line keeps its size.
+    plain = line.replace("\u{a0}", "  ")
+    if rows.add_line(plain) is :invalid(error) { fail bad_header("{error.message()}") }
+  }
+
+  if rows.is_mid_row() and rows.end() is :invalid(error) { fail bad_header("{error.message()}") }
+  rows.names.map(name => Column.from_name(name.trim().lower_ascii()))
+}
+
+fn position_of(column: Column, kind: Kind, named: [Column?]) -> Int? {
+  if named.count(other => other == column) > 1 {
     fail bad_header("the header has two columns named {column.name}")
   }
 
-  position = names.find_where(name => column.is_named(name))
+  position = named.find(column)
   if position is none and is_required(column, kind) {
     fail bad_header("the header has no column named {column.name}")
   }
