@@ -18,6 +18,7 @@ import ./directory { Directory, Index, PageId, Record, recorded, spell }
 import ./journal { Journal }
 import ./page { Change, Page }
 import ./page_file { PageFile }
+import ./walk { Walk }
 
 pub type CachePages = Int where it >= 1
 
@@ -114,15 +115,11 @@ pub fn Engine.scan<E>(edit self, index: Index, from: [u8], until: [u8], visit: f
   proved require @is_sound()
   claim if succeeds { @is_sound() and @has_rows_of(old self) }
 
-  var key = copy from
-  while key < until {
-    next_fence = @directory.next_fence(index, key)
-    id = @directory.locate(index, key)
+  var walk = Walk.new(index, from, until)
+  while walk.next_page(@directory) is some(id) {
     @count_unbuffered_use(id)
     cached_at = @fetch(id)
-    page = @cache.value(cached_at)
-    for at in page.lower_bound(key)..page.lower_bound(until) { visit(page.row(at)) }
-    key = next_fence else return
+    walk.visit_rows(@cache.value(cached_at), visit)
   }
 }
 

@@ -7,6 +7,7 @@ import ./directory { Directory, Index, PageId }
 import ./journal
 import ./page { Page }
 import ./page_file
+import ./walk { Walk }
 
 pub type Snapshot {
   folder: read io.Folder,
@@ -27,12 +28,11 @@ pub fn Snapshot.scan<E>(edit self, index: Index, from: [u8], until: [u8], visit:
   if @directory.page_count(index) == 0 { return }  // The store's `init` didn't finish.
 
   file = page_file.open_to_read(@folder)
-  var key = copy from
-  while key < until {
-    page = @merged_page(file, @directory.locate(index, key))
+  var walk = Walk.new(index, from, until)
+  while walk.next_page(@directory) is some(id) {
+    page = @merged_page(file, id)
     @page_reads += 1
-    for at in page.lower_bound(key)..page.lower_bound(until) { visit(page.row(at)) }
-    key = @directory.next_fence(index, key) else return
+    walk.visit_rows(page, visit)
   }
 }
 
