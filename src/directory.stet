@@ -7,7 +7,7 @@ import ./backlog { Backlog }
 import ./buffer { Buffer, Deferred, changes_for }
 import ./counts { Counts, SavedCounts }
 import ./damage { Damaged }
-import ./page { Change }
+import ./page { Change, Page }
 import ./page_file { Place }
 import ./slots { Slot }
 
@@ -318,10 +318,37 @@ pub fn Directory.try_defer(edit self, id: PageId, change: Change) -> Bool {
   @buffer.try_add(id, @leaf(id).free_units, change)
 }
 
+// Checks a page that was just read against the free-space map, and applies its waiting changes to
+// it. They stay waiting until `take_backlog`.
+pub fn Directory.check_and_merge(self, id: PageId, edit page: Page) {
+  // The page gets each of its waiting changes once, oldest first, and has room for them.
+  claim Backlog.merge_into never returned :full
+  claim if succeeds and (old page).is_sorted() {
+    page.is_sorted() and every row: List<u8> {
+      page.has(row) == backlog.is_present_after(@state(id).waiting, row, (old page).has(row))
+    }
+  }
+
+  claim if succeeds {
+    @state(id).leaf?.free_units == backlog.free_units_of(old page)
+  }
+
+  claim if @buffer.backlog(id) is none { identical(page, old page) }
+
+  if backlog.free_units_of(page) != @leaf(id).free_units { fail Damaged.journal }
+  waiting = @buffer.backlog(id) else return
+  match waiting.merge_into(edit page) {
+    :applied => {}
+    :full => panic("the free-space map promised room that the page doesn't have")
+    :conflict => panic("a waiting change doesn't match what its page holds")
+  }
+}
+
 // The caller has to merge these changes, and write or drop the page before the next commit.
 pub fn Directory.take_backlog(edit self, id: PageId) -> Backlog? {
   claim (result?.changes else []) == (old self).state(id).waiting
   claim if result is some(backlog) { @state(id).leaf?.free_units == backlog.free_units }
+  claim (result is none) == ((old @buffer).backlog(id) is none)
   claim @state(id) == PageState { leaf: (old self).state(id).leaf } and @changed_only(old self, id)
   claim @unwritten.has(id) == (result is not none or (old @unwritten).has(id))
 

@@ -223,16 +223,12 @@ fn Engine.fetch(edit self, id: PageId) -> Int {
   spec before = self
   place = @directory.leaf(id).place else panic("a page is written before it leaves the cache")
   var page = @pages.read_page(place)
-  if backlog.free_units_of(page) != @directory.leaf(id).free_units { fail Damaged.journal }
+  @directory.check_and_merge(id, edit page)
   @directory.counts.page_reads += 1
   @directory.counts.reads_avoided -= 1
-  if @directory.take_backlog(id) is some(waiting) {
-    @directory.counts.merged += waiting.changes.size
-    match waiting.merge_into(edit page) {
-      :applied => _ = @dirty.add(id)
-      :full => panic("the free-space map promised room that the page doesn't have")
-      :conflict => panic("a waiting change doesn't match what its page holds")
-    }
+  if @directory.take_backlog(id) is some(merged) {
+    @directory.counts.merged += merged.changes.size
+    _ = @dirty.add(id)
   }
 
   _ = @cache.put(id, page, weight: 0)

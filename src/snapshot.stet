@@ -48,13 +48,8 @@ fn Snapshot.merged_page(self, file: io.File, id: PageId) -> Page {
     }
   }
 
-  leaf = @directory.leaf(id)
-  var page = page_file.read_place(file, leaf.place else panic("a committed page has been written"))
-  if backlog.free_units_of(page) != leaf.free_units { fail Damaged.journal }
-  if @directory.buffer.backlog(id) is some(waiting)
-      and waiting.merge_into(edit page) is not :applied {
-    panic("a waiting change doesn't match what its page holds")
-  }
-
+  place = @directory.leaf(id).place else panic("a committed page has been written")
+  var page = page_file.read_place(file, place)
+  @directory.check_and_merge(id, edit page)
   page
 }

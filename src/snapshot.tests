@@ -33,6 +33,17 @@ test "a snapshot shows the waiting changes, and leaves them waiting" {
   expect Snapshot.open(folder).directory.buffer.change_count == 2
 }
 
+test "a snapshot reports a page whose entry in the free-space map is wrong" {
+  folder = store()
+  commit_backlog(folder)
+  var snapshot = Snapshot.open(folder)
+  id = snapshot.directory.locate(:by_seller, "a")
+  leaf = snapshot.directory.leaf(id)
+  place = leaf.place else panic("it was committed")
+  snapshot.directory.set_written(id, place, leaf.free_units - 1)
+  expect snapshot.scan(:by_seller, "a", "z", _ => {}) fails Damaged.journal
+}
+
 test "a store that has only its first head is empty" {
   folder = store()
   journal.create(folder)
