@@ -1,7 +1,9 @@
 // Listings, kept in step across the engine's three indexes.
+import io
+import ./damage { Damaged }
 import ./directory { Index }
 import ./engine { Engine }
-import ./listing { Listing, Name, Query }
+import ./listing { Listing, Name, Query, RowRange }
 import ./snapshot { Snapshot }
 
 pub type Action = set(Listing) | delete(Name)
@@ -64,19 +66,39 @@ fn trespass(seller: Name, before: Listing?, after: Listing?) -> Trespass? {
   none
 }
 
-// Visits the listings that match, by price and then id for a range of prices, and otherwise by id.
-pub fn search<E>(edit engine: Engine, query: Query, visit: fn(Listing) fails E) {
-  proved require engine.is_sound()
-  claim if succeeds { engine.is_sound() }
+// What a search reads its rows from.
+pub trait Source {
+  spec can_scan(self) -> Bool
 
-  range = query.rows()
-  engine.scan(range.index, range.from, range.until, row => visit(listing_in(range.index, row)))
+  // Visits the rows that are in the range, in order.
+  scan_range<E>(edit self, range: RowRange, visit: fn([u8]) fails E) fails E | io.Error | Damaged
+    proved require @can_scan()
+    claim if succeeds { @can_scan() }
 }
 
-// Visits the same listings as `search`, in the same order.
-pub fn search_snapshot<E>(edit snapshot: Snapshot, query: Query, visit: fn(Listing) fails E) {
+pub Engine is Source {
+  spec fn can_scan(self) -> Bool { @is_sound() }
+
+  fn scan_range<E>(edit self, range: RowRange, visit: fn([u8]) fails E) {
+    @scan(range.index, range.from, range.until, visit)
+  }
+}
+
+pub Snapshot is Source {
+  spec fn can_scan(self) -> Bool { true }
+
+  fn scan_range<E>(edit self, range: RowRange, visit: fn([u8]) fails E) {
+    @scan(range.index, range.from, range.until, visit)
+  }
+}
+
+// Visits the listings that match, by price and then id for a range of prices, and otherwise by id.
+pub fn search<S: Source, E>(edit source: S, query: Query, visit: fn(Listing) fails E) {
+  proved require source.can_scan()
+  claim if succeeds { source.can_scan() }
+
   range = query.rows()
-  snapshot.scan(range.index, range.from, range.until, row => visit(listing_in(range.index, row)))
+  source.scan_range(range, row => visit(listing_in(range.index, row)))
 }
 
 fn listing_in(index: Index, row: [u8]) -> Listing {
