@@ -86,7 +86,10 @@ fn read_columns(edit rows: csv.LineReader, header: [List<u8>]) -> List<Column?> 
   }
 
   if rows.is_mid_row() and rows.end() is :invalid(error) { fail bad_header("{error.message()}") }
-  rows.names.map(name => Column.from_name(name.trim().lower_ascii()))
+  rows.names.map(cell => {
+    name = cell.trim()
+    Column.all.first_where(column => name.equals_no_case_ascii(column.name))
+  })
 }
 
 fn position_of(column: Column, kind: Kind, named: [Column?]) -> Int? {
