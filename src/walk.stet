@@ -2,28 +2,32 @@
 import ./directory { Directory, Index, PageId }
 import ./page { Page }
 
+// Covers the rows that are at least `from` and below `until`.
 pub type Walk {
   index: Index,
-  from: List<u8> = [],   // where the range starts in the current page
-  next_from: List<u8>?,  // and in the next one, if there is one
+  from: [u8],
   until: [u8],
+  fence: List<u8> = [],              // the current page's, or empty while that's the walk's first
+  next_fence: List<u8>? = some([]),  // the same for the next page, if there is one
 }
 
-// Covers the rows that are at least `from` and below `until`.
-pub fn Walk.new(index: Index, from: [u8], until: [u8]) -> Walk {
-  Walk { index, next_from: copy from, until }
+pub fn Walk.new(index: Index, from: [u8], until: [u8]) -> Walk { Walk { index, from, until } }
+
+// Where the range starts in the current page.
+fn Walk.start(self) -> [u8] {
+  if @fence.is_empty() { @from } else { @fence }
 }
 
 // Moves to the next page, in order. Reading that page may drop an empty one from the directory, so
 // the walk keeps its place by a key and not by a page.
 pub fn Walk.next_page(edit self, directory: Directory) -> PageId? {
-  @from = try @next_from.take()
-  if @from >= @until { return none }
-  @next_from = directory.next_fence(@index, @from)
-  directory.locate(@index, @from)
+  @fence = try @next_fence.take()
+  if @start() >= @until { return none }
+  @next_fence = directory.next_fence(@index, @start())
+  directory.locate(@index, @start())
 }
 
 // Visits the current page's rows that are in the range, in order.
 pub fn Walk.visit_rows<E>(self, page: Page, visit: fn([u8]) fails E) {
-  for at in page.lower_bound(@from)..page.lower_bound(@until) { visit(page.row(at)) }
+  for at in page.lower_bound(@start())..page.lower_bound(@until) { visit(page.row(at)) }
 }
