@@ -1,10 +1,9 @@
 // Listings, kept in step across the engine's three indexes.
-import io
-import ./damage { Damaged }
 import ./directory { Index }
 import ./engine { Engine }
-import ./listing { Listing, Name, Query, RowRange }
+import ./listing { Listing, Name, Query }
 import ./snapshot { Snapshot }
+import ./walk { RowRange }
 
 pub type Action = set(Listing) | delete(Name)
 
@@ -66,39 +65,26 @@ fn trespass(seller: Name, before: Listing?, after: Listing?) -> Trespass? {
   none
 }
 
-// What a search reads its rows from.
-pub trait Source {
-  spec can_scan(self) -> Bool
+pub fn search<E>(edit engine: Engine, query: Query, visit: fn(Listing) fails E) {
+  proved require engine.is_sound()
+  claim if succeeds { engine.is_sound() }
 
-  // Visits the rows that are in the range, in order.
-  scan_range<E>(edit self, range: RowRange, visit: fn([u8]) fails E) fails E | io.Error | Damaged
-    proved require @can_scan()
-    claim if succeeds { @can_scan() }
+  search_with(query, visit, (range, visit_row) => engine.scan(range, visit_row))
 }
 
-pub Engine is Source {
-  spec fn can_scan(self) -> Bool { @is_sound() }
-
-  fn scan_range<E>(edit self, range: RowRange, visit: fn([u8]) fails E) {
-    @scan(range.index, range.from, range.until, visit)
-  }
-}
-
-pub Snapshot is Source {
-  spec fn can_scan(self) -> Bool { true }
-
-  fn scan_range<E>(edit self, range: RowRange, visit: fn([u8]) fails E) {
-    @scan(range.index, range.from, range.until, visit)
-  }
+pub fn search_snapshot<E>(edit snapshot: Snapshot, query: Query, visit: fn(Listing) fails E) {
+  search_with(query, visit, (range, visit_row) => snapshot.scan(range, visit_row))
 }
 
 // Visits the listings that match, by price and then id for a range of prices, and otherwise by id.
-pub fn search<S: Source, E>(edit source: S, query: Query, visit: fn(Listing) fails E) {
-  proved require source.can_scan()
-  claim if succeeds { source.can_scan() }
-
+// It's inline so that `search` can prove what its `scan` does to the engine.
+inline fn search_with<E>(
+  query: Query,
+  visit: fn(Listing) fails E,
+  scan: fn(RowRange, fn([u8]) fails E) fails E,
+) {
   range = query.rows()
-  source.scan_range(range, row => visit(listing_in(range.index, row)))
+  scan(range, row => visit(listing_in(range.index, row)))
 }
 
 fn listing_in(index: Index, row: [u8]) -> Listing {

@@ -22,7 +22,7 @@ fn found(edit engine: Engine, query: Query) -> List<Listing> {
 
 fn found_in_snapshot(folder: io.Folder, query: Query) -> List<Listing> {
   var snapshot = Snapshot.open(folder), listings = List<Listing>()
-  search(edit snapshot, query, listing => listings.push(listing))
+  search_snapshot(edit snapshot, query, listing => listings.push(listing))
   listings
 }
 

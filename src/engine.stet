@@ -18,7 +18,7 @@ import ./directory { Directory, Index, PageId, Record, recorded, spell }
 import ./journal { Journal }
 import ./page { Change, Page }
 import ./page_file { PageFile }
-import ./walk { Walk }
+import ./walk { RowRange, Walk }
 
 pub type CachePages = Int where it >= 1
 
@@ -110,12 +110,12 @@ pub fn Engine.change(edit self, index: Index, change: Change) {
   }
 }
 
-// Visits the rows that are at least `from` and below `until`, in order.
-pub fn Engine.scan<E>(edit self, index: Index, from: [u8], until: [u8], visit: fn([u8]) fails E) {
+// Visits the rows that are in the range, in order.
+pub fn Engine.scan<E>(edit self, range: RowRange, visit: fn([u8]) fails E) {
   proved require @is_sound()
   claim if succeeds { @is_sound() and @has_rows_of(old self) }
 
-  var walk = Walk.new(index, from, until)
+  var walk = Walk.new(range)
   while walk.next_page(@directory) is some(id) {
     @count_unbuffered_use(id)
     cached_at = @fetch(id)

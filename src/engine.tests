@@ -15,7 +15,7 @@ fn row_of(key: u8) -> page.Row { List.filled(120 + Int(key) % 5 * 100, key) }
 
 fn Engine.keys_between(edit self, from: u8, until: u8) -> List<u8> {
   var keys = List<u8>()
-  @scan(:by_price, [from], [until], row => {
+  @scan(RowRange { index: :by_price, from: [from], until: [until] }, row => {
     expect row == row_of(row[0])
     keys.push(row[0])
   })

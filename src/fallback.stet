@@ -55,7 +55,7 @@ fn finish_in_snapshot<E>(
   visit: fn(Listing) fails E,
 ) -> Int {
   var snapshot = Snapshot.open(folder), found_count = 0
-  catalog.search(edit snapshot, query, listing => {
+  catalog.search_snapshot(edit snapshot, query, listing => {
     found_count += 1
     if found_count > visited_count { visit(listing) }
   })

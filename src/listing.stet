@@ -1,6 +1,7 @@
 // A listing, and the row that stands for it in each index.
 import ./directory { Index }
 import ./page { Row }
+import ./walk { RowRange }
 
 const max_name_size = 255  // so that a page always holds several rows
 
@@ -68,9 +69,6 @@ pub fn Listing.from_row(index: Index, row: [u8]) -> Listing? {
   (id, seller) = if index is :by_seller { (second, first) } else { (first, second) }
   Listing { id: try Name.of(id), seller: try Name.of(seller), price }
 }
-
-// The rows that are at least `from` and below `until`.
-pub data RowRange { index: Index, from: List<u8>, until: List<u8> }
 
 // A range of prices includes both of its ends.
 pub type Query = listing(Name) | seller(Name) | prices(low: Price, high: Price)

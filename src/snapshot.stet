@@ -3,11 +3,11 @@
 import io
 import ./backlog
 import ./damage { Damaged }
-import ./directory { Directory, Index, PageId }
+import ./directory { Directory, PageId }
 import ./journal
 import ./page { Page }
 import ./page_file
-import ./walk { Walk }
+import ./walk { RowRange, Walk }
 
 pub type Snapshot {
   folder: read io.Folder,
@@ -21,14 +21,14 @@ pub fn Snapshot.open(folder: io.Folder) -> Snapshot {
   Snapshot { folder, directory: Directory.replay(journal.read_only(folder)) }
 }
 
-// Visits the rows that are at least `from` and below `until`, in order.
-pub fn Snapshot.scan<E>(edit self, index: Index, from: [u8], until: [u8], visit: fn([u8]) fails E) {
+// Visits the rows that are in the range, in order.
+pub fn Snapshot.scan<E>(edit self, range: RowRange, visit: fn([u8]) fails E) {
   claim never uses files except [files.read, visit]
 
-  if @directory.page_count(index) == 0 { return }  // The store's `init` didn't finish.
+  if @directory.page_count(range.index) == 0 { return }  // The store's `init` didn't finish.
 
   file = page_file.open_to_read(@folder)
-  var walk = Walk.new(index, from, until)
+  var walk = Walk.new(range)
   while walk.next_page(@directory) is some(id) {
     page = @merged_page(file, id)
     @page_reads += 1

@@ -5,9 +5,11 @@ with Fs, Disk, FileInfo, FileControl = FakeDisk.new()
 
 fn store() -> io.Folder { io.Folder.open_or_create("store") }
 
+fn letters_in(index: directory.Index) -> RowRange { RowRange { index, from: ['a'], until: ['z'] } }
+
 fn rows_in(folder: io.Folder) -> List<Text> {
   var snapshot = Snapshot.open(folder), rows = List<Text>()
-  snapshot.scan(:by_price, "a", "z", row => rows.push(row.utf8_lossy()))
+  snapshot.scan(letters_in(:by_price), row => rows.push(row.utf8_lossy()))
   rows
 }
 
@@ -41,7 +43,7 @@ test "a snapshot reports a page whose entry in the free-space map is wrong" {
   leaf = snapshot.directory.leaf(id)
   place = leaf.place else panic("it was committed")
   snapshot.directory.set_written(id, place, leaf.free_units - 1)
-  expect snapshot.scan(:by_seller, "a", "z", _ => {}) fails Damaged.journal
+  expect snapshot.scan(letters_in(:by_seller), _ => {}) fails Damaged.journal
 }
 
 test "a store that has only its first head is empty" {
