@@ -2,7 +2,7 @@ import io
 import random
 import system { FakeDisk }
 import ./engine { Settings }
-import ./journal
+import ./fixtures { folder_with_journal }
 import ./listing { Price }
 
 with Fs, Disk, FileInfo, FileControl = FakeDisk.new()
@@ -52,8 +52,7 @@ test "searches agree with a plain map of listings" (
   cache_pages: SmallCache,
   max_waiting: u8,
 ) {
-  folder = io.Folder.open_or_create("store")
-  journal.create(folder)
+  folder = folder_with_journal()
   settings = Settings { cache_pages, max_waiting }
   var engine = Engine.open(folder, settings), rng = random.new(seed)
   var model = Map<Text, Listing>(), committed = Map<Text, Listing>()
@@ -99,8 +98,7 @@ test "searches agree with a plain map of listings" (
 test "an action for a seller is kept to their own listings, and one that's refused changes nothing" {
   (owner, named): (Name?, Name?) = (each(none, "Ana", "Ana B", "ana"), each(none, "Ana", "Ana B"))
   price: Price = each(1, 2)
-  folder = io.Folder.open_or_create("store")
-  journal.create(folder)
+  folder = folder_with_journal()
   var engine = Engine.open(folder, Settings { cache_pages: 1, max_waiting: 100 })
   before = owner.map(seller => Listing { id: "a", seller, price: 1 })
   if before is some(listing) { expect apply(edit engine, :set(listing)) }

@@ -1,14 +1,8 @@
 import random
 import system { FakeDisk }
+import ./fixtures { commit_work, folder_with_journal }
 
 with Fs, Disk, FileInfo, FileControl = FakeDisk.new()
-
-fn store() -> io.Folder { io.Folder.open_or_create("store") }
-
-fn new_engine(folder: io.Folder, settings: Settings) -> Engine {
-  journal.create(folder)
-  Engine.open(folder, settings)
-}
 
 // Rows are long, so that a few dozen of them take several pages.
 fn row_of(key: u8) -> page.Row { List.filled(120 + Int(key) % 5 * 100, key) }
@@ -37,8 +31,8 @@ type SmallCache = Int where 1 <= it <= 4
 
 test "the engine agrees with a plain set" (seed: u32, cache_pages: SmallCache, max_waiting: u8) {
   settings = Settings { cache_pages, max_waiting }
-  folder = store()
-  var engine = new_engine(folder, settings), rng = random.new(seed)
+  folder = folder_with_journal()
+  var engine = Engine.open(folder, settings), rng = random.new(seed)
   var model = Set<u8>(), committed = Set<u8>()
   for _ in 0..300 {
     key = u8(rng.below(100))
@@ -69,8 +63,9 @@ test "the engine agrees with a plain set" (seed: u32, cache_pages: SmallCache, m
 }
 
 test "emptied pages are given back" {
-  folder = store()
-  var engine = new_engine(folder, Settings { cache_pages: 2, max_waiting: 1000 }), model = Set<u8>()
+  folder = folder_with_journal()
+  var engine = Engine.open(folder, Settings { cache_pages: 2, max_waiting: 1000 })
+  var model = Set<u8>()
   for key in 0..100 { engine.toggle(edit model, u8(key)) }
   engine.commit()
   expect engine.directory.page_count(:by_price) > 8
@@ -82,8 +77,9 @@ test "emptied pages are given back" {
 }
 
 test "rewriting a page doesn't grow the files" {
-  folder = store()
-  var engine = new_engine(folder, Settings { cache_pages: 2, max_waiting: 1000 }), model = Set<u8>()
+  folder = folder_with_journal()
+  var engine = Engine.open(folder, Settings { cache_pages: 2, max_waiting: 1000 })
+  var model = Set<u8>()
   for _ in 0..50 {
     engine.toggle(edit model, 1)
     engine.commit()
@@ -95,15 +91,16 @@ test "rewriting a page doesn't grow the files" {
 
 // Commits a page with these keys, and opens the store again so that nothing is in memory.
 fn cold_engine_with(folder: io.Folder, keys: [u8], settings: Settings) -> Engine {
-  var engine = new_engine(folder, settings)
-  for key in keys { engine.change(:by_price, :insert(row_of(key))) }
-  engine.commit()
+  commit_work(folder, settings, (edit engine) => {
+    for key in keys { engine.change(:by_price, :insert(row_of(key))) }
+  })
+
   Engine.open(folder, settings)
 }
 
 test "a change waits durably, without a read, until its page is read" {
   settings = Settings { cache_pages: 4, max_waiting: 1000 }
-  folder = store()
+  folder = folder_with_journal()
   var engine = cold_engine_with(folder, [1, 2], settings)
   pages_before = io.read("store/pages")
   engine.change(:by_price, :insert(row_of(3)))
@@ -123,7 +120,7 @@ test "a change waits durably, without a read, until its page is read" {
 
 test "a change that could split its page isn't deferred" {
   // Each of these rows takes 522 bytes, so a page holds seven.
-  folder = store()
+  folder = folder_with_journal()
   var engine =
     cold_engine_with(folder, [4, 9, 14, 19, 24, 29], Settings { cache_pages: 4, max_waiting: 1000 })
   engine.change(:by_price, :insert(row_of(34)))
@@ -136,7 +133,7 @@ test "a change that could split its page isn't deferred" {
 
 test "a row that's removed after a merge isn't revived by the insert in the journal" {
   settings = Settings { cache_pages: 4, max_waiting: 1000 }
-  folder = store()
+  folder = folder_with_journal()
   var engine = cold_engine_with(folder, List.filled_by(60, key => u8(key + 10)), settings)
   engine.change(:by_price, :insert(row_of(5)))
   engine.commit()
@@ -152,7 +149,7 @@ test "a row that's removed after a merge isn't revived by the insert in the jour
 
 test "a drain or a full buffer merges the largest backlog" {
   settings = Settings { cache_pages: 4, max_waiting: 3 }
-  folder = store()
+  folder = folder_with_journal()
   var engine = cold_engine_with(folder, List.filled_by(60, key => u8(key)), settings)
   for key in [u8(0), 58, 59] { engine.change(:by_price, :remove(row_of(key))) }
   expect engine.waiting_changes() == 3 and engine.waiting_pages() == 2
@@ -175,8 +172,8 @@ test "the reads avoided are those that an engine with no buffer really makes" (
 ) {
   counts = [Size(max_waiting), 0].map(limit => {
     io.remove_tree("store")
-    folder = store()
-    var engine = new_engine(folder, Settings { cache_pages, max_waiting: limit })
+    folder = folder_with_journal()
+    var engine = Engine.open(folder, Settings { cache_pages, max_waiting: limit })
     var rng = random.new(seed)
     var keys = List.filled_by(150, key => u8(key))
     rng.shuffle(edit keys)
@@ -194,7 +191,7 @@ test "the reads avoided are those that an engine with no buffer really makes" (
 }
 
 test "a page whose entry in the free-space map is wrong is reported" {
-  folder = store()
+  folder = folder_with_journal()
   var engine = cold_engine_with(folder, [1, 2], Settings { cache_pages: 4, max_waiting: 1000 })
   id = engine.directory.locate(:by_price, [1])
   leaf = engine.directory.leaf(id)
@@ -209,8 +206,8 @@ test "an engine resumes just when no other has committed, and agrees with a plai
   max_waiting: u8,
 ) {
   settings = Settings { cache_pages, max_waiting }
-  folder = store()
-  var engine = new_engine(folder, settings), rng = random.new(seed), model = Set<u8>()
+  folder = folder_with_journal()
+  var engine = Engine.open(folder, settings), rng = random.new(seed), model = Set<u8>()
   for _ in 0..12 {
     for _ in 0..rng.below(20) { engine.toggle(edit model, u8(rng.below(100))) }
     engine.commit()
@@ -232,7 +229,7 @@ test "an engine resumes just when no other has committed, and agrees with a plai
 
 test "an engine that resumes keeps its cache, and writes to the files that are there now" {
   settings = Settings { cache_pages: 4, max_waiting: 1000 }
-  folder = store()
+  folder = folder_with_journal()
   var engine = cold_engine_with(folder, [1, 2], settings)
   expect engine.keys_between(0, 9) == [1, 2]
 
@@ -249,8 +246,8 @@ test "an engine that resumes keeps its cache, and writes to the files that are t
 
 test "an engine doesn't resume with pages that it wrote and never committed" {
   settings = Settings { cache_pages: 1, max_waiting: 1000 }
-  folder = store()
-  var engine = new_engine(folder, settings)
+  folder = folder_with_journal()
+  var engine = Engine.open(folder, settings)
   expect io.read("store/pages").size > 0
 
   _ = Engine.open(folder, Settings { ..settings, cache_pages: 4 })

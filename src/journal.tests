@@ -2,20 +2,18 @@ import system { FakeDisk }
 import ./buffer { Deferred }
 import ./counts { SavedCounts }
 import ./directory { Record }
+import ./fixtures { folder_with_journal, store_folder }
 import ./page { Change, Row }
 
 with Fs, Disk, FileInfo, FileControl = FakeDisk.new()
 
-fn store() -> io.Folder { io.Folder.open_or_create("store") }
-
 fn journal_with(folder: io.Folder, record: [u8]) -> Journal {
-  create(folder)
   var journal = Journal.open(folder).0
   journal.append(record)
   journal
 }
 
-fn committed() -> List<u8> { Journal.open(store()).1 }
+fn committed() -> List<u8> { Journal.open(store_folder()).1 }
 
 // What a commit saves when these rows are deferred. A feed chooses nearly every byte of a row.
 fn record_of(rows: [Row]) -> List<u8> {
@@ -42,14 +40,14 @@ test "what follows a head's records is its own seal, an unfinished commit or a l
     (retired_seal(:b), :later_commit),
   )
 
-  folder = store()
+  folder = folder_with_journal()
   _ = journal_with(folder, first)
   folder.save("journal.a", first + after)
   expect read_tail(folder.open("journal.a"), read_head(folder)) == tail
 }
 
 test "records are read back until they're replaced" {
-  folder = store()
+  folder = folder_with_journal()
   var journal = journal_with(folder, record_with("one"))
   journal.append(record_with("two"))
   expect committed() == record_with("one") + record_with("two")
@@ -63,7 +61,7 @@ test "records are read back until they're replaced" {
 }
 
 test "a power cut leaves the old records or the new ones" {
-  folder = store()
+  folder = folder_with_journal()
   (before, record) = (record_with("old"), record_with("new"))
   var journal = journal_with(folder, before)
   old_head = io.read("store/head")
@@ -91,7 +89,7 @@ test "a power cut leaves the old records or the new ones" {
 }
 
 test "damage to the last record isn't taken for an unfinished commit" {
-  folder = store()
+  folder = folder_with_journal()
   record = record_with("record")
   _ = journal_with(folder, record)
   damaged: List<u8> = each(record_with("recorD"), copy record[..3], [])
@@ -100,7 +98,7 @@ test "damage to the last record isn't taken for an unfinished commit" {
 }
 
 test "a change to any byte of the head is reported" (position: u8) {
-  folder = store()
+  folder = folder_with_journal()
   _ = journal_with(folder, record_with("record"))
   var head = io.read("store/head")
   head[Int(position) % head.size] ^= 1
@@ -109,7 +107,7 @@ test "a change to any byte of the head is reported" (position: u8) {
 }
 
 test "a store that has lost its head isn't started again" {
-  folder = store()
+  folder = folder_with_journal()
   _ = journal_with(folder, record_with("record"))
   io.remove("store/head")
   expect committed() fails Damaged.head
@@ -117,8 +115,7 @@ test "a store that has lost its head isn't started again" {
 }
 
 test "only the latest head opens, and trying another loses nothing" (replaces: List<Bool>) {
-  folder = store()
-  create(folder)
+  folder = folder_with_journal()
   var journal = Journal.open(folder).0, older_heads = List<List<u8>>()
   for number, is_replacing in replaces.first_items(8) {
     older_heads.push(io.read("store/head"))
@@ -181,7 +178,7 @@ test "whatever a record holds and wherever it's cut, the journal opens without i
   lookalikes: Lookalikes,
   padding: u8,
 ) {
-  folder = store()
+  folder = folder_with_journal()
   (first, next) = (record_with("first"), record_with("next"))
   forged = forged_record(first, Int(padding) % 64, lookalikes, row_count: 1)
   _ = journal_with(folder, first)
@@ -204,7 +201,7 @@ test "whatever records hold, a power cut leaves a commit whole or absent, even a
   is_after_failure: Bool,
   seed: u16,
 ) {
-  folder = store()
+  folder = folder_with_journal()
   first = record_with("first")
   _ = journal_with(folder, first)
   if is_after_failure {
@@ -218,12 +215,12 @@ test "whatever records hold, a power cut leaves a commit whole or absent, even a
   journal.append(forged) catch io.Error(_) {}
   _ = take journal
   Disk.restart(seed)
-  found = records_found(store())
+  found = records_found(store_folder())
   expect found == first or found == first + forged
 }
 
 test "an unfinished commit that was cut off doesn't come back after the next record" {
-  folder = store()
+  folder = folder_with_journal()
   (first, next) = (record_with("first"), record_with("next"))
   _ = journal_with(folder, first)
   failed = record_of([List.filled(100, u8('-')) + with_checksum("MLB0000000135")])

@@ -1,7 +1,6 @@
-import io
 import system { FakeDisk }
 import ./engine { Settings }
-import ./journal
+import ./fixtures { folder_with_journal }
 import ./listing { Listing }
 
 with Fs, Disk, FileInfo, FileControl = FakeDisk.new()
@@ -18,8 +17,7 @@ test "the listings that no row names are removed, unless they're past the limit"
   named_count = each(0..=old_count)
   max_removed: Limit? = each(none, 0, 1, 4, Int.max_value())
 
-  folder = io.Folder.open_or_create("store")
-  journal.create(folder)
+  folder = folder_with_journal()
   var engine = Engine.open(folder, Settings { cache_pages: 1, max_waiting: 100 })
   ids: List<Name> = List.filled_by(old_count, number => "a{number}")
   for id in ids {

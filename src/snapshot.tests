@@ -1,9 +1,8 @@
 import system { FakeDisk }
-import ./engine { Engine, Settings }
+import ./engine { Settings }
+import ./fixtures { commit_work, folder_with_journal }
 
 with Fs, Disk, FileInfo, FileControl = FakeDisk.new()
-
-fn store() -> io.Folder { io.Folder.open_or_create("store") }
 
 fn letters_in(index: directory.Index) -> RowRange { RowRange { index, from: ['a'], until: ['z'] } }
 
@@ -15,20 +14,19 @@ fn rows_in(folder: io.Folder) -> List<Text> {
 
 // Leaves a page that has a and b, with changes waiting that remove a and insert c.
 fn commit_backlog(folder: io.Folder) {
-  journal.create(folder)
   sessions: List<List<page.Change>> = [
     [:insert(['a']), :insert(['b'])],
     [:remove(['a']), :insert(['c'])],
   ]
   for changes in sessions {
-    var engine = Engine.open(folder, Settings { cache_pages: 4, max_waiting: 9 })
-    for change in changes { engine.change(:by_price, change) }
-    engine.commit()
+    commit_work(folder, Settings { cache_pages: 4, max_waiting: 9 }, (edit engine) => {
+      for change in changes { engine.change(:by_price, change) }
+    })
   }
 }
 
 test "a snapshot shows the waiting changes, and leaves them waiting" {
-  folder = store()
+  folder = folder_with_journal()
   commit_backlog(folder)
   changes_before = Disk.changes_tried
   expect rows_in(folder) == ["b", "c"] and Disk.changes_tried == changes_before
@@ -36,7 +34,7 @@ test "a snapshot shows the waiting changes, and leaves them waiting" {
 }
 
 test "a snapshot reports a page whose entry in the free-space map is wrong" {
-  folder = store()
+  folder = folder_with_journal()
   commit_backlog(folder)
   var snapshot = Snapshot.open(folder)
   id = snapshot.directory.locate(:by_seller, "a")
@@ -47,13 +45,12 @@ test "a snapshot reports a page whose entry in the free-space map is wrong" {
 }
 
 test "a store that has only its first head is empty" {
-  folder = store()
-  journal.create(folder)
+  folder = folder_with_journal()
   expect rows_in(folder).is_empty()
 }
 
 test "a snapshot reports a file that's missing, cut short or changed" {
-  folder = store()
+  folder = folder_with_journal()
   commit_backlog(folder)
   name = each("head", "journal.a", "pages")
   contents = folder.read(name)

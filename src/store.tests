@@ -2,8 +2,8 @@ import io
 import system { FakeDisk }
 import ./catalog
 import ./fallback
+import ./fixtures { commit_work, folder_with_journal }
 import ./guard { FolderProblem }
-import ./journal
 import ./listing { Listing }
 
 with Fs, Disk, FileInfo, FileControl = FakeDisk.new()
@@ -13,13 +13,12 @@ pub const ana = Listing { id: "a", seller: "Ana", price: 1 }
 
 // Returns the folder of a store in which one listing is waiting.
 pub fn folder_with_backlog() -> io.Folder {
-  folder = io.Folder.open_or_create("store")
-  journal.create(folder)
-  var engine = Engine.open(folder, settings)
-  expect catalog.apply(edit engine, :set(ana))
-  engine.commit()
-  expect engine.waiting_changes() == 2
-  _ = take engine
+  folder = folder_with_journal()
+  commit_work(folder, settings, (edit engine) => {
+    expect catalog.apply(edit engine, :set(ana))
+    expect engine.waiting_changes() == 2
+  })
+
   folder
 }
 

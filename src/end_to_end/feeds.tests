@@ -4,7 +4,8 @@ import server/scenarios {
   CommandResult, run_command, set_disk_fault, start_command, wait, write_file,
 }
 import /src/catalog
-import /src/engine { Engine, Settings }
+import /src/engine { Settings }
+import /src/fixtures { commit_work }
 import /src/listing { Listing, Name }
 import /src/main { with_store }
 import ./helpers/faults {
@@ -64,10 +65,9 @@ test "a listing that's already stored with such a name is found, and can be dele
   with_store(() => {
     // No feed can add it now, so this does what an older build's load did.
     folder = io.Folder.open_to_edit("s")
-    var engine = Engine.open(folder, Settings { cache_pages: 4, max_waiting: 100 })
-    expect catalog.apply(edit engine, :set(Listing { id, seller, price: 2 }))
-    engine.commit()
-    _ = take engine
+    commit_work(folder, Settings { cache_pages: 4, max_waiting: 100 }, (edit engine) => {
+      expect catalog.apply(edit engine, :set(Listing { id, seller, price: 2 }))
+    })
 
     searches: List<Text> = ["price 2", "seller {seller}", "listing {id}"]
     for search in searches {
