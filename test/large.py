@@ -5,32 +5,16 @@ Every answer is compared with a plain dictionary. It runs in an empty folder.
 """
 import os
 import random
-import re
 import resource
 import shutil
 import signal
-import subprocess
 import time
 
-PROGRAM = os.environ["PROGRAM"]
+from program import kill_after, number_after, output_of, run, start
+
 LISTINGS = 200_000
 SELLERS = [f"São João {number}" for number in range(40)]
 rng = random.Random(1)
-
-
-def run(*words):
-    done = subprocess.run([PROGRAM, *words], capture_output=True, encoding="utf-8")
-    assert done.returncode == 0, (words, done.returncode, done.stderr)
-    return done.stdout
-
-
-def kill_after(seconds, *words):
-    """Returns whether the command finished before it could be killed."""
-    child = subprocess.Popen([PROGRAM, *words], stdout=subprocess.DEVNULL, stderr=subprocess.DEVNULL)
-    time.sleep(seconds)
-    child.kill()
-    assert child.wait() in (0, -9), (words, child.returncode)
-    return child.returncode == 0
 
 
 def reais(centavos):
@@ -62,16 +46,12 @@ def expected(catalog, seller=None):
     return "listing,seller,price\n" + "".join(lines)
 
 
-def number_after(label, text):
-    return int(re.search(label + r":? (-?\d+)", text).group(1))
-
-
 def load_and_check_reads_avoided():
     catalog = write_feed({}, range(LISTINGS))
     run("store", "init")
     run("unbuffered", "init")
-    report = run("store", "load", "feed.csv")
-    plain_report = run("unbuffered", "--max-waiting", "0", "load", "feed.csv")
+    report = output_of("store", "load", "feed.csv")
+    plain_report = output_of("unbuffered", "--max-waiting", "0", "load", "feed.csv")
     shutil.rmtree("unbuffered")
 
     reads, plain_reads = number_after("page reads", report), number_after("page reads", plain_report)
@@ -87,12 +67,12 @@ def check_kills(catalog):
         for merge in (["drain"], ["price", "0", "5000"]):
             kill_after(rng.uniform(0, 0.08), "store", "--cache-pages", "8", *merge)
 
-        found = run("store", "price", "0", "5000")
+        found = output_of("store", "price", "0", "5000")
         if is_done or found != expected(catalog):
             catalog = loaded
         assert found == expected(catalog)
         seller = rng.choice(SELLERS)
-        assert run("store", "seller", seller) == expected(catalog, seller)
+        assert output_of("store", "seller", seller) == expected(catalog, seller)
     return catalog
 
 
@@ -103,28 +83,26 @@ def run_without_room(limit, *words, **options):
         signal.signal(signal.SIGXFSZ, signal.SIG_IGN)
         resource.setrlimit(resource.RLIMIT_FSIZE, (limit, limit))
 
-    options = {"stdout": subprocess.PIPE, "stderr": subprocess.PIPE, **options}
-    return subprocess.run([PROGRAM, *words], preexec_fn=set_limit, encoding="utf-8", **options)
+    return run(*words, preexec_fn=set_limit, **options)
 
 
 def check_no_room(catalog):
     catalog = write_feed(catalog, range(0, LISTINGS, 25))
     run("store", "load", "feed.csv")
-    stats = run("store", "stats")
+    stats = output_of("store", "stats")
 
     # With the second limit, the room runs out partway through the pages that the search writes.
     for limit in (0, os.path.getsize("store/pages") // 8):
         done = run_without_room(limit, "store", "--cache-pages", "64", "price", "0", "5000")
-        assert done.returncode == 0 and done.stderr.count("no room") == 1, done.stderr
+        assert done.stderr.count("no room") == 1, done.stderr
         assert done.stdout == expected(catalog)
 
     # It's still an error if it's the answer that has no room.
     with open("answer", "w") as answer:
-        done = run_without_room(1000, "store", "price", "0", "5000", stdout=answer)
-    assert done.returncode == 3, done.stderr
+        run_without_room(1000, "store", "price", "0", "5000", stdout=answer, exit_code=3)
 
-    assert run_without_room(0, "store", "drain").returncode == 3
-    assert run("store", "stats") == stats
+    run_without_room(0, "store", "drain", exit_code=3)
+    assert output_of("store", "stats") == stats
     return catalog
 
 
@@ -134,10 +112,10 @@ def check_idle_drain(catalog):
 
     # A shell that stopped after one batch of 64 pages couldn't finish in seven quiet spells.
     quiet_spells = (0.5, 1, 2, 4, 8, 16, 32)
-    assert number_after("pages with changes waiting", run("store", "stats")) > 64 * len(quiet_spells)
+    pages_waiting = number_after("pages with changes waiting", output_of("store", "stats"))
+    assert pages_waiting > 64 * len(quiet_spells)
 
-    pipes = {"stdin": subprocess.PIPE, "stdout": subprocess.PIPE}
-    with subprocess.Popen([PROGRAM, "store", "shell"], encoding="utf-8", **pipes) as shell:
+    with start("store", "shell") as shell:
         for seconds in quiet_spells:
             time.sleep(seconds)
             print("stats", file=shell.stdin, flush=True)
@@ -146,16 +124,14 @@ def check_idle_drain(catalog):
                 break
         shell.kill()
 
-    assert number_after("changes waiting", run("store", "stats")) == 0
+    assert number_after("changes waiting", output_of("store", "stats")) == 0
     for seller in SELLERS:
-        assert run("store", "seller", seller) == expected(catalog, seller)
+        assert output_of("store", "seller", seller) == expected(catalog, seller)
     return catalog
 
 
 def check_shared_shell(catalog):
-    pipes = {"stdin": subprocess.PIPE, "stdout": subprocess.PIPE, "stderr": subprocess.PIPE}
-    words = [PROGRAM, "store", "--wait", "1s", "shell", "--share"]
-    with subprocess.Popen(words, encoding="utf-8", **pipes) as shell:
+    with start("store", "--wait", "1s", "shell", "--share") as shell:
 
         def search():
             """Checks the shell's answer, and returns how many pages it read."""
@@ -173,10 +149,10 @@ def check_shared_shell(catalog):
             run("store", "load", "feed.csv")
             kill_after(rng.uniform(0, 0.08), "store", "--cache-pages", "8", "drain")
             search()
-            assert number_after("changes waiting", run("store", "stats")) == 0
+            assert number_after("changes waiting", output_of("store", "stats")) == 0
 
         search()  # The draining has pushed the seller's pages out of the cache.
-        with subprocess.Popen([PROGRAM, "store", "shell"], encoding="utf-8", **pipes) as holder:
+        with start("store", "shell") as holder:
             print("stats", file=holder.stdin, flush=True)
             holder.stdout.readline()
             print("drain", file=shell.stdin, flush=True)
@@ -186,7 +162,16 @@ def check_shared_shell(catalog):
         assert search() == 0
         assert shell.communicate() == ("", "") and shell.returncode == 1
 
-    assert run("store", "price", "0", "5000") == expected(catalog)
+    assert output_of("store", "price", "0", "5000") == expected(catalog)
 
 
-check_shared_shell(check_idle_drain(check_no_room(check_kills(load_and_check_reads_avoided()))))
+def main():
+    # Each step goes on with the store, and the catalog, that the one before it left.
+    catalog = load_and_check_reads_avoided()
+    catalog = check_kills(catalog)
+    catalog = check_no_room(catalog)
+    catalog = check_idle_drain(catalog)
+    check_shared_shell(catalog)
+
+
+main()
