@@ -214,6 +214,12 @@ After 3 or 101, a feed may or may not have been committed, so load it again.
   million listings that were loaded after as many were deleted.
 
 ## How it works
+Each listing is a row in three indexes, which are sorted by id, by price and by seller. An index is kept in
+pages of 4 KB, and a full page splits in two. The changes that wait for one page are its *backlog*. A
+*free-space map* has one byte for each page, which says how much room it has. A change is deferred only if
+that map says it will fit, so merging a backlog never splits a page.
+
+A store's folder has these files.
 - `pages` holds every index's pages (src/page_file.stet). A changed page goes to a free slot, and
   never over its committed copy.
 - `journal.a` or `journal.b` holds where each page is, the free-space map and the waiting changes
@@ -222,17 +228,32 @@ After 3 or 101, a feed may or may not have been committed, so load it again.
 - `head` says how much of the journal is committed (src/journal.stet). Replacing it is the commit.
   The journal then gets a seal that names the new head, so that an older one is noticed. A seal only
   counts after a whole record, so no id or price in an unfinished commit can pass for one.
+
+A command goes through these modules.
+- src/main.stet and src/shell.stet each turn their words into a command, which src/commands.stet carries out.
+- src/guard.stet holds the folder's lock, and checks that the folder hasn't been moved or hard-linked.
+- src/store.stet keeps the engine between commands. When it takes the store back, it keeps that engine and
+  opens the files again if the head is the same, and otherwise starts a new one. The head has the journal's
+  size and checksum, so it changes with every commit.
+- src/feed_file.stet reads a feed's lines, and src/feed.stet makes rows of them.
+- src/catalog.stet keeps the three indexes in step, and checks a listing's owner in the lookup that each row
+  makes anyway. src/replacement.stet reads the seller's ids from the index by seller before the feed, and
+  deletes those that no row named.
 - src/engine.stet decides when to defer, merge and drain. It also follows which pages an engine with
   no buffer would have cached, to count the reads avoided. Its rules are in src/engine_rules.stet.
-- src/store.stet drops an engine that has run out of room. A search then goes on from where it had
-  got to in a snapshot (src/snapshot.stet), which merges a page at a time in memory and writes nothing.
-- src/store.stet also holds the folder's lock. When it takes that back, it keeps its engine and opens
-  the files again if the head is the same, and otherwise starts a new engine. The head has the journal's
-  size and checksum, so it changes with every commit.
-- src/catalog.stet checks a listing's owner in the lookup that each row makes anyway. src/replacement.stet
-  reads the seller's ids from the index by seller before the feed, and deletes those that no row named.
+- src/fallback.stet drops an engine that runs out of room in a search. The search then goes on from where it
+  had got to in a snapshot (src/snapshot.stet), which merges a page at a time in memory and writes nothing.
+
+A module's tests are beside it, and src/fixtures.tests has the setup that they share. src/main.tests and
+src/end_to_end/, which has a file for each subject, run the whole program on a simulated machine. The
+scripts in test/ run the built program.
 
 ## What's proved
+`stet prove --thorough` checks the proofs. In short, they say that a deferred change always fits in its
+page, that a merge applies each waiting change once, that a seller's feed leaves other sellers' rows alone,
+and that a commit's steps come in a safe order. That a whole load or search gives the right answer, and
+that the store survives a kill or a power cut, are only tested. The rest of this section is more exact.
+
 The proofs are about one run, and about calls that return. They don't cover a crash or the disk. Those
 about a page's rows assume that it reads back as it was written, and that an earlier run left it in order.
 
@@ -305,6 +326,8 @@ Two gaps apply to every rule below:
   it holds is that folder's, and keeps other runs out, is only tested.
 
 ## What's tested, or checked as it runs
+`stet test --thorough --scripts` runs the tests.
+
 - Searches agree with a plain model through random changes, drains, commits and restarts.
 - Sellers' feeds agree with a plain model in what they refuse, what they report and what every search
   then shows. `load --seller` gives the counts of a plain `load`.
